@@ -1,0 +1,35 @@
+// Runs changes and questions against the catalog, one at a time. Each change is in a log on disk
+// before anyone is told of it, or gets an answer that depends on it.
+import bytes { Bytes }
+import error
+import server/state_machine
+import ./catalog { Catalog, Refusal }
+import ./offers { Offer }
+import ./patch { Name }
+
+// These are what the log holds.
+pub type Command = approve(Name)
+pub Command is Bytes
+
+pub type Query = ask(installed: Set<Name>)
+pub type QueryResult = offers(List<Offer>)
+
+pub shared port Engine = state_machine.Machine<Catalog, Command, Query, (), Refusal, QueryResult>
+
+pub fn execute(edit catalog: Catalog, command: Command) fails Refusal {
+  match command {
+    :approve(name) => catalog.approve(name)
+  }
+}
+
+pub fn look_up(catalog: Catalog, query: Query) -> QueryResult {
+  match query {
+    :ask(installed) => :offers(offers.choose(catalog, installed))
+  }
+}
+
+// Loads the catalog from `folder`, and takes calls for as long as `serve` runs.
+pub fn run(folder: Path, serve: concurrent fn() fails error.Error) {
+  config = state_machine.Config<Command> {}
+  state_machine.run(Engine, folder, Catalog.new, config, execute, look_up, serve)
+}

@@ -1,0 +1,62 @@
+// These tests run the real main on a simulated network, disk and clock.
+import server/scenarios { checkpoint, power_loss, send_sigterm, start, write_bytes }
+
+with scenarios
+
+fn with_server(scenario: fn()) {
+  scenarios.run(main, settings: ["--listen", "127.0.0.1:8090"], scenario)
+}
+
+// Sends a request on the named connection, which stays open. Returns the reply without its last
+// newline, or an empty text if there wasn't one.
+fn send(connection: Str, request: Str) -> Text {
+  write_bytes(connection, "{request}\n", 10s).bytes().utf8_lossy().trim_suffix("\n")
+}
+
+test "a host is offered the approved patches that it lacks" {
+  with_server(() => {
+    expect send("host", "ASK") == "OK 0"
+    for name in ["a", "b", "a"] { expect send("admin", "APPROVE {name}") == "OK" }
+    expect send("host", "ASK") == "OK 2\nINSTALL a\nINSTALL b"
+    expect send("host", "ASK a never-heard-of a\r") == "OK 1\nINSTALL b"
+    expect send("host", "ASK b a") == "OK 0"
+  })
+}
+
+test "a bad line closes the connection, and the lines after it aren't run" {
+  (line, word) = each(
+    ("", "bad_request"),
+    ("HELLO", "bad_request"),
+    ("APPROVE a b", "bad_request"),
+    ("ASK a,b", "bad_name"),
+  )
+  with_server(() => {
+    reply = write_bytes("admin", "{line}\nAPPROVE a\n", 1s)
+    expect reply.bytes().utf8_lossy() == "ERR {word}\n" and reply.is_closed()
+    expect send("host", "ASK") == "OK 0"
+  })
+}
+
+test "confirmed changes survive a power failure and a shutdown" {
+  with_server(() => {
+    expect send("admin", "APPROVE a") == "OK"
+
+    power_loss()
+    start([])
+    expect send("second", "ASK") == "OK 1\nINSTALL a"
+
+    send_sigterm()
+    start([])
+    expect send("third", "ASK") == "OK 1\nINSTALL a"
+  })
+}
+
+test "a shutdown doesn't wait for an idle client" {
+  with_server(() => {
+    expect send("host", "ASK") == "OK 0"
+    since = checkpoint()
+    send_sigterm()
+    expect since.exit_codes() == [0]
+    expect checkpoint().at - since.at < 1000
+  })
+}

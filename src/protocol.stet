@@ -1,0 +1,46 @@
+// Reads requests and writes replies. README.md describes them.
+import ./catalog { max_patches }
+import ./engine { Command, Query, QueryResult }
+import ./patch { max_name_size, Name }
+
+// A host may have every patch in the catalog, and as many again that the server doesn't know.
+const max_installed = 2 * max_patches
+
+pub const max_line_size = "ASK".size + max_installed * (1 + max_name_size)
+
+pub type Request = query(Query) | command(Command)
+
+// Why a line wasn't understood. The client gets "ERR" and the case's name.
+pub type BadRequest = bad_request | bad_name | too_long
+
+pub fn parse(line: [u8]) -> Request fails BadRequest {
+  text = line.utf8() else fail BadRequest.bad_request
+  if text.words().count() > 1 + max_installed { fail BadRequest.too_long }
+  words = text.words().list()
+  match words[..] {
+    ["ASK", ..] => :query(:ask(parse_names(words[1..])))
+    ["APPROVE", name] => :command(:approve(parse_name(name)))
+    else => fail BadRequest.bad_request
+  }
+}
+
+fn parse_name(word: Str) -> Name { Name.of(word) else fail BadRequest.bad_name }
+
+fn parse_names(words: [Str]) -> Set<Name> {
+  var names = Set<Name>()
+  for word in words { names.add(parse_name(word)) }
+  names
+}
+
+pub fn format(found: QueryResult) -> Text {
+  match found {
+    :offers(offers) => listing(offers.map(offer => "INSTALL {offer.name}"))
+  }
+}
+
+// The count comes first, so that a client can tell when a reply was cut short.
+fn listing(lines: [Text]) -> Text {
+  var text = "OK {lines.size}\n"
+  for line in lines { text.add("{line}\n") }
+  text
+}

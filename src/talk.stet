@@ -1,0 +1,61 @@
+// Handles one connection, from a host or an admin console.
+import error
+import net
+import server/listener
+import server/state_machine
+import ./catalog { Refusal }
+import ./engine { Command, Engine, Query }
+import ./protocol
+
+pub const options: listener.Options = listener.Options {
+  idle_timeout: 5m,
+  request_read_timeout: 1m,
+  shutdown_timeout: 4s,
+  files_per_connection: 0,
+}
+
+pub fn handle_connection(edit connection: listener.Connection) {
+  loop {
+    connection.mark_idle()  // A shutdown doesn't wait for a connection that is between requests.
+    line = connection.read_line(protocol.max_line_size)
+
+    // A bad line closes the connection, since the client may be speaking some other protocol.
+    request = protocol.parse(line) catch e { return connection.send("ERR {e.name}\n") }
+    match take request {
+      :query(query) => connection.send(answer(query))
+      :command(command) => connection.send(change(command))
+    }
+  }
+}
+
+fn answer(take query: Query) -> Text {
+  found = state_machine.look_up(Engine, query) catch e {
+    Log.line("can't answer a request: {e}")
+    return "ERR try_later\n"
+  }
+
+  protocol.format(found)
+}
+
+fn change(command: Command) -> Text {
+  state_machine.execute(Engine, command) catch e {
+    match e {
+      Refusal(refusal) => return "ERR {refusal.name}\n"
+      error.Error(failure) => {
+        Log.line("can't save a change: {failure}")
+        return if failure.had_no_effect() { "ERR try_later\n" } else { "ERR maybe_saved\n" }
+      }
+    }
+  }
+
+  "OK\n"
+}
+
+// The listener calls this whenever a connection ends, unless handle_connection returned normally.
+pub fn send_goodbye(socket: net.Conn, reason: listener.EndReason) {
+  match reason {
+    :full | :draining => _ = Net.write(socket, "ERR try_later\n")
+    :too_long => _ = Net.write(socket, "ERR too_long\n")
+    :idle | :stopped(_) | :closed | :aborted => {}
+  }
+}
