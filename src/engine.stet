@@ -8,7 +8,7 @@ import ./offers { Offer }
 import ./patch { Name }
 
 // These are what the log holds.
-pub type Command = approve(Name)
+pub type Command = approve(Name) | revoke(Name) | reinstate(Name)
 pub Command is Bytes
 
 pub type Query = ask(installed: Set<Name>)
@@ -19,6 +19,8 @@ pub shared port Engine = state_machine.Machine<Catalog, Command, Query, (), Refu
 pub fn execute(edit catalog: Catalog, command: Command) fails Refusal {
   match command {
     :approve(name) => catalog.approve(name)
+    :revoke(name) => catalog.revoke(name)
+    :reinstate(name) => catalog.reinstate(name)
   }
 }
 
@@ -28,8 +30,14 @@ pub fn look_up(catalog: Catalog, query: Query) -> QueryResult {
   }
 }
 
+// When memory is short, only these are refused, so a bad patch can still be revoked.
+table may_grow(command: Command) -> Bool {
+  :approve(_)                 => true
+  :revoke(_) or :reinstate(_) => false
+}
+
 // Loads the catalog from `folder`, and takes calls for as long as `serve` runs.
 pub fn run(folder: Path, serve: concurrent fn() fails error.Error) {
-  config = state_machine.Config<Command> {}
+  config = state_machine.Config<Command> { may_grow }
   state_machine.run(Engine, folder, Catalog.new, config, execute, look_up, serve)
 }

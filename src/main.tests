@@ -23,6 +23,22 @@ test "a host is offered the approved patches that it lacks" {
   })
 }
 
+test "a revoked patch isn't offered until it's reinstated" {
+  with_server(() => {
+    expect send("admin", "REVOKE a") == "ERR unknown_patch"
+    expect send("admin", "REINSTATE a") == "ERR unknown_patch"
+    expect send("admin", "APPROVE a") == "OK"
+    expect send("admin", "REINSTATE a") == "ERR not_revoked"
+
+    for _ in 0..2 { expect send("admin", "REVOKE a") == "OK" }
+    expect send("admin", "APPROVE a") == "ERR revoked"
+    expect send("host", "ASK") == "OK 0"
+
+    expect send("admin", "REINSTATE a") == "OK"
+    expect send("host", "ASK") == "OK 1\nINSTALL a"
+  })
+}
+
 test "a bad line closes the connection, and the lines after it aren't run" {
   (line, word) = each(
     ("", "bad_request"),

@@ -13,7 +13,7 @@ fn is_name(text: Str) -> Bool {
 
 pub type Name = Text where it.size <= max_name_size and is_name(it)
 
-pub type Status = pending | approved
+pub type Status = pending | approved | revoked
 
 pub data Patch { name: Name, status: Status }
 pub Patch is Bytes

@@ -20,6 +20,8 @@ pub fn parse(line: [u8]) -> Request fails BadRequest {
   match words[..] {
     ["ASK", ..] => :query(:ask(parse_names(words[1..])))
     ["APPROVE", name] => :command(:approve(parse_name(name)))
+    ["REVOKE", name] => :command(:revoke(parse_name(name)))
+    ["REINSTATE", name] => :command(:reinstate(parse_name(name)))
     else => fail BadRequest.bad_request
   }
 }
