@@ -3,9 +3,17 @@ import server/scenarios { checkpoint, power_loss, send_sigterm, start, write_byt
 
 with scenarios
 
+const token = "a-token-for-the-tests"
+
+// Starts the server, and signs in on the connection named "admin".
 fn with_server(scenario: fn()) {
-  scenarios.run(main, settings: ["--listen", "127.0.0.1:8090"], scenario)
+  scenarios.run(main, settings: ["--listen", "127.0.0.1:8090", "ADMIN_TOKENS=ann:{token}"], () => {
+    sign_in("admin")
+    scenario()
+  })
 }
+
+fn sign_in(connection: Str) { expect send(connection, "AUTH {token}") == "OK" }
 
 // Sends a request on the named connection, which stays open. Returns the reply without its last
 // newline, or an empty text if there wasn't one.
@@ -36,6 +44,25 @@ test "a revoked patch isn't offered until it's reinstated" {
 
     expect send("admin", "REINSTATE a") == "OK"
     expect send("host", "ASK") == "OK 1\nINSTALL a"
+  })
+}
+
+test "only a connection that has signed in can make a change" {
+  attempt = each("APPROVE c", "REVOKE a", "REINSTATE b")
+  (greeting, word) = each(("", "not_admin"), ("AUTH {token}x\n", "bad_token"))
+  with_server(() => {
+    for request in ["APPROVE a", "APPROVE b", "REVOKE b"] { expect send("admin", request) == "OK" }
+    reply = write_bytes("stranger", "{greeting}{attempt}\n", 1s)
+    expect reply.bytes().utf8_lossy() == "ERR {word}\n" and reply.is_closed()
+    expect send("host", "ASK") == "OK 1\nINSTALL a"
+  })
+}
+
+test "the log says who made a change" {
+  with_server(() => {
+    since = checkpoint()
+    expect send("admin", "APPROVE a") == "OK"
+    expect since.log_lines() == [`admin ann made the change approve("a")`]
   })
 }
 

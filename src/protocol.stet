@@ -8,7 +8,7 @@ const max_installed = 2 * max_patches
 
 pub const max_line_size = "ASK".size + max_installed * (1 + max_name_size)
 
-pub type Request = query(Query) | command(Command)
+pub type Request = sign_in(token: Text) | query(Query) | command(Command)
 
 // Why a line wasn't understood. The client gets "ERR" and the case's name.
 pub type BadRequest = bad_request | bad_name | too_long
@@ -19,6 +19,7 @@ pub fn parse(line: [u8]) -> Request fails BadRequest {
   words = text.words().list()
   match words[..] {
     ["ASK", ..] => :query(:ask(parse_names(words[1..])))
+    ["AUTH", token] => :sign_in(token)
     ["APPROVE", name] => :command(:approve(parse_name(name)))
     ["REVOKE", name] => :command(:revoke(parse_name(name)))
     ["REINSTATE", name] => :command(:reinstate(parse_name(name)))

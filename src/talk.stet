@@ -1,8 +1,10 @@
 // Handles one connection, from a host or an admin console.
 import error
 import net
+import server/config
 import server/listener
 import server/state_machine
+import ./admin { Admin }
 import ./catalog { Refusal }
 import ./engine { Command, Engine, Query }
 import ./protocol
@@ -14,7 +16,8 @@ pub const options: listener.Options = listener.Options {
   files_per_connection: 0,
 }
 
-pub fn handle_connection(edit connection: listener.Connection) {
+pub fn handle_connection(edit connection: listener.Connection, tokens: config.Tokens) {
+  var signed_in: Admin? = none
   loop {
     connection.mark_idle()  // A shutdown doesn't wait for a connection that is between requests.
     line = connection.read_line(protocol.max_line_size)
@@ -22,8 +25,18 @@ pub fn handle_connection(edit connection: listener.Connection) {
     // A bad line closes the connection, since the client may be speaking some other protocol.
     request = protocol.parse(line) catch e { return connection.send("ERR {e.name}\n") }
     match take request {
+      :sign_in(token) => {
+        signed_in = admin.sign_in(connection.socket, token, tokens) catch e {
+          return connection.send("ERR {e.name}\n")
+        }
+
+        connection.send("OK\n")
+      }
       :query(query) => connection.send(answer(query))
-      :command(command) => connection.send(change(command))
+      :command(command) => {
+        author = signed_in else return connection.send("ERR not_admin\n")
+        connection.send(change(author, command))
+      }
     }
   }
 }
@@ -37,7 +50,7 @@ fn answer(take query: Query) -> Text {
   protocol.format(found)
 }
 
-fn change(command: Command) -> Text {
+fn change(author: Admin, command: Command) -> Text {
   state_machine.execute(Engine, command) catch e {
     match e {
       Refusal(refusal) => return "ERR {refusal.name}\n"
@@ -48,6 +61,7 @@ fn change(command: Command) -> Text {
     }
   }
 
+  Log.line("admin {author.name} made the change {command}")
   "OK\n"
 }
 
