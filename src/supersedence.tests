@@ -1,0 +1,26 @@
+fn build(patch_count: Size, records: [(Size, Size)]) -> Supersedence {
+  var built = Supersedence.new()
+  for _ in 0..patch_count { built.add_patch() }
+  for (newer, older) in records { built.add_record(Record { newer, older }) }
+  built
+}
+
+test "a superseder is found through other patches, in whatever order they were recorded" {
+  records: List<(Size, Size)> =
+    each([(1, 0), (2, 1), (3, 2)], [(3, 2), (2, 1), (1, 0)], [(1, 0), (3, 2), (2, 1)])
+  built = build(5, records)
+  expect built.find_superseders([false, false, false, true, true]) == [3, 3, 3, none, none]
+  expect built.find_superseders([true, true, false, false, true]) == [1, none, none, none, none]
+}
+
+test "a cycle of any length is refused, and a shortcut isn't one" {
+  var built = build(3, [(1, 0), (2, 1)])
+  expect built.add_record(Record { newer: 0, older: each(0, 1, 2) }) fails Cycle {}
+  expect built == build(3, [(1, 0), (2, 1)])
+  built.add_record(Record { newer: 2, older: 0 })
+}
+
+test "forks and merges are in one chain" {
+  chain_of = build(6, [(1, 0), (2, 0), (4, 3), (4, 2)]).chain_of
+  expect chain_of.map(chain => chain == chain_of[0]) == [true, true, true, true, true, false]
+}
