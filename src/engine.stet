@@ -8,7 +8,12 @@ import ./offers { Offer }
 import ./patch { Name }
 
 // These are what the log holds.
-pub type Command = approve(Name) | revoke(Name) | reinstate(Name)
+pub type Command =
+  | approve(Name)
+  | revoke(Name)
+  | reinstate(Name)
+  | supersede(newer: Name, older: Name)
+
 pub Command is Bytes
 
 pub type Query = ask(installed: Set<Name>)
@@ -21,6 +26,7 @@ pub fn execute(edit catalog: Catalog, command: Command) fails Refusal {
     :approve(name) => catalog.approve(name)
     :revoke(name) => catalog.revoke(name)
     :reinstate(name) => catalog.reinstate(name)
+    :supersede(newer, older) => catalog.supersede(newer, older)
   }
 }
 
@@ -32,8 +38,8 @@ pub fn look_up(catalog: Catalog, query: Query) -> QueryResult {
 
 // When memory is short, only these are refused, so a bad patch can still be revoked.
 table may_grow(command: Command) -> Bool {
-  :approve(_)                 => true
-  :revoke(_) or :reinstate(_) => false
+  :approve(_) or :supersede(_, _) => true
+  :revoke(_) or :reinstate(_)     => false
 }
 
 // Loads the catalog from `folder`, and takes calls for as long as `serve` runs.

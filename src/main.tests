@@ -25,8 +25,8 @@ test "a host is offered the approved patches that it lacks" {
   with_server(() => {
     expect send("host", "ASK") == "OK 0"
     for name in ["a", "b", "a"] { expect send("admin", "APPROVE {name}") == "OK" }
-    expect send("host", "ASK") == "OK 2\nINSTALL a\nINSTALL b"
-    expect send("host", "ASK a never-heard-of a\r") == "OK 1\nINSTALL b"
+    expect send("host", "ASK") == "OK 2\nINSTALL a newest\nINSTALL b newest"
+    expect send("host", "ASK a never-heard-of a\r") == "OK 1\nINSTALL b newest"
     expect send("host", "ASK b a") == "OK 0"
   })
 }
@@ -43,18 +43,33 @@ test "a revoked patch isn't offered until it's reinstated" {
     expect send("host", "ASK") == "OK 0"
 
     expect send("admin", "REINSTATE a") == "OK"
-    expect send("host", "ASK") == "OK 1\nINSTALL a"
+    expect send("host", "ASK") == "OK 1\nINSTALL a newest"
+  })
+}
+
+test "a record that would form a cycle is refused" {
+  with_server(() => {
+    for request in ["SUPERSEDE b a", "SUPERSEDE c b", "SUPERSEDE c b", "APPROVE c"] {
+      expect send("admin", request) == "OK"
+    }
+
+    for request in ["SUPERSEDE a c", "SUPERSEDE b c", "SUPERSEDE c c", "SUPERSEDE x x"] {
+      expect send("admin", request) == "ERR cycle"
+    }
+
+    expect send("admin", "REVOKE x") == "ERR unknown_patch"
+    expect send("host", "ASK") == "OK 1\nINSTALL c newest"
   })
 }
 
 test "only a connection that has signed in can make a change" {
-  attempt = each("APPROVE c", "REVOKE a", "REINSTATE b")
+  attempt = each("APPROVE c", "REVOKE a", "REINSTATE b", "SUPERSEDE c a")
   (greeting, word) = each(("", "not_admin"), ("AUTH {token}x\n", "bad_token"))
   with_server(() => {
     for request in ["APPROVE a", "APPROVE b", "REVOKE b"] { expect send("admin", request) == "OK" }
     reply = write_bytes("stranger", "{greeting}{attempt}\n", 1s)
     expect reply.bytes().utf8_lossy() == "ERR {word}\n" and reply.is_closed()
-    expect send("host", "ASK") == "OK 1\nINSTALL a"
+    expect send("host", "ASK") == "OK 1\nINSTALL a newest"
   })
 }
 
@@ -82,15 +97,20 @@ test "a bad line closes the connection, and the lines after it aren't run" {
 
 test "confirmed changes survive a power failure and a shutdown" {
   with_server(() => {
-    expect send("admin", "APPROVE a") == "OK"
+    for request in ["APPROVE a", "SUPERSEDE b a", "APPROVE b", "REVOKE b"] {
+      expect send("admin", request) == "OK"
+    }
 
     power_loss()
     start([])
-    expect send("second", "ASK") == "OK 1\nINSTALL a"
+    expect send("second", "ASK") == "OK 1\nINSTALL a fallback b"
 
     send_sigterm()
     start([])
-    expect send("third", "ASK") == "OK 1\nINSTALL a"
+    expect send("third", "ASK") == "OK 1\nINSTALL a fallback b"
+    sign_in("third")
+    expect send("third", "SUPERSEDE a b") == "ERR cycle"
+    expect send("third", "APPROVE b") == "ERR revoked"
   })
 }
 

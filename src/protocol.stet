@@ -1,6 +1,7 @@
 // Reads requests and writes replies. README.md describes them.
 import ./catalog { max_patches }
 import ./engine { Command, Query, QueryResult }
+import ./offers { Offer }
 import ./patch { max_name_size, Name }
 
 // A host may have every patch in the catalog, and as many again that the server doesn't know.
@@ -23,6 +24,7 @@ pub fn parse(line: [u8]) -> Request fails BadRequest {
     ["APPROVE", name] => :command(:approve(parse_name(name)))
     ["REVOKE", name] => :command(:revoke(parse_name(name)))
     ["REINSTATE", name] => :command(:reinstate(parse_name(name)))
+    ["SUPERSEDE", newer, older] => :command(:supersede(parse_name(newer), parse_name(older)))
     else => fail BadRequest.bad_request
   }
 }
@@ -37,7 +39,14 @@ fn parse_names(words: [Str]) -> Set<Name> {
 
 pub fn format(found: QueryResult) -> Text {
   match found {
-    :offers(offers) => listing(offers.map(offer => "INSTALL {offer.name}"))
+    :offers(offers) => listing(offers.map(format_offer))
+  }
+}
+
+fn format_offer(offer: Offer) -> Text {
+  match offer.reason {
+    :newest => "INSTALL {offer.name} newest"
+    :fallback(revoked) => "INSTALL {offer.name} fallback {revoked}"
   }
 }
 
