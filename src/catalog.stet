@@ -1,6 +1,6 @@
 // All that the server knows and saves, and the rules for changing it.
 import bytes { Bytes }
-import ./patch { Name, Patch }
+import ./patch { Name, Patch, Status }
 import ./supersedence { Record, Supersedence }
 
 pub const max_patches = 50_000
@@ -31,6 +31,15 @@ pub fn Catalog.id_of(self, name: Name) -> Size? { @ids.get(name) }
 // Returns, for each patch, one that supersedes it and isn't revoked, if there is one.
 pub fn Catalog.find_blockers(self) -> List<Size?> {
   @supersedence.find_superseders(@patches.map(patch => patch.status is not :revoked))
+}
+
+// What an administrator needs to know to tell why a patch is or isn't on offer.
+pub data Standing { status: Status, blocker: Name? }
+
+pub fn Catalog.standing_of(self, name: Name) -> Standing? {
+  id = try @id_of(name)
+  blocker = @find_blockers()[id]
+  Standing { status: @patches[id].status, blocker: blocker.map(newer => copy @patches[newer].name) }
 }
 
 pub fn Catalog.approve(edit self, name: Name) fails Refusal {

@@ -3,7 +3,7 @@
 import bytes { Bytes }
 import error
 import server/state_machine
-import ./catalog { Catalog, Refusal }
+import ./catalog { Catalog, Refusal, Standing }
 import ./offers { Offer }
 import ./patch { Name }
 
@@ -16,8 +16,8 @@ pub type Command =
 
 pub Command is Bytes
 
-pub type Query = ask(installed: Set<Name>)
-pub type QueryResult = offers(List<Offer>)
+pub type Query = ask(installed: Set<Name>) | show(Name)
+pub type QueryResult = offers(List<Offer>) | standing(Standing?)
 
 pub shared port Engine = state_machine.Machine<Catalog, Command, Query, (), Refusal, QueryResult>
 
@@ -33,6 +33,7 @@ pub fn execute(edit catalog: Catalog, command: Command) fails Refusal {
 pub fn look_up(catalog: Catalog, query: Query) -> QueryResult {
   match query {
     :ask(installed) => :offers(offers.choose(catalog, installed))
+    :show(name) => :standing(catalog.standing_of(name))
   }
 }
 

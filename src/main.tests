@@ -62,8 +62,23 @@ test "a record that would form a cycle is refused" {
   })
 }
 
-test "only a connection that has signed in can make a change" {
-  attempt = each("APPROVE c", "REVOKE a", "REINSTATE b", "SUPERSEDE c a")
+test "an administrator can see what holds a patch back" {
+  with_server(() => {
+    expect send("admin", "SHOW a") == "ERR unknown_patch"
+    for request in ["APPROVE a", "SUPERSEDE b a", "SUPERSEDE c b", "REVOKE b"] {
+      expect send("admin", request) == "OK"
+    }
+
+    expect send("admin", "SHOW a") == "OK approved superseded c"
+    expect send("admin", "SHOW b") == "OK revoked superseded c"
+    expect send("admin", "SHOW c") == "OK pending"
+    expect send("admin", "REVOKE c") == "OK"
+    expect send("admin", "SHOW a") == "OK approved"
+  })
+}
+
+test "a connection that hasn't signed in can only ask what to install" {
+  attempt = each("APPROVE c", "REVOKE a", "REINSTATE b", "SUPERSEDE c a", "SHOW a")
   (greeting, word) = each(("", "not_admin"), ("AUTH {token}x\n", "bad_token"))
   with_server(() => {
     for request in ["APPROVE a", "APPROVE b", "REVOKE b"] { expect send("admin", request) == "OK" }

@@ -1,5 +1,5 @@
 // Reads requests and writes replies. README.md describes them.
-import ./catalog { max_patches }
+import ./catalog { max_patches, Standing }
 import ./engine { Command, Query, QueryResult }
 import ./offers { Offer }
 import ./patch { max_name_size, Name }
@@ -21,6 +21,7 @@ pub fn parse(line: [u8]) -> Request fails BadRequest {
   match words[..] {
     ["ASK", ..] => :query(:ask(parse_names(words[1..])))
     ["AUTH", token] => :sign_in(token)
+    ["SHOW", name] => :query(:show(parse_name(name)))
     ["APPROVE", name] => :command(:approve(parse_name(name)))
     ["REVOKE", name] => :command(:revoke(parse_name(name)))
     ["REINSTATE", name] => :command(:reinstate(parse_name(name)))
@@ -40,6 +41,8 @@ fn parse_names(words: [Str]) -> Set<Name> {
 pub fn format(found: QueryResult) -> Text {
   match found {
     :offers(offers) => listing(offers.map(format_offer))
+    :standing(none) => "ERR unknown_patch\n"
+    :standing(some(standing)) => format_standing(standing)
   }
 }
 
@@ -48,6 +51,11 @@ fn format_offer(offer: Offer) -> Text {
     :newest => "INSTALL {offer.name} newest"
     :fallback(revoked) => "INSTALL {offer.name} fallback {revoked}"
   }
+}
+
+fn format_standing(standing: Standing) -> Text {
+  blocker = standing.blocker else return "OK {standing.status.name}\n"
+  "OK {standing.status.name} superseded {blocker}\n"
 }
 
 // The count comes first, so that a client can tell when a reply was cut short.

@@ -32,13 +32,21 @@ pub fn handle_connection(edit connection: listener.Connection, tokens: config.To
 
         connection.send("OK\n")
       }
-      :query(query) => connection.send(answer(query))
+      :query(query) => {
+        if needs_admin(query) and signed_in is none { return connection.send("ERR not_admin\n") }
+        connection.send(answer(query))
+      }
       :command(command) => {
         author = signed_in else return connection.send("ERR not_admin\n")
         connection.send(change(author, command))
       }
     }
   }
+}
+
+table needs_admin(query: Query) -> Bool {
+  :ask(_)  => false
+  :show(_) => true
 }
 
 fn answer(take query: Query) -> Text {
