@@ -1,0 +1,41 @@
+import bytes
+import ./model { Label, Model, Step }
+import ./protocol
+
+fn reply_to(edit state: Catalog, request: Str) -> Text {
+  match protocol.parse(request) {
+    :query(query) => protocol.format(look_up(state, query)).trim_suffix("\n")
+    :command(command) => {
+      execute(edit state, command) catch refusal { return "ERR {refusal.name}" }
+      "OK"
+    }
+    :sign_in(_) => panic("the engine doesn't sign anyone in")
+  }
+}
+
+fn expect_agreement(steps: [Step], installed: [Label]) {
+  var state = Catalog.new(), expected = Model {}
+  for step in steps {
+    for probe in [step, :ask([]), :ask(installed)] {
+      expect expected.accepts(probe, reply_to(edit state, probe.request()))
+    }
+  }
+
+  expect bytes.try_decode<Catalog>(bytes.encode(state)) == state
+}
+
+test "every reply agrees with the model" (steps: List<Step>, installed: List<Label>) {
+  expect_agreement(steps, installed)
+}
+
+// Random steps seldom build a deep chain and then revoke most of it, so this does.
+test "tangled chains fall back as the model does" (
+  records: [(Label, Label); 8],
+  revocations: [Label; 8],
+  installed: Label,
+) {
+  steps = records.map(((newer, older)) => Step.supersede(newer, older))
+    + Label.all.map(label => Step.approve(label))
+    + revocations.map(label => Step.revoke(label))
+  expect_agreement(steps, [installed])
+}
