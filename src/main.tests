@@ -1,5 +1,11 @@
 // These tests run the real main on a simulated network, disk and clock.
-import server/scenarios { checkpoint, power_loss, send_sigterm, start, write_bytes }
+import concurrency_check { Call, Timing }
+import tasks
+import server/scenarios {
+  checkpoint, close, power_loss, send_sigterm, set_disk_fault, start, write_bytes,
+  write_bytes_until,
+}
+import ./model { Model, Step }
 
 with scenarios
 
@@ -129,12 +135,110 @@ test "confirmed changes survive a power failure and a shutdown" {
   })
 }
 
-test "a shutdown doesn't wait for an idle client" {
+test "a shutdown closes an idle connection at once, and sends it nothing" {
   with_server(() => {
     expect send("host", "ASK") == "OK 0"
     since = checkpoint()
     send_sigterm()
     expect since.exit_codes() == [0]
     expect checkpoint().at - since.at < 1000
+
+    last_words = write_bytes("host", "", 1s)
+    expect last_words.bytes().is_empty() and last_words.is_closed()
+  })
+}
+
+test "a request that's cut off isn't run" {
+  with_server(() => {
+    expect write_bytes("admin", "APPROVE a", 1s).bytes().is_empty()
+    close("admin")
+    expect send("host", "ASK") == "OK 0"
+  })
+}
+
+test "on a full disk, a change is refused and hosts still get answers" {
+  with_server(() => {
+    expect send("admin", "APPROVE a") == "OK"
+    set_disk_fault(:full)
+    expect send("admin", "REVOKE a") == "ERR try_later"
+    expect send("host", "ASK") == "OK 1\nINSTALL a newest"
+
+    set_disk_fault(:ok)
+    expect send("admin", "REVOKE a") == "OK"
+    expect send("host", "ASK") == "OK 0"
+  })
+}
+
+// ## Hosts and consoles at once
+
+// Returns the step's reply, or none if the client can't tell what happened. A fault may have closed
+// the connection, so a change signs in again in the same write.
+fn take_step(connection: Str, step: Step) -> Text? {
+  (greeting, welcome) = if step is :ask(_) { ("", "") } else { ("AUTH {token}\n", "OK\n") }
+  received = write_bytes_until(
+    connection,
+    "{greeting}{step.request()}\n",
+    10s,
+    so_far => so_far.bytes().size > welcome.size,
+  )
+  reply = received.bytes().utf8_lossy().trim_prefix(welcome).trim_suffix("\n")
+  if reply is "" | "ERR maybe_saved" { none } else { reply }
+}
+
+// Takes the steps in turn, and records when each ran and what it got.
+fn take_steps(connection: Str, steps: [Step]) -> List<Call<Step, Text>> {
+  pace = Timing { gaps: [0s, 1ms, 150ms] }
+  steps.map(step => concurrency_check.call_or_unknown(step, pace, _ => take_step(connection, step)))
+}
+
+fn were_all_served(calls: [Call<Step, Text>]) -> Bool {
+  calls.all(call => call.result is some(reply) and reply != "ERR try_later")
+}
+
+// Two consoles change the chains while two hosts ask. Whichever of `c` and `d` is recorded as
+// the other's replacement first makes the second record a cycle.
+fn race() -> List<List<Call<Step, Text>>> {
+  scripts: List<List<Step>> = [
+    [:revoke(:b), :supersede(:c, :d), :approve(:c)],
+    [:approve(:b), :supersede(:d, :c), :revoke(:c)],
+    [:ask([]), :ask([]), :ask([])],
+    [:ask([:b]), :ask([:a]), :ask([:d])],
+  ]
+  tasks.map_index(scripts.size, at => take_steps("client-{at}", scripts[at]))
+}
+
+const opening: List<Step> = [:approve(:a), :supersede(:b, :a), :approve(:d)]
+
+// A request that got "try_later" must have had no effect.
+fn fits(edit state: Model, call: Call<Step, Text>) -> Bool {
+  call.result == "ERR try_later" or state.accepts(call.request, call.result else "")
+}
+
+fn expect_serial_order(take calls: List<List<Call<Step, Text>>>) {
+  expect concurrency_check.find_violation(Model {}, concurrency_check.merge(calls), fits) is none
+}
+
+test "answers during approvals and revocations match some serial order" {
+  with_server(() => {
+    opened = take_steps("admin", opening)
+    set_disk_fault(:slow(200ms))  // so that requests arrive while a change is being saved
+    raced = simulate(only: [], race)
+    expect raced.all(were_all_served)
+    expect_serial_order([opened] + raced)
+  })
+}
+
+// This runs many times, each with a different crash, power loss, full disk or failed sync.
+test "whatever fails, no change that was confirmed or shown to a host is lost" {
+  set_time_limit(120s)
+  with_server(() => {
+    opened = take_steps("admin", opening)
+    raced = simulate(race)
+
+    power_loss()
+    start([])
+    closed = take_steps("afterward", [:ask([]), :reinstate(:b), :ask([])])
+    expect were_all_served(closed)
+    expect_serial_order([opened] + raced + [closed])
   })
 }

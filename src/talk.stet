@@ -76,8 +76,9 @@ fn change(author: Admin, command: Command) -> Text {
 // The listener calls this whenever a connection ends, unless handle_connection returned normally.
 pub fn send_goodbye(socket: net.Conn, reason: listener.EndReason) {
   match reason {
-    :full | :draining => _ = Net.write(socket, "ERR try_later\n")
+    :full => _ = Net.write(socket, "ERR try_later\n")
     :too_long => _ = Net.write(socket, "ERR too_long\n")
-    :idle | :stopped(_) | :closed | :aborted => {}
+    // A client between requests would take a line for part of its last reply.
+    :idle | :draining | :stopped(_) | :closed | :aborted => {}
   }
 }
