@@ -51,14 +51,29 @@ fn Supersedence.at_or_below(self, top: Size) -> List<Bool> {
 pub fn Supersedence.add_record(edit self, record: Record) fails Cycle {
   require record.newer < @patch_count() and record.older < @patch_count()
 
-  is_below = @at_or_below(record.older)
-  if is_below[record.newer] { fail Cycle {} }
+  if @find_place(record) is some(at) {
+    @records.insert(at, record)
+  } else {
+    is_below = @at_or_below(record.older)
+    if is_below[record.newer] { fail Cycle {} }
 
-  // The records that lead down from the older patch have to follow the new one.
-  before = @records.filter(other => not is_below[other.newer])
-  after = @records.filter(other => is_below[other.newer])
-  @records = before + [record] + after
+    // The records that lead down from the older patch have to follow the new one.
+    before = @records.filter(other => not is_below[other.newer])
+    after = @records.filter(other => is_below[other.newer])
+    @records = before + [record] + after
+  }
 
   (kept, merged) = (@chain_of[record.older], @chain_of[record.newer])
-  @chain_of = @chain_of.map(chain => if chain == merged { kept } else { chain })
+  if kept != merged {
+    @chain_of = @chain_of.map(chain => if chain == merged { kept } else { chain })
+  }
+}
+
+// Returns where the record fits without reordering the others. There's nearly always such a place,
+// and never one for a record that would form a cycle.
+fn Supersedence.find_place(self, record: Record) -> Size? {
+  at = @records.find_where(other => other.newer == record.older) else @records.size
+  is_blocked =
+    record.newer == record.older or @records[at..].any(other => other.older == record.newer)
+  if is_blocked { none } else { at }
 }
