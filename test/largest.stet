@@ -1,0 +1,103 @@
+// Fills the built server to its limits, with the longest names, and checks its answers before and
+// after it's killed. Half of the patches form one deep chain, and the rest stand alone.
+import exec
+import net
+import settings
+import tasks
+import server/listener
+
+const patch_count = 50_000
+const record_count = 100_000
+const chain_size = 25_010
+const console_count = 100
+const host_count = 100
+const token: Literal = "a-token-for-the-script"
+
+fn name(number: Int) -> Text { "p{number.zero_pad(127)}" }
+
+fn start_server(port: net.Port) -> exec.Child {
+  program = Env.get("PROGRAM") else panic("PROGRAM isn't set")
+  command = exec.any_program(program, ["--listen", "127.0.0.1:{port}"])
+  tokens = exec.EnvVar { name: "ADMIN_TOKENS", value: "ann:{token}" }
+  :started(server) = exec.start(command, exec.Start { output: :pipe, settings: [tokens] })
+    else panic("the server didn't start")
+  if Exec.stream(server, :output)?.next() is none { panic("the server didn't start") }
+  server
+}
+
+// Sends the requests on one new connection, and checks the first lines that come back.
+fn expect_reply(port: net.Port, requests: [Text], expected: [Text]) {
+  socket = net.connect("127.0.0.1", port)
+  var connection = listener.wrap_outgoing(socket.id(), 2m)
+  connection.send("{requests.join("\n")}\n")
+  for line in expected {
+    received = connection.read_line(1_000).utf8_lossy()
+    if received != line { panic("expected {line}, but got {received}") }
+  }
+}
+
+fn expect_admin_reply(port: net.Port, request: Text, expected: Text) {
+  expect_reply(port, ["AUTH {token}", request], ["OK", expected])
+}
+
+// Shares the changes among many consoles, so that they share the waits for the disk.
+fn make_changes(port: net.Port, changes: [Text]) {
+  _ = tasks.map_index(console_count, console => {
+    var requests: List<Text> = ["AUTH {token}"]
+    for at in console..changes.size by console_count { requests.push(changes[at]) }
+    expect_reply(port, requests, List.filled(requests.size, Text("OK")))
+  })
+}
+
+fn fill(port: net.Port) {
+  make_changes(port, List.filled_by(patch_count, number => "APPROVE {name(number)}"))
+
+  // The oldest patch has just one replacement, so there's only one that its fallback can name.
+  var records: List<Text> = ["SUPERSEDE {name(1)} {name(0)}"]
+  for distance in 1..=4 {
+    for newer in distance + 1..chain_size {
+      records.push("SUPERSEDE {name(newer)} {name(newer - distance)}")
+    }
+  }
+
+  make_changes(port, records[..record_count])
+}
+
+fn check_limits(port: net.Port) {
+  expect_admin_reply(port, "APPROVE one-more", "ERR too_many_patches")
+  expect_admin_reply(port, "SUPERSEDE {name(9)} {name(0)}", "ERR too_many_records")
+  expect_admin_reply(port, "SUPERSEDE {name(1)} {name(0)}", "OK")
+  expect_reply(port, ["ASK{" a".repeat(2 * patch_count + 1)}"], ["ERR too_long"])
+  expect_reply(port, ["{ask_with(0, 2 * patch_count)}x"], ["ERR too_long"])
+}
+
+fn ask_with(from: Int, to: Int) -> Text {
+  "ASK {List.filled_by(to - from, at => name(from + at)).join(" ")}"
+}
+
+// `offer` is what the deep chain should offer.
+fn check_answers(port: net.Port, offer: Text) {
+  expect_reply(port, [ask_with(0, 2 * patch_count)], ["OK 0"])
+  expect_reply(port, [ask_with(chain_size, patch_count)], ["OK 1", offer])
+  _ = tasks.map_index(host_count, _ => {
+    expect_reply(port, ["ASK"], ["OK {1 + patch_count - chain_size}"])
+  })
+}
+
+fn main() {
+  port = settings.port("PORT") else panic("PORT isn't set")
+  server = start_server(port)
+  fill(port)
+  check_limits(port)
+  check_answers(port, "INSTALL {name(chain_size - 1)} newest")
+
+  // Only the chain's two ends are left, and the newest still holds back the oldest.
+  make_changes(port, List.filled_by(chain_size - 2, at => "REVOKE {name(at + 1)}"))
+  expect_admin_reply(port, "SHOW {name(0)}", "OK approved superseded {name(chain_size - 1)}")
+  expect_admin_reply(port, "REVOKE {name(chain_size - 1)}", "OK")
+
+  _ = exec.stop(server, :kill, 10s)
+  restarted = start_server(port)
+  check_answers(port, "INSTALL {name(0)} fallback {name(1)}")
+  if exec.stop(restarted, :term, 30s) is not :exited(0) { panic("the server didn't stop cleanly") }
+}
