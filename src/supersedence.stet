@@ -1,18 +1,88 @@
 // Which patches replace which, and the chains that this ties them into. A patch is an id here, and
 // ids count up from 0.
-import bytes { Bytes }
+part proofs/supersedence
 
 pub data Record { newer: Size, older: Size }
 
+// Whether `newer` supersedes `older`, directly or through other patches.
+pub spec fn supersedes(records: [Record], newer: Int, older: Int) -> Bool {
+  any steps: Steps { has_path(records, newer, older, steps.count) }
+}
+
+pub spec data Steps { count: Int }
+
+// Whether at most `steps` records lead from `newer` down to `older`.
+pub spec fn has_path(records: [Record], newer: Int, older: Int, steps: Int) -> Bool {
+  decreases steps
+
+  steps > 0 and any record in records {
+    record.older == older
+      and (record.newer == newer or has_path(records, newer, record.newer, steps - 1))
+  }
+}
+
+// All the records that replace a patch come before those in which it replaces another. So one pass
+// can follow every path from newer patches to older ones.
+spec fn is_newest_first(records: [Record]) -> Bool {
+  every late in 0..records.size {
+    every early in 0..=late { records[early].newer != records[late].older }
+  }
+}
+
+// The same test in one pass.
+fn check_newest_first(records: [Record]) -> Bool {
+  claim result == is_newest_first(records)
+
+  var replacements = Set<Size>()
+  for at, record in records {
+    invariant every id: Size {
+      replacements.has(id) == any early in 0..at { records[early].newer == id }
+    }
+
+    invariant every late in 0..at {
+      every early in 0..=late { records[early].newer != records[late].older }
+    }
+
+    replacements.add(record.newer)
+    if replacements.has(record.older) { return false }
+  }
+
+  true
+}
+
 pub type Supersedence {
-  // All the records that replace a patch come before those in which it replaces another. So one
-  // pass can follow every path from newer patches to older ones.
   pub readonly records: List<Record> = [],
   // Each patch's chain, which is named by the id of one of its patches.
   pub readonly chain_of: List<Size> = [],
 }
+  claim every record in @records {
+    record.newer < @chain_of.size and record.older < @chain_of.size
+  }
+  claim every chain in @chain_of { chain < @chain_of.size }
+  claim is_newest_first(@records)
+  // A patch is in the same chain as each one that it replaces.
+  claim every record in @records { @chain_of[record.newer] == @chain_of[record.older] }
 
-pub Supersedence is Bytes
+// **No cycles.** No patch supersedes itself.
+pub proof fn has_no_cycle(graph: Supersedence, id: Int) {
+  claim not supersedes(graph.records, id, id)
+
+  if supersedes(graph.records, id, id) { superseding_runs_forward(graph.records, id, id) }
+}
+
+// Testing `is_newest_first` as it's written would make a restart take quadratic time.
+pub Supersedence is StandIn {
+  fn stand_in(self) -> (List<Record>, List<Size>) { (@records, @chain_of) }
+
+  fn from_stand_in(take saved: (List<Record>, List<Size>)) -> Supersedence? {
+    (records, chain_of) = take saved
+    is_sound = check_newest_first(records)
+      and chain_of.all(chain => chain < chain_of.size)
+      and records.all(record => record.newer < chain_of.size and record.older < chain_of.size)
+      and records.all(record => chain_of[record.newer] == chain_of[record.older])
+    if is_sound { Supersedence { records, chain_of } } else { none }
+  }
+}
 
 pub data Cycle {}
 
@@ -21,20 +91,54 @@ pub fn Supersedence.new() -> Supersedence { Supersedence {} }
 pub fn Supersedence.patch_count(self) -> Size { @chain_of.size }
 
 // Adds a patch with the next id, in a chain of its own.
-pub fn Supersedence.add_patch(edit self) { @chain_of.push(@chain_of.size) }
+pub fn Supersedence.add_patch(edit self) {
+  claim @records == old @records and @chain_of == old @chain_of + [old @chain_of.size]
+  claim not (old @chain_of).has(old @chain_of.size)
+
+  @chain_of.push(@chain_of.size)
+}
 
 // Returns, for each patch, one that `counts` and supersedes it, directly or through others. It has
 // none for a patch if there's no such one.
 pub fn Supersedence.find_superseders(self, counts: [Bool]) -> List<Size?> {
   require counts.size == @patch_count()
+  claim result.size == counts.size
+  claim every older, superseder in result {
+    if superseder is some(newer) {
+      newer < counts.size and counts[newer] and supersedes(@records, newer, older)
+    }
+  }
+
+  claim every older in 0..counts.size {
+    every newer in 0..counts.size {
+      if counts[newer] and supersedes(@records, newer, older) { result[older] is not none }
+    }
+  }
 
   var found = List<Size?>.filled(counts.size, none)
-  for record in @records {
+  for at, record in @records {
+    invariant is_passed_down(@records[..at], counts, found)
+    invariant every older, superseder in found {
+      if superseder is some(newer) {
+        newer < counts.size and counts[newer] and supersedes(@records, newer, older)
+      }
+    }
+
     if counts[record.newer] {
+      proof record_supersedes(@records, record)
       found[record.older] = record.newer
     } else if found[record.newer] is some(superseder) {
+      proof record_extends_path(@records, superseder, record)
       found[record.older] = superseder
     }
+  }
+
+  prove every older in 0..counts.size {
+    every newer in 0..counts.size {
+      if counts[newer] and supersedes(@records, newer, older) { found[older] is not none }
+    }
+  } by {
+    superseder_is_found(@records, counts, found, newer, older)
   }
 
   found
@@ -43,6 +147,8 @@ pub fn Supersedence.find_superseders(self, counts: [Bool]) -> List<Size?> {
 // Returns, for each patch, whether it's `top` or one that `top` supersedes.
 fn Supersedence.at_or_below(self, top: Size) -> List<Bool> {
   require top < @patch_count()
+  claim result.size == @patch_count()
+  claim every id, is_below in result { is_below == (id == top or supersedes(@records, top, id)) }
 
   found = @find_superseders(List.filled_by(@patch_count(), id => id == top))
   List.filled_by(@patch_count(), id => id == top or found[id] is not none)
@@ -50,18 +156,58 @@ fn Supersedence.at_or_below(self, top: Size) -> List<Bool> {
 
 pub fn Supersedence.add_record(edit self, record: Record) fails Cycle {
   require record.newer < @patch_count() and record.older < @patch_count()
+  claim fails
+    == (record.newer == record.older or supersedes(old @records, record.older, record.newer))
+  claim if fails { identical(self, old self) }
+  claim if succeeds { is_permutation(@records, old @records + [record]) }
+
+  // The two patches' chains become one, and no others are joined.
+  claim @chain_of.size == old @chain_of.size
+  claim if succeeds {
+    every id, chain in old @chain_of {
+      @chain_of[id]
+        == if chain == (old @chain_of)[record.newer] {
+          (old @chain_of)[record.older]
+        } else {
+          chain
+        }
+    }
+  }
 
   if @find_place(record) is some(at) {
+    prove not supersedes(@records, record.older, record.newer) by {
+      if supersedes(@records, record.older, record.newer) {
+        superseding_runs_forward(@records, record.older, record.newer)
+      }
+    }
+
     @records.insert(at, record)
+    prove is_newest_first(@records)
   } else {
     is_below = @at_or_below(record.older)
     if is_below[record.newer] { fail Cycle {} }
 
+    prove every other in @records {
+      if is_below[other.newer] { is_below[other.older] }
+    } by {
+      if other.newer == record.older {
+        record_supersedes(@records, other)
+      } else {
+        record_extends_path(@records, record.older, other)
+      }
+    }
+
     // The records that lead down from the older patch have to follow the new one.
     before = @records.filter(other => not is_below[other.newer])
     after = @records.filter(other => is_below[other.newer])
+    prove is_newest_first(before) and is_newest_first(after)
+    prove every other in before { not is_below[other.newer] }
+    prove every other in after { is_below[other.older] }
     @records = before + [record] + after
+    prove is_newest_first(@records)
   }
+
+  prove is_newest_first(@records)
 
   (kept, merged) = (@chain_of[record.older], @chain_of[record.newer])
   if kept != merged {
@@ -72,6 +218,12 @@ pub fn Supersedence.add_record(edit self, record: Record) fails Cycle {
 // Returns where the record fits without reordering the others. There's nearly always such a place,
 // and never one for a record that would form a cycle.
 fn Supersedence.find_place(self, record: Record) -> Size? {
+  claim if result is some(at) {
+    at <= @records.size and record.newer != record.older and every i, other in @records {
+      if i < at { other.newer != record.older } else { other.older != record.newer }
+    }
+  }
+
   at = @records.find_where(other => other.newer == record.older) else @records.size
   is_blocked =
     record.newer == record.older or @records[at..].any(other => other.older == record.newer)
