@@ -21,12 +21,31 @@ pub type Catalog {
   ids: Map<Name, Size> = Map(),
   pub readonly supersedence: Supersedence = Supersedence.new(),
 }
+  claim @supersedence.chain_of.size == @patches.size
+  claim every name, id in @ids { id < @patches.size and @patches[id].name == name }
+  claim every id, patch in @patches { @ids.get(patch.name) == id }
 
 pub Catalog is Bytes
 
 pub fn Catalog.new() -> Catalog { Catalog {} }
 
 pub fn Catalog.id_of(self, name: Name) -> Size? { @ids.get(name) }
+
+pub spec fn Catalog.status_of(self, name: Name) -> Status? { @patches[try @id_of(name)].status }
+
+// Whether `newer` supersedes `older`, directly or through other patches.
+pub spec fn Catalog.supersedes(self, newer: Name, older: Name) -> Bool {
+  @id_of(newer) is some(newer_id)
+    and @id_of(older) is some(older_id)
+    and supersedence.supersedes(@supersedence.records, newer_id, older_id)
+}
+
+// Whether `name` now has `status`, and the records and other statuses are as they were `before`.
+spec fn Catalog.has_only_set(self, before: Catalog, name: Name, status: Status) -> Bool {
+  @supersedence.records == before.supersedence.records and every other: Name {
+    @status_of(other) == if other == name { status } else { before.status_of(other) }
+  }
+}
 
 // Returns, for each patch, one that supersedes it and isn't revoked, if there is one.
 pub fn Catalog.find_blockers(self) -> List<Size?> {
@@ -43,6 +62,10 @@ pub fn Catalog.standing_of(self, name: Name) -> Standing? {
 }
 
 pub fn Catalog.approve(edit self, name: Name) fails Refusal {
+  spec status = (old self).status_of(name)
+  claim fails == (status == :revoked or (status is none and old @patches.size >= max_patches))
+  claim if fails { identical(self, old self) } else { @has_only_set(old self, name, :approved) }
+
   if not @ids.has(name) and @patches.size >= max_patches { fail Refusal.too_many_patches }
   id = @find_or_add(name)
   if @patches[id].status is :revoked { fail Refusal.revoked }
@@ -51,12 +74,19 @@ pub fn Catalog.approve(edit self, name: Name) fails Refusal {
 
 // An unknown name is refused, or a typing mistake would get OK while the bad patch stayed on offer.
 pub fn Catalog.revoke(edit self, name: Name) fails Refusal {
+  // A known patch can always be revoked, however full the catalog is.
+  claim fails == ((old self).status_of(name) is none)
+  claim if fails { identical(self, old self) } else { @has_only_set(old self, name, :revoked) }
+
   id = @id_of(name) else fail Refusal.unknown_patch
   @patches[id].status = :revoked
 }
 
 // Approves a patch that was revoked.
 pub fn Catalog.reinstate(edit self, name: Name) fails Refusal {
+  claim succeeds == ((old self).status_of(name) == :revoked)
+  claim if fails { identical(self, old self) } else { @has_only_set(old self, name, :approved) }
+
   id = @id_of(name) else fail Refusal.unknown_patch
   if @patches[id].status is not :revoked { fail Refusal.not_revoked }
   @patches[id].status = :approved
@@ -64,8 +94,32 @@ pub fn Catalog.reinstate(edit self, name: Name) fails Refusal {
 
 // Records that `newer` replaces `older`. A patch that's new to the catalog is added as pending.
 pub fn Catalog.supersede(edit self, newer: Name, older: Name) fails Refusal {
+  spec is_cycle = newer == older or (old self).supersedes(older, newer)
+  spec has_room =
+    old @patches.size + 2 <= max_patches and old @supersedence.records.size < max_records
+  claim if is_cycle { fails } else if has_room { succeeds }
+  claim if fails { identical(self, old self) } else { @has_record(newer, older) }
+
+  // No decision or earlier record is lost, and a record approves nothing.
+  claim @patches[..old @patches.size] == old @patches
+  claim every patch in @patches[old @patches.size..] { patch.status is :pending }
+  claim every record in old @supersedence.records { @supersedence.records.has(record) }
+
+  // No other record appears.
+  claim every record in @supersedence.records {
+    (old @supersedence.records).has(record)
+      or (@id_of(newer) == record.newer and @id_of(older) == record.older)
+  }
+
   if newer == older { fail Refusal.cycle }
-  if @has_record(newer, older) { return }
+  if @has_record(newer, older) {
+    proof if @id_of(newer) is some(newer_id) and @id_of(older) is some(older_id) {
+      supersedence.record_is_one_way(@supersedence, Record { newer: newer_id, older: older_id })
+    }
+
+    return
+  }
+
   if @supersedence.records.size >= max_records { fail Refusal.too_many_records }
   new_count = [newer, older].count(name => not @ids.has(name))
   if @patches.size + new_count > max_patches { fail Refusal.too_many_patches }
@@ -73,6 +127,7 @@ pub fn Catalog.supersede(edit self, newer: Name, older: Name) fails Refusal {
   // A patch that's added here can't be part of a cycle, so a refusal leaves nothing behind.
   older_id = @find_or_add(older)
   newer_id = @find_or_add(newer)
+  proof supersedence.superseding_is_in_range((old self).supersedence, older_id, newer_id)
   @supersedence.add_record(Record { newer: newer_id, older: older_id }) catch _ {
     fail Refusal.cycle
   }

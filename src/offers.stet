@@ -1,6 +1,7 @@
 // Decides what a host should install.
 import ./catalog { Catalog }
 import ./patch { Name }
+import ./supersedence
 
 pub type Reason =
   | newest                   // Nothing supersedes the patch.
@@ -8,8 +9,56 @@ pub type Reason =
 
 pub data Offer { name: Name, reason: Reason }
 
+// Whether a patch may be offered: it's approved, the host lacks it, and every patch that supersedes
+// it has been revoked.
+spec fn is_due(catalog: Catalog, installed: Set<Name>, name: Name) -> Bool {
+  catalog.status_of(name) == :approved
+    and not installed.has(name)
+    and every other in catalog.patches {
+      if catalog.supersedes(other.name, name) { other.status is :revoked }
+    }
+}
+
+spec fn has_true_reason(catalog: Catalog, offer: Offer) -> Bool {
+  match offer.reason {
+    :newest => every other in catalog.patches { not catalog.supersedes(other.name, offer.name) }
+    :fallback(newer) =>
+      catalog.supersedes(newer, offer.name) and catalog.status_of(newer) == :revoked
+  }
+}
+
+spec fn chain_named(catalog: Catalog, name: Name) -> Size? {
+  catalog.supersedence.chain_of[try catalog.id_of(name)]
+}
+
 // Returns what to offer a host that has the `installed` patches.
 pub fn choose(catalog: Catalog, installed: Set<Name>) -> List<Offer> {
+  claim every offer in result { is_due(catalog, installed, offer.name) }
+  claim every offer in result { has_true_reason(catalog, offer) }
+
+  // No chain is in the answer twice.
+  claim every late in 0..result.size {
+    every early in 0..late {
+      chain_named(catalog, result[early].name) != chain_named(catalog, result[late].name)
+    }
+  }
+
+  // No chain that has a patch for this host is left out.
+  claim every patch in catalog.patches {
+    if is_due(catalog, installed, patch.name) {
+      any offer in result {
+        chain_named(catalog, offer.name) == chain_named(catalog, patch.name)
+      }
+    }
+  }
+
+  // A host is never taken back from a good patch to one that it replaced.
+  claim every offer in result {
+    every name in installed {
+      if catalog.supersedes(name, offer.name) { catalog.status_of(name) == :revoked }
+    }
+  }
+
   patches = catalog.patches
   is_revoked = patches.map(patch => patch.status is :revoked)
   revoked_superseders = catalog.supersedence.find_superseders(is_revoked)
@@ -26,10 +75,44 @@ pub fn choose(catalog: Catalog, installed: Set<Name>) -> List<Offer> {
 // A chain that forks or merges may have several patches to offer. The one that the server heard of
 // last goes first, and the others wait until the host has it.
 fn choose_ids(catalog: Catalog, installed: Set<Name>) -> List<Size> {
+  spec chains = catalog.supersedence.chain_of
+  claim every id in result {
+    id < catalog.patches.size and is_due(catalog, installed, catalog.patches[id].name)
+  }
+
+  claim every late in 0..result.size {
+    every early in 0..late { chains[result[early]] != chains[result[late]] }
+  }
+
+  claim every id, patch in catalog.patches {
+    if is_due(catalog, installed, patch.name) {
+      any other in result { chains[other] == chains[id] }
+    }
+  }
+
   chain_of = catalog.supersedence.chain_of
   blockers = catalog.find_blockers()
+  prove every id, patch in catalog.patches {
+    is_due(catalog, installed, patch.name)
+      == (patch.status is :approved and blockers[id] is none and not installed.has(patch.name))
+  }
+
   var choice_for_chain = List<Size?>.filled(catalog.patches.size, none)
   for id, patch in catalog.patches {
+    invariant every chain, choice in choice_for_chain {
+      if choice is some(picked) {
+        picked < id
+          and chain_of[picked] == chain
+          and is_due(catalog, installed, catalog.patches[picked].name)
+      }
+    }
+
+    invariant every done in 0..id {
+      if is_due(catalog, installed, catalog.patches[done].name) {
+        choice_for_chain[chain_of[done]] is not none
+      }
+    }
+
     if patch.status is :approved and blockers[id] is none and not installed.has(patch.name) {
       choice_for_chain[chain_of[id]] = id
     }
@@ -37,6 +120,18 @@ fn choose_ids(catalog: Catalog, installed: Set<Name>) -> List<Size> {
 
   var chosen = List<Size>()
   for id, chain in chain_of {
+    invariant every picked in chosen {
+      picked < id and choice_for_chain[chain_of[picked]] == picked
+    }
+
+    invariant every late in 0..chosen.size {
+      every early in 0..late { chosen[early] < chosen[late] }
+    }
+
+    invariant every done in 0..id {
+      if choice_for_chain[chain_of[done]] == done { chosen.has(done) }
+    }
+
     if choice_for_chain[chain] == id { chosen.push(id) }
   }
 

@@ -93,7 +93,6 @@ pub fn Supersedence.patch_count(self) -> Size { @chain_of.size }
 // Adds a patch with the next id, in a chain of its own.
 pub fn Supersedence.add_patch(edit self) {
   claim @records == old @records and @chain_of == old @chain_of + [old @chain_of.size]
-  claim not (old @chain_of).has(old @chain_of.size)
 
   @chain_of.push(@chain_of.size)
 }

@@ -112,3 +112,22 @@ proof fn superseder_is_found(
     path_is_found(records, counts, found, newer, older, steps.count)
   }
 }
+
+pub proof fn superseding_is_in_range(graph: Supersedence, newer: Int, older: Int) {
+  claim if supersedes(graph.records, newer, older) {
+    0 <= newer < graph.chain_of.size and 0 <= older < graph.chain_of.size
+  }
+
+  if supersedes(graph.records, newer, older) {
+    superseding_runs_forward(graph.records, newer, older)
+  }
+}
+
+pub proof fn record_is_one_way(graph: Supersedence, record: Record) {
+  require graph.records.has(record)
+  claim not supersedes(graph.records, record.older, record.newer)
+
+  if supersedes(graph.records, record.older, record.newer) {
+    superseding_runs_forward(graph.records, record.older, record.newer)
+  }
+}
