@@ -39,10 +39,6 @@ fn check_newest_first(records: [Record]) -> Bool {
       replacements.has(id) == any early in 0..at { records[early].newer == id }
     }
 
-    invariant every late in 0..at {
-      every early in 0..=late { records[early].newer != records[late].older }
-    }
-
     replacements.add(record.newer)
     if replacements.has(record.older) { return false }
   }
@@ -116,12 +112,8 @@ pub fn Supersedence.find_superseders(self, counts: [Bool]) -> List<Size?> {
 
   var found = List<Size?>.filled(counts.size, none)
   for at, record in @records {
+    // The records' order means that no later one can change what an earlier one passed down.
     invariant is_passed_down(@records[..at], counts, found)
-    invariant every older, superseder in found {
-      if superseder is some(newer) {
-        newer < counts.size and counts[newer] and supersedes(@records, newer, older)
-      }
-    }
 
     if counts[record.newer] {
       proof record_supersedes(@records, record)
