@@ -24,3 +24,12 @@ test "forks and merges are in one chain" {
   chain_of = build(6, [(1, 0), (2, 0), (4, 3), (4, 2)]).chain_of
   expect chain_of.map(chain => chain == chain_of[0]) == [true, true, true, true, true, false]
 }
+
+test "saved records that break a rule aren't loaded" {
+  (down, up) = (Record { newer: 1, older: 0 }, Record { newer: 0, older: 1 })
+  expect Supersedence.from_stand_in(([down], [0, 0])) == build(2, [(1, 0)])
+  expect Supersedence.from_stand_in(([down, up], [0, 0])) is none
+  expect Supersedence.from_stand_in(([down], [0, 1])) is none
+  expect Supersedence.from_stand_in(([down], [0])) is none
+  expect Supersedence.from_stand_in(([], [1])) is none
+}
