@@ -14,3 +14,13 @@
 5. No patch ever supersedes itself. A record that would form a cycle is refused, and changes nothing.
 6. Once an administrator is told OK, every later answer reflects the change, even after a crash, and no answer reflects half of one.
 7. Only an administrator can change what hosts are offered.
+
+## Other rules
+- When a chain has several patches for a host, the one that the server heard of last goes first. An answer lists its patches in the order in which the server heard of them.
+- The server hears of a patch from `APPROVE` or `SUPERSEDE`, which takes the older name first. A name in an `ASK` that it hasn't heard of is ignored.
+- A host that has a revoked patch is offered the fallback, and isn't told to remove anything.
+- Repeating an approval, a revocation or a record gets `OK`, and changes nothing.
+- Patches and records are never removed. If a record names the wrong older patch, that one stays held back until the newer one is revoked.
+- Once there's no room for records, a new one gets `too_many_records` even if it would also form a cycle, unless it names one patch twice.
+- A connection is closed after five idle minutes, or if a request takes over a minute to arrive. A last line with no newline isn't run.
+- The server doesn't start without `ADMIN_TOKENS`.
