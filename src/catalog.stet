@@ -98,7 +98,7 @@ pub fn Catalog.supersede(edit self, newer: Name, older: Name) fails Refusal {
   spec has_room =
     old @patches.size + 2 <= max_patches and old @supersedence.records.size < max_records
   claim if is_cycle { fails } else if has_room { succeeds }
-  claim if fails { identical(self, old self) } else { @has_record(newer, older) }
+  claim if fails { identical(self, old self) } else { @supersedes(newer, older) }
 
   // No decision or earlier record is lost, and a record approves nothing.
   claim @patches[..old @patches.size] == old @patches
@@ -114,7 +114,9 @@ pub fn Catalog.supersede(edit self, newer: Name, older: Name) fails Refusal {
   if newer == older { fail Refusal.cycle }
   if @has_record(newer, older) {
     proof if @id_of(newer) is some(newer_id) and @id_of(older) is some(older_id) {
-      supersedence.record_is_one_way(@supersedence, Record { newer: newer_id, older: older_id })
+      known = Record { newer: newer_id, older: older_id }
+      supersedence.record_is_one_way(@supersedence, known)
+      supersedence.record_supersedes(@supersedence.records, known)
     }
 
     return
@@ -127,10 +129,10 @@ pub fn Catalog.supersede(edit self, newer: Name, older: Name) fails Refusal {
   // A patch that's added here can't be part of a cycle, so a refusal leaves nothing behind.
   older_id = @find_or_add(older)
   newer_id = @find_or_add(newer)
+  record = Record { newer: newer_id, older: older_id }
   proof supersedence.superseding_is_in_range((old self).supersedence, older_id, newer_id)
-  @supersedence.add_record(Record { newer: newer_id, older: older_id }) catch _ {
-    fail Refusal.cycle
-  }
+  @supersedence.add_record(record) catch _ { fail Refusal.cycle }
+  proof supersedence.record_supersedes(@supersedence.records, record)
 }
 
 fn Catalog.has_record(self, newer: Name, older: Name) -> Bool {

@@ -1,7 +1,7 @@
 // Lemmas about paths through supersedence records.
 part of supersedence
 
-proof fn record_supersedes(records: [Record], record: Record) {
+pub proof fn record_supersedes(records: [Record], record: Record) {
   require records.has(record)
   claim supersedes(records, record.newer, record.older)
 
