@@ -116,7 +116,6 @@ pub fn Catalog.supersede(edit self, newer: Name, older: Name) fails Refusal {
     proof if @id_of(newer) is some(newer_id) and @id_of(older) is some(older_id) {
       known = Record { newer: newer_id, older: older_id }
       supersedence.record_is_one_way(@supersedence, known)
-      supersedence.record_supersedes(@supersedence.records, known)
     }
 
     return
