@@ -1,6 +1,8 @@
 // Which patches replace which, and the chains that this ties them into. A patch is an id here, and
 // ids count up from 0.
-part proofs/supersedence
+part proofs/chains, proofs/supersedence
+
+import graph { UnionFind }
 
 pub data Record { newer: Size, older: Size }
 
@@ -19,6 +21,23 @@ pub spec fn has_path(records: [Record], newer: Int, older: Int, steps: Int) -> B
     record.older == older
       and (record.newer == newer or has_path(records, newer, record.newer, steps - 1))
   }
+}
+
+// Whether two patches are in one chain: they're the same, or records lead from one to the other,
+// each in either direction.
+pub spec fn are_connected(records: [Record], from: Int, to: Int) -> Bool {
+  any steps: Steps { has_walk(records, from, to, steps.count) }
+}
+
+// Whether that takes at most `steps` records.
+pub spec fn has_walk(records: [Record], from: Int, to: Int, steps: Int) -> Bool {
+  decreases steps
+
+  from == to
+    or (steps > 0 and any record in records {
+      (record.older == to and has_walk(records, from, record.newer, steps - 1))
+        or (record.newer == to and has_walk(records, from, record.older, steps - 1))
+    })
 }
 
 // All the records that replace a patch come before those in which it replaces another. So one pass
@@ -46,6 +65,55 @@ fn check_newest_first(records: [Record]) -> Bool {
   true
 }
 
+// Whether each patch is connected to the one that names its chain.
+spec fn is_named_from_within(records: [Record], chain_of: [Size]) -> Bool {
+  every id, chain in chain_of { are_connected(records, id, chain) }
+}
+
+// The same test in nearly linear time.
+fn check_named_from_within(records: [Record], chain_of: [Size]) -> Bool {
+  require chain_of.all(chain => chain < chain_of.size)
+  require records.all(record => record.newer < chain_of.size and record.older < chain_of.size)
+  claim result == is_named_from_within(records, chain_of)
+
+  var sets = UnionFind.new()
+  prove every id in 0..chain_of.size { are_connected(records, id, id) } by {
+    connects_itself(records, id)
+  }
+
+  for at, record in records {
+    invariant every id in 0..chain_of.size { are_connected(records, id, sets.smallest_in_set(id)) }
+    invariant every done in records[..at] {
+      sets.smallest_in_set(done.newer) == sets.smallest_in_set(done.older)
+    }
+
+    spec before = sets
+    _ = sets.union(record.newer, record.older)
+    prove every id in 0..chain_of.size { are_connected(records, id, sets.smallest_in_set(id)) } by {
+      record_joins_chains(
+        records,
+        record,
+        before.smallest_in_set(record.newer),
+        before.smallest_in_set(record.older),
+        id,
+      )
+    }
+  }
+
+  roots = sets.labels(chain_of.size)
+  prove every id, chain in chain_of {
+    (roots[id] == roots[chain]) == are_connected(records, id, chain)
+  } by {
+    labels_tell_chains(records, roots, id, chain)
+  }
+
+  for id, chain in chain_of {
+    if roots[id] != roots[chain] { return false }
+  }
+
+  true
+}
+
 pub type Supersedence {
   pub readonly records: List<Record> = [],
   // Each patch's chain, which is named by the id of one of its patches.
@@ -58,12 +126,29 @@ pub type Supersedence {
   claim is_newest_first(@records)
   // A patch is in the same chain as each one that it replaces.
   claim every record in @records { @chain_of[record.newer] == @chain_of[record.older] }
+  claim is_named_from_within(@records, @chain_of)
+
+// **Chains.** Two patches have the same label in `chain_of` just when records connect them.
+pub proof fn labels_are_chains(graph: Supersedence) {
+  claim every a, a_label in graph.chain_of {
+    every b, b_label in graph.chain_of {
+      (a_label == b_label) == are_connected(graph.records, a, b)
+    }
+  } by {
+    labels_tell_chains(graph.records, graph.chain_of, a, b)
+  }
+}
 
 // **No cycles.** No patch supersedes itself.
 pub proof fn has_no_cycle(graph: Supersedence, id: Int) {
   claim not supersedes(graph.records, id, id)
 
   if supersedes(graph.records, id, id) { superseding_runs_forward(graph.records, id, id) }
+}
+
+// **Restarts.** The checks below never turn away what the server saved.
+pub proof fn loads_as_saved(graph: Supersedence) {
+  claim if Supersedence.from_stand_in(graph.stand_in()) returns loaded { loaded == graph }
 }
 
 // Testing `is_newest_first` as it's written would make a restart take quadratic time.
@@ -76,6 +161,7 @@ pub Supersedence is StandIn {
       and chain_of.all(chain => chain < chain_of.size)
       and records.all(record => record.newer < chain_of.size and record.older < chain_of.size)
       and records.all(record => chain_of[record.newer] == chain_of[record.older])
+      and check_named_from_within(records, chain_of)
     if is_sound { Supersedence { records, chain_of } } else { none }
   }
 }
@@ -90,6 +176,7 @@ pub fn Supersedence.patch_count(self) -> Size { @chain_of.size }
 pub fn Supersedence.add_patch(edit self) {
   claim @records == old @records and @chain_of == old @chain_of + [old @chain_of.size]
 
+  proof connects_itself(@records, @chain_of.size)
   @chain_of.push(@chain_of.size)
 }
 
@@ -200,7 +287,18 @@ pub fn Supersedence.add_record(edit self, record: Record) fails Cycle {
 
   prove is_newest_first(@records)
 
+  prove @records.has(record) and every other in old @records { @records.has(other) }
+  prove is_named_from_within(@records, @chain_of) by {
+    names_outlast_records(old @records, @records, @chain_of)
+  }
+
   (kept, merged) = (@chain_of[record.older], @chain_of[record.newer])
+  prove every id, chain in @chain_of {
+    if chain == merged { are_connected(@records, id, kept) }
+  } by {
+    record_joins_chains(@records, record, merged, kept, id)
+  }
+
   if kept != merged {
     @chain_of = @chain_of.map(chain => if chain == merged { kept } else { chain })
   }

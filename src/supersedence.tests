@@ -33,3 +33,11 @@ test "saved records that break a rule aren't loaded" {
   expect Supersedence.from_stand_in(([down], [0])) is none
   expect Supersedence.from_stand_in(([], [1])) is none
 }
+
+test "saved labels that join patches with no record between them aren't loaded" {
+  (first, second) = (Record { newer: 1, older: 0 }, Record { newer: 3, older: 2 })
+  expect Supersedence.from_stand_in(([], [0, 0])) is none
+  expect Supersedence.from_stand_in(([first], [0, 0, 0])) is none
+  expect Supersedence.from_stand_in(([first, second], [0, 0, 0, 0])) is none
+  expect Supersedence.from_stand_in(([first, second], [0, 0, 2, 2])) == build(4, [(1, 0), (3, 2)])
+}
