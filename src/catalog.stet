@@ -40,6 +40,13 @@ pub spec fn Catalog.supersedes(self, newer: Name, older: Name) -> Bool {
     and supersedence.supersedes(@supersedence.records, newer_id, older_id)
 }
 
+// Whether records connect the two patches, in either direction, or they're the same patch.
+pub spec fn Catalog.are_in_one_chain(self, first: Name, second: Name) -> Bool {
+  @id_of(first) is some(first_id)
+    and @id_of(second) is some(second_id)
+    and supersedence.are_connected(@supersedence.records, first_id, second_id)
+}
+
 // Whether `name` now has `status`, and the records and other statuses are as they were `before`.
 spec fn Catalog.has_only_set(self, before: Catalog, name: Name, status: Status) -> Bool {
   @supersedence.records == before.supersedence.records and every other: Name {

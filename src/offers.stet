@@ -27,9 +27,8 @@ spec fn has_true_reason(catalog: Catalog, offer: Offer) -> Bool {
   }
 }
 
-spec fn chain_named(catalog: Catalog, name: Name) -> Size? {
-  catalog.supersedence.chain_of[try catalog.id_of(name)]
-}
+// How many patches the server had heard of before this one.
+spec fn rank(catalog: Catalog, name: Name) -> Int { catalog.id_of(name) else catalog.patches.size }
 
 // Returns what to offer a host that has the `installed` patches.
 pub fn choose(catalog: Catalog, installed: Set<Name>) -> List<Offer> {
@@ -39,16 +38,24 @@ pub fn choose(catalog: Catalog, installed: Set<Name>) -> List<Offer> {
   // No chain is in the answer twice.
   claim every late in 0..result.size {
     every early in 0..late {
-      chain_named(catalog, result[early].name) != chain_named(catalog, result[late].name)
+      not catalog.are_in_one_chain(result[early].name, result[late].name)
     }
   }
 
-  // No chain that has a patch for this host is left out.
+  // No chain that has a patch for this host is left out, and it offers the one heard of last.
   claim every patch in catalog.patches {
     if is_due(catalog, installed, patch.name) {
       any offer in result {
-        chain_named(catalog, offer.name) == chain_named(catalog, patch.name)
+        catalog.are_in_one_chain(offer.name, patch.name)
+          and rank(catalog, offer.name) >= rank(catalog, patch.name)
       }
+    }
+  }
+
+  // Patches are listed in the order in which the server heard of them.
+  claim every late in 0..result.size {
+    every early in 0..late {
+      rank(catalog, result[early].name) < rank(catalog, result[late].name)
     }
   }
 
@@ -59,6 +66,7 @@ pub fn choose(catalog: Catalog, installed: Set<Name>) -> List<Offer> {
     }
   }
 
+  proof supersedence.labels_are_chains(catalog.supersedence)
   patches = catalog.patches
   is_revoked = patches.map(patch => patch.status is :revoked)
   revoked_superseders = catalog.supersedence.find_superseders(is_revoked)
@@ -81,12 +89,14 @@ fn choose_ids(catalog: Catalog, installed: Set<Name>) -> List<Size> {
   }
 
   claim every late in 0..result.size {
-    every early in 0..late { chains[result[early]] != chains[result[late]] }
+    every early in 0..late {
+      result[early] < result[late] and chains[result[early]] != chains[result[late]]
+    }
   }
 
   claim every id, patch in catalog.patches {
     if is_due(catalog, installed, patch.name) {
-      any other in result { chains[other] == chains[id] }
+      any other in result { chains[other] == chains[id] and other >= id }
     }
   }
 
@@ -109,7 +119,7 @@ fn choose_ids(catalog: Catalog, installed: Set<Name>) -> List<Size> {
 
     invariant every done in 0..id {
       if is_due(catalog, installed, catalog.patches[done].name) {
-        choice_for_chain[chain_of[done]] is not none
+        choice_for_chain[chain_of[done]] is some(picked) and picked >= done
       }
     }
 
