@@ -29,7 +29,16 @@ pub Catalog is Bytes
 
 pub fn Catalog.new() -> Catalog { Catalog {} }
 
-pub fn Catalog.id_of(self, name: Name) -> Size? { @ids.get(name) }
+pub fn Catalog.id_of(self, name: Name) -> Size? {
+  // Other claims find patches with this too, so it's tied to `patches` here.
+  claim if result is some(id) {
+    id < @patches.size and @patches[id].name == name
+  } else {
+    every patch in @patches { patch.name != name }
+  }
+
+  @ids.get(name)
+}
 
 pub spec fn Catalog.status_of(self, name: Name) -> Status? { @patches[try @id_of(name)].status }
 
@@ -63,6 +72,19 @@ pub fn Catalog.find_blockers(self) -> List<Size?> {
 pub data Standing { status: Status, blocker: Name? }
 
 pub fn Catalog.standing_of(self, name: Name) -> Standing? {
+  claim result?.status == @status_of(name)
+
+  // It names a patch that's holding this one back, whenever there is one.
+  claim if result is some(standing) {
+    if standing.blocker is some(newer) {
+      @supersedes(newer, name) and @status_of(newer) != :revoked
+    } else {
+      every other in @patches {
+        if @supersedes(other.name, name) { other.status is :revoked }
+      }
+    }
+  }
+
   id = try @id_of(name)
   blocker = @find_blockers()[id]
   Standing { status: @patches[id].status, blocker: blocker.map(newer => copy @patches[newer].name) }

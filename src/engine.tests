@@ -15,8 +15,9 @@ fn reply_to(edit state: Catalog, request: Str) -> Text {
 
 fn expect_agreement(steps: [Step], installed: [Label]) {
   var state = Catalog.new(), expected = Model {}
+  questions = Label.all.map(label => Step.show(label)) + [:ask([]), :ask(installed)]
   for step in steps {
-    for probe in [step, :ask([]), :ask(installed)] {
+    for probe in [step] + questions {
       expect expected.accepts(probe, reply_to(edit state, probe.request()))
     }
   }

@@ -10,6 +10,7 @@ pub type Step =
   | reinstate(Label)
   | supersede(newer: Label, older: Label)
   | ask(installed: List<Label>)
+  | show(Label)
 
 pub fn Step.request(self) -> Text {
   match self {
@@ -18,6 +19,7 @@ pub fn Step.request(self) -> Text {
     :reinstate(label) => "REINSTATE {label.name}"
     :supersede(newer, older) => "SUPERSEDE {newer.name} {older.name}"
     :ask(installed) => "ASK {installed.map(label => label.name).join(" ")}"
+    :show(label) => "SHOW {label.name}"
   }
 }
 
@@ -53,6 +55,7 @@ pub fn Model.accepts(edit self, step: Step, reply: Str) -> Bool {
       @records.add((newer, older))
     }
     :ask(installed) => return @is_right_answer(installed, reply.lines())
+    :show(label) => return @right_standings(label).any(line => line == reply)
   }
 
   reply == "OK"
@@ -73,6 +76,21 @@ fn Model.right_lines(self, label: Label) -> List<Text> {
   replacements = @known.filter(other => @records.has((other, label)))
   if replacements.is_empty() { return ["INSTALL {label.name} newest"] }
   replacements.map(other => "INSTALL {label.name} fallback {other.name}")
+}
+
+fn Model.right_standings(self, label: Label) -> List<Text> {
+  if not @known.has(label) { return ["ERR unknown_patch"] }
+  status = if @revoked.has(label) {
+    "revoked"
+  } else if @approved.has(label) {
+    "approved"
+  } else {
+    "pending"
+  }
+
+  blockers = @known.filter(other => @supersedes(other, label) and not @revoked.has(other))
+  if blockers.is_empty() { return ["OK {status}"] }
+  blockers.map(other => "OK {status} superseded {other.name}")
 }
 
 fn Model.is_in_force(self, label: Label) -> Bool {
