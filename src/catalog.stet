@@ -49,6 +49,13 @@ pub spec fn Catalog.supersedes(self, newer: Name, older: Name) -> Bool {
     and supersedence.supersedes(@supersedence.records, newer_id, older_id)
 }
 
+// Whether a record says that `newer` replaces `older`, with no patch between them.
+pub spec fn Catalog.replaces(self, newer: Name, older: Name) -> Bool {
+  any record in @supersedence.records {
+    @id_of(newer) == record.newer and @id_of(older) == record.older
+  }
+}
+
 // Whether records connect the two patches, in either direction, or they're the same patch.
 pub spec fn Catalog.are_in_one_chain(self, first: Name, second: Name) -> Bool {
   @id_of(first) is some(first_id)
@@ -56,10 +63,28 @@ pub spec fn Catalog.are_in_one_chain(self, first: Name, second: Name) -> Bool {
     and supersedence.are_connected(@supersedence.records, first_id, second_id)
 }
 
+// Whether there's room for those of the patches that the server hasn't heard of.
+pub spec fn Catalog.has_room_for(self, first: Name, second: Name) -> Bool {
+  @patches.size + [first, second].count(name => @status_of(name) is none) <= max_patches
+}
+
 // Whether `name` now has `status`, and the records and other statuses are as they were `before`.
-spec fn Catalog.has_only_set(self, before: Catalog, name: Name, status: Status) -> Bool {
+pub spec fn Catalog.has_only_set(self, before: Catalog, name: Name, status: Status) -> Bool {
   @supersedence.records == before.supersedence.records and every other: Name {
     @status_of(other) == if other == name { status } else { before.status_of(other) }
+  }
+}
+
+// Whether the record is there now, with any new patch pending, and all else is as it was `before`.
+pub spec fn Catalog.has_only_recorded(self, before: Catalog, newer: Name, older: Name) -> Bool {
+  has_one_more_record = every first: Name, second: Name {
+    is_new = first == newer and second == older
+    @replaces(first, second) == (is_new or before.replaces(first, second))
+  }
+
+  has_one_more_record and every name: Name {
+    is_added = before.status_of(name) is none and (name == newer or name == older)
+    @status_of(name) == if is_added { :pending } else { before.status_of(name) }
   }
 }
 
@@ -125,9 +150,10 @@ pub fn Catalog.reinstate(edit self, name: Name) fails Refusal {
 pub fn Catalog.supersede(edit self, newer: Name, older: Name) fails Refusal {
   spec is_cycle = newer == older or (old self).supersedes(older, newer)
   spec has_room =
-    old @patches.size + 2 <= max_patches and old @supersedence.records.size < max_records
-  claim if is_cycle { fails } else if has_room { succeeds }
+    (old self).has_room_for(newer, older) and old @supersedence.records.size < max_records
+  claim succeeds == (not is_cycle and (has_room or (old self).replaces(newer, older)))
   claim if fails { identical(self, old self) } else { @supersedes(newer, older) }
+  claim if succeeds { @has_only_recorded(old self, newer, older) }
 
   // No decision or earlier record is lost, and a record approves nothing.
   claim @patches[..old @patches.size] == old @patches

@@ -11,3 +11,12 @@ test "the last free place can't take a record of two new patches, and a full cat
   state.supersede("b", "p2")
   state.revoke("b")
 }
+
+test "the last two free places can take a record of two new patches" {
+  var state = Catalog.new()
+  for number in 2..max_patches { state.approve("p{number}") }
+
+  state.supersede("b", "a")
+  expect state.supersede("c", "b") fails :too_many_patches
+  expect state.supersede("a", "b") fails :cycle
+}

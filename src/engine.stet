@@ -3,7 +3,7 @@
 import bytes { Bytes }
 import error
 import server/state_machine
-import ./catalog { Catalog, Refusal, Standing }
+import ./catalog { Catalog, max_patches, max_records, Refusal, Standing }
 import ./offers { Offer }
 import ./patch { Name }
 
@@ -21,7 +21,69 @@ pub type QueryResult = offers(List<Offer>) | standing(Standing?)
 
 pub shared port Engine = state_machine.Machine<Catalog, Command, Query, (), Refusal, QueryResult>
 
+// The refusal that a command has to get, or none if it has to be accepted.
+spec fn refusal_for(state: Catalog, command: Command) -> Refusal? {
+  match command {
+    :approve(name) => match state.status_of(name) {
+      some(:revoked) => :revoked
+      none if state.patches.size >= max_patches => :too_many_patches
+      else => none
+    }
+    :revoke(name) => if state.status_of(name) is none { :unknown_patch } else { none }
+    :reinstate(name) => match state.status_of(name) {
+      some(:revoked) => none
+      some(_) => :not_revoked
+      none => :unknown_patch
+    }
+    :supersede(newer, older) => {
+      if newer == older { return :cycle }
+      if state.replaces(newer, older) { return none }
+      if state.supersedence.records.size >= max_records { return :too_many_records }
+      if not state.has_room_for(newer, older) { return :too_many_patches }
+      if state.supersedes(older, newer) { :cycle } else { none }
+    }
+  }
+}
+
+// Whether `after` is `before` with the command carried out, and no other status or record changed.
+spec fn has_carried_out(after: Catalog, before: Catalog, command: Command) -> Bool {
+  match command {
+    :approve(name) | :reinstate(name) => after.has_only_set(before, name, :approved)
+    :revoke(name) => after.has_only_set(before, name, :revoked)
+    :supersede(newer, older) => after.has_only_recorded(before, newer, older)
+  }
+}
+
 pub fn execute(edit catalog: Catalog, command: Command) fails Refusal {
+  claim if refusal_for(old catalog, command) is some(due) {
+    fails refusal and refusal == due
+  } else {
+    succeeds
+  }
+
+  claim if fails {
+    identical(catalog, old catalog)
+  } else {
+    has_carried_out(catalog, old catalog, command)
+  }
+
+  // A bad patch never comes back by accident, and none is let out unless it was named for that.
+  claim every name: Name {
+    if (old catalog).status_of(name) == :revoked and command != :reinstate(name) {
+      catalog.status_of(name) == :revoked
+    }
+  }
+
+  claim every name: Name {
+    if catalog.status_of(name) == :approved and (old catalog).status_of(name) != :approved {
+      command == :approve(name) or command == :reinstate(name)
+    }
+  }
+
+  // No command takes the catalog past its limits.
+  claim catalog.patches.size <= max(old catalog.patches.size, max_patches)
+  claim catalog.supersedence.records.size <= max(old catalog.supersedence.records.size, max_records)
+
   match command {
     :approve(name) => catalog.approve(name)
     :revoke(name) => catalog.revoke(name)
@@ -31,6 +93,12 @@ pub fn execute(edit catalog: Catalog, command: Command) fails Refusal {
 }
 
 pub fn look_up(catalog: Catalog, query: Query) -> QueryResult {
+  // So the claims of `choose` and `standing_of` hold of what the server finds.
+  claim match query {
+    :ask(installed) => result is :offers(found) and found == offers.choose(catalog, installed)
+    :show(name) => result is :standing(found) and found == catalog.standing_of(name)
+  }
+
   match query {
     :ask(installed) => :offers(offers.choose(catalog, installed))
     :show(name) => :standing(catalog.standing_of(name))
