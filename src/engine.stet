@@ -54,6 +54,16 @@ spec fn has_carried_out(after: Catalog, before: Catalog, command: Command) -> Bo
   }
 }
 
+// Whether the command asks for what is so already.
+spec fn is_repeat(state: Catalog, command: Command) -> Bool {
+  match command {
+    :approve(name) => state.status_of(name) == :approved
+    :revoke(name) => state.status_of(name) == :revoked
+    :reinstate(_) => false
+    :supersede(newer, older) => state.replaces(newer, older)
+  }
+}
+
 pub fn execute(edit catalog: Catalog, command: Command) fails Refusal {
   claim if refusal_for(old catalog, command) is some(due) {
     fails refusal and refusal == due
@@ -65,6 +75,16 @@ pub fn execute(edit catalog: Catalog, command: Command) fails Refusal {
     identical(catalog, old catalog)
   } else {
     has_carried_out(catalog, old catalog, command)
+  }
+
+  // So it's safe to send a change again after its reply was lost.
+  claim if is_repeat(old catalog, command) { succeeds and identical(catalog, old catalog) }
+
+  // A patch keeps its place in the order that answers follow. A new record's older patch goes
+  // first.
+  claim every id, patch in old catalog.patches { catalog.id_of(patch.name) == id }
+  claim if succeeds and command is :supersede(newer, _) and (old catalog).status_of(newer) is none {
+    catalog.id_of(newer) == catalog.patches.size - 1
   }
 
   // A bad patch never comes back by accident, and none is let out unless it was named for that.
