@@ -5,11 +5,28 @@ import cli
 import net
 import system
 import tasks
+import server/auth_throttle
 import server/config
 import server/listener
 import server/state_machine
-import ./engine { Engine }
+import ./catalog { Catalog }
+import ./engine { Command, Engine, Query }
 import ./talk
+
+// Whether the library has accepted a token. Which tokens it accepts is only tested.
+spec fn has_signed_in() -> Bool { auth_throttle.verify_token_text returned :valid(_) }
+
+// A connection can make no change until it has signed in, and can only ask what to install.
+claim before state_machine.execute inside talk.handle_connection { has_signed_in() }
+
+claim before state_machine.look_up<Catalog, Command, Query>(
+  _, query,
+) inside talk.handle_connection {
+  query is :ask(_) or has_signed_in()
+}
+
+// This is the one other call that runs commands, and the rules above would miss it.
+claim never uses state_machine.call_all except [state_machine.execute, state_machine.look_up]
 
 data Options is cli.Cli {
   listen: net.Address,  // where hosts and admin consoles connect

@@ -5,7 +5,7 @@ import server/config
 import server/listener
 import server/state_machine
 import ./admin { Admin }
-import ./catalog { Refusal }
+import ./catalog { Catalog, Refusal }
 import ./engine { Command, Engine, Query }
 import ./protocol
 
@@ -59,6 +59,10 @@ fn answer(take query: Query) -> Text {
 }
 
 fn change(author: Admin, command: Command) -> Text {
+  // It says OK just when the engine has accepted this command, which it does once that's on disk.
+  claim before state_machine.execute<Catalog, Command>(_, sent) { sent == command }
+  claim (result == "OK\n") == (state_machine.execute returned _)
+
   state_machine.execute(Engine, command) catch e {
     match e {
       Refusal(refusal) => return "ERR {refusal.name}\n"
