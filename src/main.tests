@@ -5,7 +5,7 @@ import server/scenarios {
   checkpoint, close, power_loss, send_sigterm, set_disk_fault, start, write_bytes,
   write_bytes_until,
 }
-import ./model { Model, Step }
+import ./model { Label, Model, Step }
 
 with scenarios
 
@@ -195,19 +195,25 @@ fn were_all_served(calls: [Call<Step, Text>]) -> Bool {
   calls.all(call => call.result is some(reply) and reply != "ERR try_later")
 }
 
-// Two consoles change the chains while two hosts ask. Whichever of `c` and `d` is recorded as
-// the other's replacement first makes the second record a cycle.
-fn race() -> List<List<Call<Step, Text>>> {
-  scripts: List<List<Step>> = [
-    [:revoke(:b), :supersede(:c, :d), :approve(:c)],
-    [:approve(:b), :supersede(:d, :c), :revoke(:c)],
-    [:ask([]), :ask([]), :ask([])],
-    [:ask([:b]), :ask([:a]), :ask([:d])],
-  ]
+// Runs each script on a connection of its own, all at once.
+fn race(scripts: [List<Step>]) -> List<List<Call<Step, Text>>> {
   tasks.map_index(scripts.size, at => take_steps("client-{at}", scripts[at]))
 }
 
+// Two consoles change the chains while two hosts ask, and a third console looks. Whichever of `c`
+// and `d` is recorded as the other's replacement first makes the second record a cycle.
+const contest: List<List<Step>> = [
+  [:revoke(:b), :supersede(:c, :d), :approve(:c), :reinstate(:c)],
+  [:approve(:b), :supersede(:d, :c), :revoke(:c), :reinstate(:b)],
+  [:ask([]), :ask([]), :ask([])],
+  [:ask([:b]), :ask([:a]), :ask([:d])],
+  [:show(:a), :show(:d), :show(:c)],
+]
+
 const opening: List<Step> = [:approve(:a), :supersede(:b, :a), :approve(:d)]
+
+// A lost change may not show in any answer to a host, but it does in one of these.
+fn look_at_everything() -> List<Step> { Label.all.map(label => Step.show(label)) + [:ask([])] }
 
 // A request that got "try_later" must have had no effect.
 fn fits(edit state: Model, call: Call<Step, Text>) -> Bool {
@@ -222,9 +228,24 @@ test "answers during approvals and revocations match some serial order" {
   with_server(() => {
     opened = take_steps("admin", opening)
     set_disk_fault(:slow(200ms))  // so that requests arrive while a change is being saved
-    raced = simulate(only: [], race)
+    raced = simulate(only: [], () => race(contest))
     expect raced.all(were_all_served)
     expect_serial_order([opened] + raced)
+  })
+}
+
+test "any three consoles and a host at once get replies that match some serial order" (
+  consoles: [[Step; 4]; 3],
+) {
+  set_time_limit(120s)
+  host: List<Step> = List.filled(4, Step.ask([]))
+  with_server(() => {
+    opened = take_steps("admin", opening + [:revoke(:b)])
+    set_disk_fault(:slow(200ms), optional: true)
+    raced = race(consoles.map(steps => copy steps[..]) + [host])
+    closed = take_steps("afterward", look_at_everything())
+    expect raced.all(were_all_served) and were_all_served(closed)
+    expect_serial_order([opened] + raced + [closed])
   })
 }
 
@@ -233,11 +254,11 @@ test "whatever fails, no change that was confirmed or shown to a host is lost" {
   set_time_limit(120s)
   with_server(() => {
     opened = take_steps("admin", opening)
-    raced = simulate(race)
+    raced = simulate(() => race(contest))
 
     power_loss()
     start([])
-    closed = take_steps("afterward", [:ask([]), :reinstate(:b), :ask([])])
+    closed = take_steps("afterward", look_at_everything() + [:reinstate(:b), :ask([])])
     expect were_all_served(closed)
     expect_serial_order([opened] + raced + [closed])
   })
