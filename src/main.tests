@@ -2,7 +2,7 @@
 import concurrency_check { Call, Timing }
 import tasks
 import server/scenarios {
-  checkpoint, close, power_loss, send_sigterm, set_disk_fault, start, write_bytes,
+  checkpoint, close, power_loss, send_sigterm, set_disk_fault, start, wait, write_bytes,
   write_bytes_until,
 }
 import ./model { Label, Model, Step }
@@ -116,6 +116,14 @@ test "a bad line closes the connection, and the lines after it aren't run" {
   })
 }
 
+test "a line that isn't text closes the connection" {
+  with_server(() => {
+    reply = write_bytes("admin", concat(["APPROVE a", [0xff], "\nAPPROVE a\n"]), 1s)
+    expect reply.bytes().utf8_lossy() == "ERR bad_request\n" and reply.is_closed()
+    expect send("host", "ASK") == "OK 0"
+  })
+}
+
 test "confirmed changes survive a power failure and a shutdown" {
   with_server(() => {
     for request in ["APPROVE a", "SUPERSEDE b a", "APPROVE b", "REVOKE b"] {
@@ -152,6 +160,44 @@ test "a request that's cut off isn't run" {
   with_server(() => {
     expect write_bytes("admin", "APPROVE a", 1s).bytes().is_empty()
     close("admin")
+    expect send("host", "ASK") == "OK 0"
+  })
+}
+
+test "a connection is closed after five idle minutes, and each request starts that time again" {
+  with_server(() => {
+    for _ in 0..2 {
+      expect send("host", "ASK") == "OK 0"
+      expect not write_bytes("host", "", 4m + 55s).is_closed()
+    }
+
+    last_words = write_bytes("host", "", 10s)
+    expect last_words.bytes().is_empty() and last_words.is_closed()
+  })
+}
+
+// Sends the start of `APPROVE a` over 55 s, and is never silent for long.
+fn drip_request(connection: Str) {
+  for piece in ["AP", "PR", "OV", "E ", "a"] {
+    reply = write_bytes(connection, piece, 11s)
+    expect reply.bytes().is_empty() and not reply.is_closed()
+  }
+}
+
+test "a request may take most of a minute to arrive, even after a long pause" {
+  with_server(() => {
+    wait(4m + 30s)
+    drip_request("admin")
+    expect send("admin", "") == "OK"
+    expect send("host", "ASK") == "OK 1\nINSTALL a newest"
+  })
+}
+
+test "a request that takes over a minute closes the connection, and isn't run" {
+  with_server(() => {
+    drip_request("admin")
+    last_words = write_bytes("admin", "", 10s)
+    expect last_words.bytes().is_empty() and last_words.is_closed()
     expect send("host", "ASK") == "OK 0"
   })
 }
