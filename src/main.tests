@@ -2,18 +2,20 @@
 import concurrency_check { Call, Timing }
 import tasks
 import server/scenarios {
-  checkpoint, close, power_loss, send_sigterm, set_disk_fault, start, wait, write_bytes,
-  write_bytes_until,
+  Checkpoint, checkpoint, close, count_writes_containing, power_loss, run_command, send_sigterm,
+  set_disk_fault, start, wait, write_bytes, write_bytes_until,
 }
 import ./model { Label, Model, Step }
 
 with scenarios
 
 const token = "a-token-for-the-tests"
+const bo_token = "another-administrator's"
 
 // Starts the server, and signs in on the connection named "admin".
 fn with_server(scenario: fn()) {
-  scenarios.run(main, settings: ["--listen", "127.0.0.1:8090", "ADMIN_TOKENS=ann:{token}"], () => {
+  tokens = "ADMIN_TOKENS=ann:{token},bo:{bo_token}"
+  scenarios.run(main, settings: ["--listen", "127.0.0.1:8090", tokens], () => {
     sign_in("admin")
     scenario()
   })
@@ -84,7 +86,7 @@ test "an administrator can see what holds a patch back" {
 }
 
 test "a connection that hasn't signed in can only ask what to install" {
-  attempt = each("APPROVE c", "REVOKE a", "REINSTATE b", "SUPERSEDE c a", "SHOW a")
+  attempt = each("APPROVE c", "REVOKE a", "REINSTATE b", "SUPERSEDE c a", "SHOW a", "SHOW c")
   (greeting, word) = each(("", "not_admin"), ("AUTH {token}x\n", "bad_token"))
   with_server(() => {
     for request in ["APPROVE a", "APPROVE b", "REVOKE b"] { expect send("admin", request) == "OK" }
@@ -99,6 +101,69 @@ test "the log says who made a change" {
     since = checkpoint()
     expect send("admin", "APPROVE a") == "OK"
     expect since.log_lines() == [`admin ann made the change approve("a")`]
+  })
+}
+
+test "two administrators share the catalog, and each change is logged under its own author" {
+  with_server(() => {
+    expect send("second", "AUTH {bo_token}") == "OK"
+    since = checkpoint()
+    expect send("admin", "APPROVE a") == "OK"
+    expect send("second", "REVOKE a") == "OK"
+    expect send("admin", "APPROVE a") == "ERR revoked"
+
+    expect send("admin", "AUTH {bo_token}") == "OK"
+    expect send("admin", "REINSTATE a") == "OK"
+    expect since.log_lines() == [
+      `admin ann made the change approve("a")`,
+      `admin bo made the change revoke("a")`,
+      `admin bo made the change reinstate("a")`,
+    ]
+  })
+}
+
+test "a wrong token closes even a connection that had signed in" {
+  wrong = each("ann", "ann:{token}", Text(token[1..]), token.upper_ascii())
+  with_server(() => {
+    reply = write_bytes("admin", "AUTH {wrong}\nAPPROVE a\n", 1s)
+    expect reply.bytes().utf8_lossy() == "ERR bad_token\n" and reply.is_closed()
+    expect send("host", "ASK") == "OK 0"
+  })
+}
+
+test "an administrator who was removed at a restart can't sign in, and their changes stay" {
+  with_server(() => {
+    expect send("admin", "APPROVE a") == "OK"
+    start(["ADMIN_TOKENS=bo:{bo_token}"])
+    expect send("second", "AUTH {token}") == "ERR bad_token"
+    expect send("third", "AUTH {bo_token}") == "OK"
+    expect send("third", "SHOW a") == "OK approved"
+  })
+}
+
+test "the server doesn't start without usable ADMIN_TOKENS" {
+  settings: List<Str> = each([], ["ADMIN_TOKENS="], ["ADMIN_TOKENS=ann:"], ["ADMIN_TOKENS=ann"])
+  scenarios.run(main, autostart: false, settings: settings, () => {
+    ended = run_command("--listen 127.0.0.1:8090")
+    expect ended.exit_code == 2 and ended.stdout == "" and ended.stderr.contains("ADMIN_TOKENS")
+  })
+}
+
+test "a token is never sent back, logged or saved, even from a mistyped line" {
+  (line, expected) = each(
+    ("AUTH {token}", "OK"),
+    ("AUTH {token}x", "ERR bad_token"),
+    ("AUTH {token} x", "ERR bad_request"),
+    ("auth {token}", "ERR bad_request"),
+    ("ASK {token},", "ERR bad_name"),
+  )
+  with_server(() => {
+    expect send("stranger", line) == expected
+    expect send("admin", "APPROVE a") == "OK"
+    send_sigterm()
+    for secret in [token, bo_token] {
+      expect Checkpoint {}.places_reached(secret) == [] and count_writes_containing(secret) == 0
+    }
   })
 }
 
@@ -212,6 +277,20 @@ test "on a full disk, a change is refused and hosts still get answers" {
     set_disk_fault(:ok)
     expect send("admin", "REVOKE a") == "OK"
     expect send("host", "ASK") == "OK 0"
+  })
+}
+
+test "a change whose sync fails isn't confirmed, and the log still says who asked for it" {
+  with_server(() => {
+    since = checkpoint()
+    set_disk_fault(:error)
+    expect write_bytes("admin", "APPROVE a\n", 2m).bytes().utf8_lossy() == "ERR maybe_saved\n"
+    expect since.was_logged(`can't save admin ann's change approve("a")`)
+
+    // The change did reach the disk, so that line is the only record of its author.
+    set_disk_fault(:ok)
+    start([])
+    expect send("host", "ASK") == "OK 1\nINSTALL a newest"
   })
 }
 

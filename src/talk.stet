@@ -67,7 +67,7 @@ fn change(author: Admin, command: Command) -> Text {
     match e {
       Refusal(refusal) => return "ERR {refusal.name}\n"
       error.Error(failure) => {
-        Log.line("can't save a change: {failure}")
+        Log.line("can't save admin {author.name}'s change {command}: {failure}")
         return if failure.had_no_effect() { "ERR try_later\n" } else { "ERR maybe_saved\n" }
       }
     }
