@@ -208,6 +208,16 @@ test "confirmed changes survive a power failure and a shutdown" {
   })
 }
 
+test "each data folder has a catalog of its own" {
+  with_server(() => {
+    expect send("admin", "APPROVE a") == "OK"
+    start(["--listen", "127.0.0.1:8090", "--data", "other"])
+    expect send("second", "ASK") == "OK 0"
+    start(["--listen", "127.0.0.1:8090", "--data", "data"])
+    expect send("third", "ASK") == "OK 1\nINSTALL a newest"
+  })
+}
+
 test "a shutdown closes an idle connection at once, and sends it nothing" {
   with_server(() => {
     expect send("host", "ASK") == "OK 0"

@@ -1,5 +1,5 @@
 // Fills the built server to its limits, with the longest names, and checks its answers before and
-// after it's killed. Half of the patches form one deep chain, and the rest stand alone.
+// after it's killed or stopped. Half of the patches form one deep chain, and the rest stand alone.
 import exec
 import net
 import settings
@@ -23,6 +23,10 @@ fn start_server(port: net.Port) -> exec.Child {
     else panic("the server didn't start")
   if Exec.stream(server, :output)?.next() is none { panic("the server didn't start") }
   server
+}
+
+fn stop_cleanly(take server: exec.Child) {
+  if exec.stop(server, :term, 30s) is not :exited(0) { panic("the server didn't stop cleanly") }
 }
 
 // Sends the requests on one new connection, and checks the first lines that come back.
@@ -66,6 +70,8 @@ fn fill(port: net.Port) {
 fn check_limits(port: net.Port) {
   expect_admin_reply(port, "APPROVE one-more", "ERR too_many_patches")
   expect_admin_reply(port, "SUPERSEDE {name(9)} {name(0)}", "ERR too_many_records")
+  expect_admin_reply(port, "SUPERSEDE {name(0)} {name(9)}", "ERR too_many_records")
+  expect_admin_reply(port, "SUPERSEDE {name(0)} {name(0)}", "ERR cycle")
   expect_admin_reply(port, "SUPERSEDE {name(1)} {name(0)}", "OK")
   expect_reply(port, ["ASK{" a".repeat(2 * patch_count + 1)}"], ["ERR too_long"])
   expect_reply(port, ["{ask_with(0, 2 * patch_count)}x"], ["ERR too_long"])
@@ -99,5 +105,11 @@ fn main() {
   _ = exec.stop(server, :kill, 10s)
   restarted = start_server(port)
   check_answers(port, "INSTALL {name(0)} fallback {name(1)}")
-  if exec.stop(restarted, :term, 30s) is not :exited(0) { panic("the server didn't stop cleanly") }
+  stop_cleanly(restarted)
+
+  // This start loads everything from a snapshot, and tests its chains.
+  reloaded = start_server(port)
+  check_limits(port)
+  check_answers(port, "INSTALL {name(0)} fallback {name(1)}")
+  stop_cleanly(reloaded)
 }
