@@ -131,6 +131,8 @@ table may_grow(command: Command) -> Bool {
   :revoke(_) or :reinstate(_)     => false
 }
 
+claim every name: Name { not may_grow(:revoke(name)) }
+
 // Loads the catalog from `folder`, and takes calls for as long as `serve` runs.
 pub fn run(folder: Path, serve: concurrent fn() fails error.Error) {
   config = state_machine.Config<Command> { may_grow }
