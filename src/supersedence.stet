@@ -77,10 +77,6 @@ fn check_named_from_within(records: [Record], chain_of: [Size]) -> Bool {
   claim result == is_named_from_within(records, chain_of)
 
   var sets = UnionFind.new()
-  prove every id in 0..chain_of.size { are_connected(records, id, id) } by {
-    connects_itself(records, id)
-  }
-
   for at, record in records {
     invariant every id in 0..chain_of.size { are_connected(records, id, sets.smallest_in_set(id)) }
     invariant every done in records[..at] {
@@ -126,6 +122,7 @@ pub type Supersedence {
   claim is_newest_first(@records)
   // A patch is in the same chain as each one that it replaces.
   claim every record in @records { @chain_of[record.newer] == @chain_of[record.older] }
+  // No two chains share a name.
   claim is_named_from_within(@records, @chain_of)
 
 // **Chains.** Two patches have the same label in `chain_of` just when records connect them.
@@ -151,7 +148,7 @@ pub proof fn loads_as_saved(graph: Supersedence) {
   claim if Supersedence.from_stand_in(graph.stand_in()) returns loaded { loaded == graph }
 }
 
-// Testing `is_newest_first` as it's written would make a restart take quadratic time.
+// Testing the type's claims as they're written would make a restart take at least quadratic time.
 pub Supersedence is StandIn {
   fn stand_in(self) -> (List<Record>, List<Size>) { (@records, @chain_of) }
 
@@ -176,7 +173,6 @@ pub fn Supersedence.patch_count(self) -> Size { @chain_of.size }
 pub fn Supersedence.add_patch(edit self) {
   claim @records == old @records and @chain_of == old @chain_of + [old @chain_of.size]
 
-  proof connects_itself(@records, @chain_of.size)
   @chain_of.push(@chain_of.size)
 }
 
@@ -260,7 +256,6 @@ pub fn Supersedence.add_record(edit self, record: Record) fails Cycle {
     }
 
     @records.insert(at, record)
-    prove is_newest_first(@records)
   } else {
     is_below = @at_or_below(record.older)
     if is_below[record.newer] { fail Cycle {} }
@@ -268,19 +263,16 @@ pub fn Supersedence.add_record(edit self, record: Record) fails Cycle {
     prove every other in @records {
       if is_below[other.newer] { is_below[other.older] }
     } by {
-      if other.newer == record.older {
-        record_supersedes(@records, other)
-      } else {
-        record_extends_path(@records, record.older, other)
-      }
+      if other.newer != record.older { record_extends_path(@records, record.older, other) }
     }
 
     // The records that lead down from the older patch have to follow the new one.
     before = @records.filter(other => not is_below[other.newer])
     after = @records.filter(other => is_below[other.newer])
-    prove is_newest_first(before) and is_newest_first(after)
+
+    // So no record in `after` replaces the newer patch of one in `before`.
     prove every other in before { not is_below[other.newer] }
-    prove every other in after { is_below[other.older] }
+      and every other in after { is_below[other.older] }
     @records = before + [record] + after
     prove is_newest_first(@records)
   }

@@ -6,12 +6,6 @@ proof fn walk_connects(records: [Record], from: Int, to: Int, steps: Steps) {
   claim are_connected(records, from, to)
 }
 
-proof fn connects_itself(records: [Record], id: Int) {
-  claim are_connected(records, id, id)
-
-  walk_connects(records, id, id, Steps { count: 0 })
-}
-
 // Whatever is connected to one end of a record is connected to the other.
 proof fn record_extends_walk(records: [Record], from: Int, record: Record) {
   require records.has(record)
@@ -95,7 +89,6 @@ proof fn names_outlast_records(records: [Record], more: [Record], chain_of: [Siz
   claim is_named_from_within(more, chain_of)
 
   prove every id, chain in chain_of { are_connected(more, id, chain) } by {
-    connects_itself(more, id)
     chain_is_shared(records, more, id, id, chain)
   }
 }
@@ -113,6 +106,8 @@ proof fn record_joins_chains(
   claim are_connected(records, id, newer_chain) == are_connected(records, id, older_chain)
 
   record_extends_walk(records, id, record)
+
+  // The record's newer end stands for its whole chain, and so does its older end.
   chain_is_shared(records, records, id, record.newer, newer_chain)
   chain_is_shared(records, records, id, record.older, older_chain)
 }
