@@ -24,3 +24,5 @@
 - Once there's no room for records, a new one gets `too_many_records` even if it would also form a cycle, unless it names one patch twice.
 - A connection is closed after five idle minutes, or if a request takes over a minute to arrive. A last line with no newline isn't run.
 - The server doesn't start without `ADMIN_TOKENS`.
+- A second `AUTH` on a connection changes who is signed in there.
+- A change that gets `try_later` or `maybe_saved` from a failed save is logged with its author too.

@@ -6,7 +6,7 @@ A TCP server that tells hosts which patches to install. Administrators approve p
     export ADMIN_TOKENS=ann:$(od -An -N16 -tx1 /dev/urandom | tr -d ' ')
     tmp/main --listen 127.0.0.1:7000 --data data &
 
-`ADMIN_TOKENS` holds comma-separated `name:token` pairs, and the log names the administrator who made each change. There's no TLS, so use a network that you trust, or a tunnel. Stop the server with SIGTERM before you upgrade it, since a new build won't replay the log that a crash of the old one left.
+`ADMIN_TOKENS` holds comma-separated `name:token` pairs, and the log names the administrator who made each change, unless the server crashes just after saving it. There's no TLS, so use a network that you trust, or a tunnel. Stop the server with SIGTERM before you upgrade it, since a new build won't replay the log that a crash of the old one left.
 
 Then, in bash:
 
@@ -45,20 +45,41 @@ A refusal is `ERR` and its word, and changes nothing. These can also come:
 The server holds up to 50,000 patches and 100,000 records, and an `ASK` may name 100,000 patches.
 
 ## What's proved
-These are about the functions that change the catalog and choose an answer.
+Of the answers that the engine finds (`look_up`), for every catalog:
 - Each patch that's offered is approved, isn't revoked, and isn't one that the host has. Every patch that supersedes it, directly or through others, has been revoked.
 - The reason that's given for each is true.
-- An answer never has two patches from one chain, and has one from each chain that has such a patch to offer.
-- No patch ever supersedes itself. A record that would form a cycle is refused, and any other is accepted if there's room for it and two more patches.
-- A refused change leaves the catalog as it was. Approving, revoking or reinstating a patch sets its status and no other's, and a known patch can always be revoked. A record changes no status, and adds or loses no other record.
+- An answer never has two patches from one chain, and has one from each chain that has such a patch to offer. A chain is exactly the patches that records connect, in either direction.
+- Of a chain's patches, the one that the server heard of last is offered, and an answer is in the order in which the server heard of its patches.
+- `SHOW` finds a patch's true status. It names a patch that supersedes it and isn't revoked, just when there is one.
 
-The rest is only tested:
-- Reading requests, writing replies, that each command calls the right function, and which patch goes first when a chain has several. Replies are compared with a plain model of the spec.
-- `SHOW`, and that only an administrator can use it or make a change.
-- That the answers which hosts get during changes match some serial order, and that no confirmed change is lost in a crash, a power failure or a disk fault.
-- That the built server works at its limits (test/largest.stet).
+Of the changes that the engine makes (`execute`):
+- Each is accepted unless one of its refusals in the table above applies, right up to the limits, and then it gets that refusal. A known patch is always accepted for revoking.
+- No patch ever supersedes itself, and no change takes the catalog past its limits.
+- A refused change leaves the catalog as it was, and so does a repeated approval, revocation or record.
+- Approving, revoking or reinstating a patch sets its status, and changes no other status or record. A record adds just itself, and any patch that's new as pending.
+- A revoked patch stays revoked until it's reinstated, and a patch becomes approved only by a command that approves or reinstates it.
+
+Of a connection:
+- It gets no change or `SHOW` to the engine until the library has accepted a token on it.
+- The reply that's made for a change is `OK` just when server/state_machine reports that change as accepted.
+
+Of a restart:
+- The records and chains in a snapshot are checked as they're loaded, so the rules above hold of whatever is loaded. That check never turns away records and chains that the server saved.
+
+The proofs are about calls that end, and don't rule out a panic or running out of memory. They rely on Stet's libraries.
+
+## What's only tested
+- Reading requests, writing replies, and passing both between a connection and the engine. Replies are compared with a plain model of the spec, which has every request but `AUTH`.
+- Which tokens are accepted, who the log says made a change, and that the server needs `ADMIN_TOKENS`. No token shows in a reply, the log or the data, for a few right and mistyped lines.
+- That replies to several hosts and consoles at once match some serial order, in one fixed race and in generated ones.
+- That no confirmed change is lost in a crash, a power failure or a disk fault, and whether a failed change gets `try_later` or `maybe_saved`.
+- The two connection timeouts, and shutting down.
+- The limits' values, and that the built server works and restarts at them (test/largest.stet).
+
+No test runs the server short of memory or of connections, or has so many wrong tokens that sign-in is throttled.
 
 ## The code
 - **main**, **talk**, **admin** and **protocol** start the server and handle its connections.
 - **engine** runs one change or question at a time, and logs the changes.
 - **catalog** and **patch** have the patches and the rules for changing them, **supersedence** has the records and chains, and **offers** chooses an answer.
+- src/proofs/ has the lemmas about paths and chains.
