@@ -61,6 +61,7 @@ fn answer(take query: Query) -> Text {
 fn change(author: Admin, command: Command) -> Text {
   // It says OK just when the engine has accepted this command, which it does once that's on disk.
   claim before state_machine.execute<Catalog, Command>(_, sent) { sent == command }
+  claim state_machine.execute.calls.size == 1
   claim (result == "OK\n") == (state_machine.execute returned _)
 
   state_machine.execute(Engine, command) catch e {
