@@ -304,6 +304,22 @@ test "a change whose sync fails isn't confirmed, and the log still says who aske
   })
 }
 
+test "a reply doesn't wait for the changes that were sent after its request" {
+  (first, expected) = each(
+    ("ASK", "OK 1\nINSTALL a newest"),
+    ("SHOW a", "OK approved"),
+    ("REVOKE a", "OK"),
+    ("REINSTATE a", "ERR not_revoked"),
+    ("AUTH {token}", "OK"),
+  )
+  with_server(() => {
+    expect send("admin", "APPROVE a") == "OK"
+    set_disk_fault(:slow(1s))
+    reply = write_bytes("admin", "{first}\nAPPROVE b\nAPPROVE c\n", 1500ms)
+    expect reply.bytes().utf8_lossy() == "{expected}\n"
+  })
+}
+
 // ## Hosts and consoles at once
 
 // Returns the step's reply, or none if the client can't tell what happened. A fault may have closed

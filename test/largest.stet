@@ -11,6 +11,7 @@ const record_count = 100_000
 const chain_size = 25_010
 const console_count = 100
 const host_count = 100
+const batch_size = 90_000
 const token: Literal = "a-token-for-the-script"
 
 fn name(number: Int) -> Text { "p{number.zero_pad(127)}" }
@@ -53,6 +54,14 @@ fn make_changes(port: net.Port, changes: [Text]) {
   })
 }
 
+// A console sends 12 MB of requests before it reads a reply, which is more than the sockets hold.
+fn check_long_batch(port: net.Port) {
+  expect_admin_reply(port, "SUPERSEDE {name(1)} {name(0)}", "OK")
+  requests: List<Text> = ["AUTH {token}"] + List.filled(batch_size, "SHOW {name(0)}")
+  replies: List<Text> = ["OK"] + List.filled(batch_size, "OK pending superseded {name(1)}")
+  expect_reply(port, requests, replies)
+}
+
 fn fill(port: net.Port) {
   make_changes(port, List.filled_by(patch_count, number => "APPROVE {name(number)}"))
 
@@ -93,6 +102,7 @@ fn check_answers(port: net.Port, offer: Text) {
 fn main() {
   port = settings.port("PORT") else panic("PORT isn't set")
   server = start_server(port)
+  check_long_batch(port)
   fill(port)
   check_limits(port)
   check_answers(port, "INSTALL {name(chain_size - 1)} newest")
