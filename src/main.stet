@@ -28,6 +28,9 @@ claim before state_machine.look_up<Catalog, Command, Query>(
 // This is the one other call that runs commands, and the rules above would miss it.
 claim never uses state_machine.call_all except [state_machine.execute, state_machine.look_up]
 
+// No reply is held back behind later requests, or waits for a client that's still sending.
+claim never uses listener.Connection.send except [listener.Connection.send_while_reading]
+
 data Options is cli.Cli {
   listen: net.Address,  // where hosts and admin consoles connect
   data: cli.File?,      // the folder that holds the saved changes (data by default)
