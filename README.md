@@ -18,7 +18,9 @@ Then, in bash:
 The first `ASK` gets `INSTALL ssl-2 newest`, and the second gets `INSTALL ssl-1 fallback ssl-2`.
 
 ## The protocol
-A request is one line of words, and replies come in the order of the requests. A patch's name is 1 to 128 ASCII letters, digits and `._-+:~^@`, begins with a letter or a digit, and is case-sensitive.
+A request is one line of words, and replies come in the order of the requests, each as soon as it's ready. A client may send 12 MB of requests before it reads a reply. If it hangs up without reading, the rest of its requests may not be run.
+
+A patch's name is 1 to 128 ASCII letters, digits and `._-+:~^@`, begins with a letter or a digit, and is case-sensitive.
 
 A host sends `ASK`, followed by the names of the patches that it has. It gets `OK n` and then n lines, at most one for each chain. After it installs them, it should ask again, until it gets `OK 0`.
 
@@ -73,7 +75,7 @@ The proofs are about calls that end, and don't rule out a panic or running out o
 - Which tokens are accepted, who the log says made a change, and that the server needs `ADMIN_TOKENS`. No token shows in a reply, the log or the data, for a few right and mistyped lines.
 - That replies to several hosts and consoles at once match some serial order, in one fixed race and in generated ones.
 - That no confirmed change is lost in a crash, a power failure or a disk fault, and whether a failed change gets `try_later` or `maybe_saved`.
-- The two connection timeouts, and shutting down.
+- That a batch of requests gets each reply on time, the two connection timeouts, and shutting down.
 - The limits' values, and that the built server works and restarts at them (test/largest.stet).
 
 No test runs the server short of memory or of connections, or has so many wrong tokens that sign-in is throttled.

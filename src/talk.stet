@@ -23,25 +23,34 @@ pub fn handle_connection(edit connection: listener.Connection, tokens: config.To
     line = connection.read_line(protocol.max_line_size)
 
     // A bad line closes the connection, since the client may be speaking some other protocol.
-    request = protocol.parse(line) catch e { return connection.send("ERR {e.name}\n") }
+    request = protocol.parse(line) catch e { return reply(edit connection, "ERR {e.name}\n") }
     match take request {
       :sign_in(token) => {
         signed_in = admin.sign_in(connection.socket, token, tokens) catch e {
-          return connection.send("ERR {e.name}\n")
+          return reply(edit connection, "ERR {e.name}\n")
         }
 
-        connection.send("OK\n")
+        reply(edit connection, "OK\n")
       }
       :query(query) => {
-        if needs_admin(query) and signed_in is none { return connection.send("ERR not_admin\n") }
-        connection.send(answer(query))
+        if needs_admin(query) and signed_in is none {
+          return reply(edit connection, "ERR not_admin\n")
+        }
+
+        reply(edit connection, answer(query))
       }
       :command(command) => {
-        author = signed_in else return connection.send("ERR not_admin\n")
-        connection.send(change(author, command))
+        author = signed_in else return reply(edit connection, "ERR not_admin\n")
+        reply(edit connection, change(author, command))
       }
     }
   }
+}
+
+// Sends at once, and keeps reading meanwhile, since a client may send a whole batch before it
+// reads. The limit lets a client buffer no more than it can with one long line.
+fn reply(edit connection: listener.Connection, text: Str) {
+  connection.send_while_reading(text, max_buffered: protocol.max_line_size)
 }
 
 table needs_admin(query: Query) -> Bool {
