@@ -141,6 +141,17 @@ test "an administrator who was removed at a restart can't sign in, and their cha
   })
 }
 
+fn expect_to_sign_in_with(secret: Str) {
+  scenarios.run(main, settings: ["--listen", "127.0.0.1:8090", "ADMIN_TOKENS=ann:{secret}"], () => {
+    expect send("admin", "AUTH {secret}") == "OK"
+    expect send("admin", "APPROVE a") == "OK"
+  })
+}
+
+test "a token may be a phrase with spaces in it" {
+  expect_to_sign_in_with("correct horse  battery staple")
+}
+
 test "the server doesn't start without usable ADMIN_TOKENS" {
   settings: List<Str> = each([], ["ADMIN_TOKENS="], ["ADMIN_TOKENS=ann:"], ["ADMIN_TOKENS=ann"])
   scenarios.run(main, autostart: false, settings: settings, () => {
