@@ -152,6 +152,16 @@ test "a token may be a phrase with spaces in it" {
   expect_to_sign_in_with("correct horse  battery staple")
 }
 
+// This form of ADMIN_TOKENS can't hold a comma, a quote, a control character, or a space at an end.
+test "any token that ADMIN_TOKENS can hold signs in" (words: [Text; 3]) {
+  var middle = ""
+  for letter in words.join(" ").chars {
+    if letter is not ',' | '"' and not letter.is_unsafe_to_print() { middle.push_char(letter) }
+  }
+
+  expect_to_sign_in_with("a{middle}z")
+}
+
 test "the server doesn't start without usable ADMIN_TOKENS" {
   settings: List<Str> = each([], ["ADMIN_TOKENS="], ["ADMIN_TOKENS=ann:"], ["ADMIN_TOKENS=ann"])
   scenarios.run(main, autostart: false, settings: settings, () => {
