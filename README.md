@@ -29,7 +29,7 @@ A host sends `ASK`, followed by the names of the patches that it has. It gets `O
 | `INSTALL name newest` | Nothing supersedes it. |
 | `INSTALL name fallback other` | Every patch that supersedes it has been revoked, and `other` is one of them. |
 
-An admin console sends `AUTH token` first. A change gets `OK` once it's on disk.
+An admin console sends `AUTH token` first, where the token is the rest of the line. A change gets `OK` once it's on disk.
 
 | Request | What it does | Refusals |
 |-|-|-|

@@ -152,14 +152,15 @@ test "a token may be a phrase with spaces in it" {
   expect_to_sign_in_with("correct horse  battery staple")
 }
 
-// This form of ADMIN_TOKENS can't hold a comma, a quote, a control character, or a space at an end.
+// In this form, the server refuses a token of over 16,384 bytes, or one with a comma, a quote, a
+// control character, or a space at an end.
 test "any token that ADMIN_TOKENS can hold signs in" (words: [Text; 3]) {
   var middle = ""
   for letter in words.join(" ").chars {
     if letter is not ',' | '"' and not letter.is_unsafe_to_print() { middle.push_char(letter) }
   }
 
-  expect_to_sign_in_with("a{middle}z")
+  expect_to_sign_in_with("a{middle.first_bytes(16_382)}z")
 }
 
 test "the server doesn't start without usable ADMIN_TOKENS" {
@@ -174,7 +175,8 @@ test "a token is never sent back, logged or saved, even from a mistyped line" {
   (line, expected) = each(
     ("AUTH {token}", "OK"),
     ("AUTH {token}x", "ERR bad_token"),
-    ("AUTH {token} x", "ERR bad_request"),
+    (" AUTH\t{token} \r", "OK"),
+    ("AUTH {token} x", "ERR bad_token"),
     ("auth {token}", "ERR bad_request"),
     ("ASK {token},", "ERR bad_name"),
   )
@@ -192,6 +194,7 @@ test "a bad line closes the connection, and the lines after it aren't run" {
   (line, word) = each(
     ("", "bad_request"),
     ("HELLO", "bad_request"),
+    ("AUTH ", "bad_request"),
     ("APPROVE a b", "bad_request"),
     ("ASK a,b", "bad_name"),
   )

@@ -20,7 +20,8 @@ pub fn parse(line: [u8]) -> Request fails BadRequest {
   words = text.words().list()
   match words[..] {
     ["ASK", ..] => :query(:ask(parse_names(words[1..])))
-    ["AUTH", token] => :sign_in(token)
+    // A token may have spaces inside it, so it's all the rest of the line.
+    ["AUTH", _, ..] => :sign_in(text.trim().trim_prefix("AUTH").trim())
     ["SHOW", name] => :query(:show(parse_name(name)))
     ["APPROVE", name] => :command(:approve(parse_name(name)))
     ["REVOKE", name] => :command(:revoke(parse_name(name)))
