@@ -350,11 +350,16 @@ test "a reply doesn't wait for the changes that were sent after its request" {
 // the connection, so a change signs in again in the same write.
 fn take_step(connection: Str, step: Step) -> Text? {
   (greeting, welcome) = if step is :ask(_) { ("", "") } else { ("AUTH {token}\n", "OK\n") }
-  received = write_bytes_until(
-    connection,
-    "{greeting}{step.request()}\n",
-    10s,
-    so_far => so_far.bytes().size > welcome.size,
+
+  // A scene can't go on once a fault has canceled one of its own waits.
+  received = tasks.uncanceled(
+    forever,
+    () => write_bytes_until(
+      connection,
+      "{greeting}{step.request()}\n",
+      10s,
+      so_far => so_far.bytes().size > welcome.size,
+    ),
   )
   reply = received.bytes().utf8_lossy().trim_prefix(welcome).trim_suffix("\n")
   if reply is "" | "ERR maybe_saved" { none } else { reply }
