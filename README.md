@@ -6,7 +6,7 @@ A TCP server that tells hosts which patches to install. Administrators approve p
     export ADMIN_TOKENS=ann:$(od -An -N16 -tx1 /dev/urandom | tr -d ' ')
     tmp/main --listen 127.0.0.1:7000 --data data &
 
-`ADMIN_TOKENS` holds comma-separated `name:token` pairs, and the log names the administrator who made each change, unless the server crashes just after saving it. There's no TLS, so use a network that you trust, or a tunnel. Stop the server with SIGTERM before you upgrade it, since a new build won't replay the log that a crash of the old one left.
+`ADMIN_TOKENS` holds comma-separated `name:token` pairs, and the log names the administrator who made each change, unless the server crashes just after saving it. There's no TLS, so use a network that you trust, or a tunnel. Stop the server with SIGTERM before you upgrade it, since a new build won't replay the log that a crash of the old one left, unless you set `DATA_NEW_RULES=1`.
 
 Then, in bash:
 
@@ -41,7 +41,7 @@ An admin console sends `AUTH token` first, where the token is the rest of the li
 
 A refusal is `ERR` and its word, and changes nothing. These can also come:
 - `ERR bad_request`, `bad_name`, `too_long`, `bad_token` and `not_admin` close the connection.
-- `ERR try_later` means that nothing was done, because the server or its disk is full or failing.
+- `ERR try_later` means that nothing was done, because the server or its disk is full or failing. It may close the connection too.
 - After `ERR maybe_saved`, or no reply, a change may or may not have been made. Send it again, or check with `SHOW`.
 
 The server holds up to 50,000 patches and 100,000 records, and an `ASK` may name 100,000 patches.
@@ -51,7 +51,7 @@ Of the answers that the engine finds (`look_up`), for every catalog:
 - Each patch that's offered is approved, isn't revoked, and isn't one that the host has. Every patch that supersedes it, directly or through others, has been revoked.
 - The reason that's given for each is true.
 - An answer never has two patches from one chain, and has one from each chain that has such a patch to offer. A chain is exactly the patches that records connect, in either direction.
-- Of a chain's patches, the one that the server heard of last is offered, and an answer is in the order in which the server heard of its patches.
+- Where a chain has several such patches, the one that the server heard of last is offered. An answer is in the order in which the server heard of its patches.
 - `SHOW` finds a patch's true status. It names a patch that supersedes it and isn't revoked, just when there is one.
 
 Of the changes that the engine makes (`execute`):
