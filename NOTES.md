@@ -1,13 +1,7 @@
 # Notes
 
 ## Open questions
-- **Does a replacement that isn't approved yet hold back the older patch?** SPEC.md offers "the newest approved patch that's still in force", but a superseded one "only if every patch that supersedes it has been revoked". We follow the second, so such a chain offers nothing until the replacement is approved or revoked.
-- **May a chain fork or merge?** We allow both, since SPEC.md refuses only cycles. A chain is all the patches that records connect, in either direction. It can then have several patches in force, none of which supersedes another. An answer holds one of them, and the host gets the next when it has installed that one and asks again.
-- **Can a revocation be undone?** Only on purpose, by a command of its own. Approving a revoked patch is refused, so an approval that's late or sent twice can't bring a bad patch back.
-- **Who may connect?** SPEC.md doesn't say. Anyone who can reach the port may ask what to install, and everything else needs an administrator's token.
 - **Should administrators have places of their own?** They share one port with hosts, so when connections run out, a console gets `try_later` and can't revoke. With 1,024 file descriptors, 704 clients that ask and stay connected are enough. The alternative is a second port for consoles.
-- **Should a wrong record be removable?** It isn't. Its older patch is held back until the newer one is revoked, and if it was sent backward, the right record is refused as a cycle for good. The alternative is a command that removes one.
-- **Should one ill-formed name spoil a host's `ASK`?** It gets `bad_name` and no patches. Ignoring the name would keep that host patched, but one that sent `a,b` would be offered patches that it has.
 - **Must every change's author be on record?** The author is logged after the save, so a crash can lose it for one change on each console. The alternatives are a log line before each save too, or saving the author with the change.
 
 ## What must always hold
@@ -18,13 +12,20 @@
 5. No patch ever supersedes itself. A record that would form a cycle is refused, and changes nothing.
 6. Once an administrator is told OK, every later answer reflects the change, even after a crash, and no answer reflects half of one.
 7. Only an administrator can change what hosts are offered.
+8. After a record is removed, every answer follows from just the records that are left, also after a restart.
 
 ## Other rules
+- A replacement that awaits approval holds back the older patch, so its chain may offer nothing until it's approved or revoked.
+- Chains may fork and merge. A chain is all the patches that records connect, in either direction, so it can have several in force. An answer holds one of them, and the host gets the next when it has installed that one and asks again.
+- Only `REINSTATE` undoes a revocation, so an approval that's late or sent twice can't bring a bad patch back.
+- Anyone who can reach the server may ask what to install. Everything else needs an administrator's token.
+- An `ASK` with an ill-formed name is refused whole, since a wrong list of what a host has would give a wrong answer.
 - When a chain has several patches for a host, the one that the server heard of last goes first. An answer lists its patches in the order in which the server heard of them.
 - The server hears of a patch from `APPROVE` or `SUPERSEDE`, which takes the older name first. A well-formed name in an `ASK` that it hasn't heard of is ignored.
 - A host that has a revoked patch is offered the fallback, and isn't told to remove anything.
 - Repeating an approval, a revocation or a record gets `OK`, and changes nothing.
-- Patches and records are never removed.
+- Patches are never removed. `UNSUPERSEDE` removes just the one record that it names, and both patches keep their statuses and their places in the order. The record no longer counts toward the limit, and can be made again.
+- Repeating a removal gets `no_such_record`, as does a record that's the other way round or only implied. An unknown name gets `unknown_patch` first.
 - When memory is short, a host's connection may be reset with no reply, and it should ask again. A few hundred clients that don't read large answers can cause that, until they're dropped some seconds later.
 - Once there's no room for records, a new one gets `too_many_records` even if it would also form a cycle, unless it names one patch twice.
 - A connection is closed after five idle minutes, or if a request takes over a minute to arrive. A last line with no newline isn't run.
