@@ -1,6 +1,7 @@
 // Crowds the built server's first address with hosts, and revokes a patch on its second.
 import exec
 import net
+import tasks
 import ./support/built { expect_reply, ready_port, request, sign_in }
 
 const console_count = 16
@@ -9,8 +10,9 @@ type Server { process: exec.Child, hosts_port: net.Port, consoles_port: net.Port
 
 fn start_server(descriptors: Int) -> Server {
   files = exec.ResourceLimit { resource: :files, soft: descriptors, hard: descriptors }
+  folder = "data-{Random.below(1 << 60)}"
   process = built.start(
-    ["--listen", "127.0.0.1:0", "--admin-listen", "127.0.0.1:0", "--data", "data-{descriptors}"],
+    ["--listen", "127.0.0.1:0", "--admin-listen", "127.0.0.1:0", "--data", folder],
     exec.Start { limits: [files] },
   )
   var output = built.read_stream(process, :output)
@@ -44,4 +46,47 @@ fn check_hosts_that_stay(descriptors: Int) {
   expect_reply(hosts[0], "ASK", "OK 0")
 }
 
-fn main() { check_hosts_that_stay(1_024) }
+// What a client sends before it falls silent. Between them, they reach each state of a connection.
+const openings: List<Text> = [
+  "",
+  "ASK\n",
+  "ASK a",
+  "AUTH wrong\n",
+  "AUTH {built.token}\n",
+  "HELLO\n",
+  "REVOKE a\n",
+]
+
+// Clients connect, and never read or hang up, even if they're turned away.
+fn arrive(port: net.Port, count: Int, opening: Str) -> List<net.Conn> {
+  var clients = List<net.Conn>()
+  for _ in 0..count {
+    client = net.connect("127.0.0.1", port)
+    _ = Net.write(client, opening)
+    clients.push(client)
+  }
+
+  clients
+}
+
+// More clients have come than the server has descriptors, and as many again come with the consoles.
+fn check_flood(descriptors: Int, opening: Str) {
+  server = start_server(descriptors)
+  expect_reply(sign_in(server.consoles_port), "APPROVE a", "OK")
+  _early = arrive(server.hosts_port, descriptors + 1, opening)
+  _ = tasks.all(
+    () => arrive(server.hosts_port, descriptors + 1, opening),
+    () => {
+      consoles = sign_in_consoles(server.consoles_port)
+      for console in consoles { expect_reply(console, "REVOKE a", "OK") }
+      expect_reply(consoles[0], "ASK", "OK 0")
+    },
+  )
+}
+
+fn main() {
+  for descriptors in [128, 1_024] { check_hosts_that_stay(descriptors) }
+  for descriptors in [128, 384] {
+    for opening in openings { check_flood(descriptors, opening) }
+  }
+}
