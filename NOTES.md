@@ -1,7 +1,6 @@
 # Notes
 
 ## Open questions
-- **Should administrators have places of their own?** They share one port with hosts, so when connections run out, a console gets `try_later` and can't revoke. With 1,024 file descriptors, 704 clients that ask and stay connected are enough. The alternative is a second port for consoles.
 - **Must every change's author be on record?** The author is logged after the save, so a crash can lose it for one change on each console. The alternatives are a log line before each save too, or saving the author with the change.
 
 ## What must always hold
@@ -13,6 +12,7 @@
 6. Once an administrator is told OK, every later answer reflects the change, even after a crash, and no answer reflects half of one.
 7. Only an administrator can change what hosts are offered.
 8. After a record is removed, every answer follows from just the records that are left, also after a restart.
+9. Hosts on the first address can't keep an administrator from revoking a patch on the second.
 
 ## Other rules
 - A replacement that awaits approval holds back the older patch, so its chain may offer nothing until it's approved or revoked.

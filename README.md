@@ -8,6 +8,8 @@ A TCP server that tells hosts which patches to install. Administrators approve p
 
 `ADMIN_TOKENS` holds comma-separated `name:token` pairs, and the log names the administrator who made each change, unless the server crashes just after saving it. There's no TLS, so use a network that you trust, or a tunnel. Stop the server with SIGTERM before you upgrade it, since a new build won't replay the log that a crash of the old one left, unless you set `DATA_NEW_RULES=1`.
 
+Hosts can take every place on that address, and a console then gets `ERR try_later`. So add `--admin-listen HOST:PORT`, a second address to keep for consoles, and keep hosts away from it. It has 64 places of its own, which come out of the first address's. That may be fewer if the server has under 256 file descriptors, and one public IP address may get only half. Both addresses speak the same protocol, with the same sign-in. The server prints `listening on HOST:PORT` and `listening for consoles on HOST:PORT`, and exits with status 1 if it can't listen on one of them.
+
 Then, in bash:
 
     exec 3<>/dev/tcp/127.0.0.1/7000
@@ -76,9 +78,10 @@ The proofs are about calls that end, and don't rule out a panic or running out o
 - That replies to several hosts and consoles at once match some serial order, in one fixed race and in generated ones.
 - That no confirmed change is lost in a crash, a power failure or a disk fault, and whether a failed change gets `try_later` or `maybe_saved`.
 - That a batch of requests gets each reply on time, the two connection timeouts, and shutting down.
+- That 16 consoles can sign in and revoke on the second address while clients fill and flood the first (test/crowd.stet).
 - The limits' values, and that the built server works and restarts at them (test/largest.stet).
 
-No test runs the server short of memory or of connections, or has so many wrong tokens that sign-in is throttled.
+No test runs the server short of memory, or has so many wrong tokens that sign-in is throttled.
 
 ## The code
 - **main**, **talk**, **admin** and **protocol** start the server and handle its connections.

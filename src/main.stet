@@ -1,4 +1,4 @@
-// ADMIN_TOKENS=NAME:TOKEN,… patch-server --listen HOST:PORT [--data DIR]
+// ADMIN_TOKENS=NAME:TOKEN,… patch-server --listen HOST:PORT [--admin-listen HOST:PORT] [--data DIR]
 //
 // Tells hosts which patches to install. README.md describes the protocol.
 import cli
@@ -32,20 +32,31 @@ claim never uses state_machine.call_all except [state_machine.execute, state_mac
 claim never uses listener.Connection.send except [listener.Connection.send_while_reading]
 
 data Options is cli.Cli {
-  listen: net.Address,  // where hosts and admin consoles connect
-  data: cli.File?,      // the folder that holds the saved changes (data by default)
+  listen: net.Address,         // where hosts and admin consoles connect
+  admin_listen: net.Address?,  // a second address, with places of its own, to keep for consoles
+  data: cli.File?,             // the folder that holds the saved changes (data by default)
 }
 
-fn serve(address: net.Address, tokens: config.Tokens) {
+fn listen(address: net.Address, options: listener.Options, banner: LogLine, tokens: config.Tokens) {
   has_listened = listener.serve(
     address.host,
     address.port,
-    talk.options,
-    port => Console.line("listening on {address.line_with_port(port)}"),
+    options,
+    port => Console.line("{banner} {address.line_with_port(port)}"),
     connection => talk.handle_connection(edit connection, tokens),
     talk.send_goodbye,
   )
   if not has_listened { tasks.quit(1) }
+}
+
+fn serve(options: Options, tokens: config.Tokens) {
+  // These start from last to first, so the hosts' address is printed first.
+  _ = tasks.all(
+    () => if options.admin_listen is some(address) {
+      listen(address, talk.console_options, "listening for consoles on", tokens)
+    },
+    () => listen(options.listen, talk.options, "listening on", tokens),
+  )
 }
 
 fn main() {
@@ -53,5 +64,5 @@ fn main() {
   options = cli.read<Options>("patch-server")
   tokens = config.tokens_from_env("ADMIN_TOKENS")
   folder: Path = options.data?.path() else "data"
-  with Engine = state_machine.new() { engine.run(folder, () => serve(options.listen, tokens)) }
+  with Engine = state_machine.new() { engine.run(folder, () => serve(options, tokens)) }
 }

@@ -2,8 +2,8 @@
 import concurrency_check { Call, Timing }
 import tasks
 import server/scenarios {
-  Checkpoint, checkpoint, close, count_writes_containing, power_loss, run_command, send_sigterm,
-  set_disk_fault, start, wait, write_bytes, write_bytes_until,
+  Checkpoint, checkpoint, close, connect_to, count_writes_containing, power_loss, run_command,
+  send_sigterm, set_disk_fault, start, wait, write_bytes, write_bytes_until,
 }
 import ./model { Label, Model, Step }
 
@@ -341,6 +341,78 @@ test "a reply doesn't wait for the changes that were sent after its request" {
     set_disk_fault(:slow(1s))
     reply = write_bytes("admin", "{first}\nAPPROVE b\nAPPROVE c\n", 1500ms)
     expect reply.bytes().utf8_lossy() == "{expected}\n"
+  })
+}
+
+// ## The consoles' own address
+
+const both_addresses: List<Text> = [
+  "--listen", "127.0.0.1:8090", "--admin-listen", "127.0.0.1:9000",
+]
+
+// The connection named "console" goes to the second address, and hasn't signed in.
+fn with_both_addresses(scenario: fn()) {
+  with_server(() => {
+    start(both_addresses)
+    connect_to("console", 9000)
+    scenario()
+  })
+}
+
+test "the server prints each address that it listens on, the hosts' first" {
+  with_server(() => {
+    expect Checkpoint {}.output() == "listening on 127.0.0.1:8090\n"
+    since = checkpoint()
+    start(both_addresses)
+    expect since.output()
+      == "listening on 127.0.0.1:8090\nlistening for consoles on 127.0.0.1:9000\n"
+  })
+}
+
+test "both addresses serve the same patches" {
+  with_both_addresses(() => {
+    sign_in("first")
+    expect send("first", "APPROVE a") == "OK"
+    expect send("console", "ASK") == "OK 1\nINSTALL a newest"
+    sign_in("console")
+    expect send("console", "REVOKE a") == "OK"
+    expect send("host", "ASK") == "OK 0"
+  })
+}
+
+test "the consoles' address gives no rights without a token" {
+  attempt = each("REVOKE a", "APPROVE b", "SHOW a")
+  (greeting, word) = each(("", "not_admin"), ("AUTH {token}x\n", "bad_token"))
+  with_both_addresses(() => {
+    sign_in("first")
+    expect send("first", "APPROVE a") == "OK"
+    reply = write_bytes("console", "{greeting}{attempt}\n", 1s)
+    expect reply.bytes().utf8_lossy() == "ERR {word}\n" and reply.is_closed()
+    expect send("host", "ASK") == "OK 1\nINSTALL a newest"
+  })
+}
+
+test "the consoles' address has the same two timeouts" {
+  (start_of_request, limit) = each(("", 5m), ("APPROVE a", 1m))
+  with_both_addresses(() => {
+    sign_in("console")
+    expect not write_bytes("console", start_of_request, limit - 5s).is_closed()
+    last_words = write_bytes("console", "", 10s)
+    expect last_words.bytes().is_empty() and last_words.is_closed()
+  })
+}
+
+test "a shutdown finishes a console's change, though the hosts' address has nothing to wait for" {
+  with_both_addresses(() => {
+    sign_in("console")
+    set_disk_fault(:slow(1s))
+    expect write_bytes("console", "APPROVE a\n", 100ms).bytes().is_empty()
+    since = checkpoint()
+    send_sigterm()
+    expect since.exit_codes() == [0]
+
+    last_words = write_bytes("console", "", 1s)
+    expect last_words.bytes().utf8_lossy() == "OK\n" and last_words.is_closed()
   })
 }
 

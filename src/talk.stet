@@ -16,6 +16,16 @@ pub const options: listener.Options = listener.Options {
   files_per_connection: 0,
 }
 
+// For the consoles' own address. The library takes these places out of the hosts' share, and may
+// let one Internet address have only half of them. A console isn't held back or turned away because
+// hosts are keeping the core busy.
+pub const console_options: listener.Options = listener.Options {
+  ..options,
+  max_connections: 64,
+  queues_new_callers: false,
+  accept_queue_timeout: forever,
+}
+
 pub fn handle_connection(edit connection: listener.Connection, tokens: config.Tokens) {
   var signed_in: Admin? = none
   loop {

@@ -84,7 +84,17 @@ fn check_flood(descriptors: Int, opening: Str) {
   )
 }
 
+fn check_address_in_use() {
+  server = start_server(1_024)
+  (used, free) = ("127.0.0.1:{server.hosts_port}", Text("127.0.0.1:0"))
+  for (first, second) in [(free, used), (used, free)] {
+    rival = built.start(["--listen", first, "--admin-listen", second])
+    if exec.wait_for_end(rival) is not :exited(1) { panic("it didn't exit with 1") }
+  }
+}
+
 fn main() {
+  check_address_in_use()
   for descriptors in [128, 1_024] { check_hosts_that_stay(descriptors) }
   for descriptors in [128, 384] {
     for opening in openings { check_flood(descriptors, opening) }
