@@ -416,6 +416,24 @@ test "a shutdown finishes a console's change, though the hosts' address has noth
   })
 }
 
+// Work takes no time in a scene, so here a slow save is what keeps the hosts' questions waiting.
+test "a revocation goes ahead of a crowd of hosts that are waiting for answers" {
+  hosts = List.filled_by(100, number => "host-{number}")
+  with_both_addresses(() => {
+    sign_in("first")
+    sign_in("console")
+    expect send("first", "APPROVE a") == "OK"
+    set_disk_fault(:slow(2s))
+    _ = write_bytes("first", "APPROVE b\n", 100ms)
+    _ = tasks.map(hosts, host => write_bytes(host, "ASK b\n", 100ms))
+    expect send("console", "REVOKE a") == "OK"
+
+    answers = tasks.map(hosts, host => write_bytes(host, "", 10s).bytes().utf8_lossy())
+    expect answers.all(answer => answer is "OK 0\n" | "OK 1\nINSTALL a newest\n")
+    expect answers.count(answer => answer != "OK 0\n") <= 32
+  })
+}
+
 // ## Hosts and consoles at once
 
 // Returns the step's reply, or none if the client can't tell what happened. A fault may have closed
