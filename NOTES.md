@@ -26,6 +26,7 @@
 - Repeating an approval, a revocation or a record gets `OK`, and changes nothing.
 - Patches are never removed. `UNSUPERSEDE` removes just the one record that it names, and both patches keep their statuses and their places in the order. The record no longer counts toward the limit, and can be made again.
 - Repeating a removal gets `no_such_record`, as does a record that's the other way round or only implied. An unknown name gets `unknown_patch` first.
+- With `--admin-listen`, the server works on 32 `ASK`s at a time, and a change or a `SHOW` goes ahead of the rest.
 - When memory is short, a host's connection may be reset with no reply, and it should ask again. A few hundred clients that don't read large answers can cause that, until they're dropped some seconds later.
 - Once there's no room for records, a new one gets `too_many_records` even if it would also form a cycle, unless it names one patch twice.
 - A connection is closed after five idle minutes, or if a request takes over a minute to arrive. A last line with no newline isn't run.

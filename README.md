@@ -78,7 +78,7 @@ The proofs are about calls that end, and don't rule out a panic or running out o
 - That replies to several hosts and consoles at once match some serial order, in one fixed race and in generated ones.
 - That no confirmed change is lost in a crash, a power failure or a disk fault, and whether a failed change gets `try_later` or `maybe_saved`.
 - That a batch of requests gets each reply on time, the two connection timeouts, and shutting down.
-- That 16 consoles can sign in and revoke on the second address while clients fill and flood the first (test/crowd.stet).
+- That 16 consoles can sign in and revoke on the second address while clients fill and flood the first (test/crowd.stet), and that a revocation goes ahead of waiting hosts.
 - The limits' values, and that the built server works and restarts at them (test/largest.stet).
 
 No test runs the server short of memory, or has so many wrong tokens that sign-in is throttled.

@@ -3,6 +3,7 @@
 // Tells hosts which patches to install. README.md describes the protocol.
 import cli
 import net
+import semaphore
 import system
 import tasks
 import server/auth_throttle
@@ -12,6 +13,9 @@ import server/state_machine
 import ./catalog { Catalog }
 import ./engine { Command, Engine, Query }
 import ./talk
+
+// Once consoles have their own address, a change waits for no more than this many hosts' questions.
+const max_asks_ahead = 32
 
 // Whether the library has accepted a token. Which tokens it accepts is only tested.
 spec fn has_signed_in() -> Bool { auth_throttle.verify_token_text returned :valid(_) }
@@ -64,5 +68,8 @@ fn main() {
   options = cli.read<Options>("patch-server")
   tokens = config.tokens_from_env("ADMIN_TOKENS")
   folder: Path = options.data?.path() else "data"
-  with Engine = state_machine.new() { engine.run(folder, () => serve(options, tokens)) }
+  turns = if options.admin_listen is none { tasks.unlimited } else { max_asks_ahead }
+  with Engine = state_machine.new(), talk.Turns = semaphore.Semaphore.new(turns) {
+    engine.run(folder, () => serve(options, tokens))
+  }
 }

@@ -1,12 +1,13 @@
 // Handles one connection, from a host or an admin console.
 import error
 import net
+import semaphore
 import server/config
 import server/listener
 import server/state_machine
 import ./admin { Admin }
 import ./catalog { Catalog, Refusal }
-import ./engine { Command, Engine, Query }
+import ./engine { Command, Engine, Query, QueryResult }
 import ./protocol
 
 pub const options: listener.Options = listener.Options {
@@ -25,6 +26,9 @@ pub const console_options: listener.Options = listener.Options {
   queues_new_callers: false,
   accept_queue_timeout: forever,
 }
+
+// An ASK holds one of these while the engine has it. The rest wait here, so a change can pass them.
+pub shared port Turns = semaphore.Semaphore
 
 pub fn handle_connection(edit connection: listener.Connection, tokens: config.Tokens) {
   var signed_in: Admin? = none
@@ -69,12 +73,17 @@ table needs_admin(query: Query) -> Bool {
 }
 
 fn answer(take query: Query) -> Text {
-  found = state_machine.look_up(Engine, query) catch e {
+  found = look_up_in_turn(query) catch e {
     Log.line("can't answer a request: {e}")
     return "ERR try_later\n"
   }
 
   protocol.format(found)
+}
+
+fn look_up_in_turn(take query: Query) -> QueryResult {
+  if needs_admin(query) { return state_machine.look_up(Engine, query) }
+  semaphore.with_permit(Turns, () => state_machine.look_up(Engine, query))
 }
 
 fn change(author: Admin, command: Command) -> Text {
