@@ -2,7 +2,7 @@
 import concurrency_check { Call, Timing }
 import tasks
 import server/scenarios {
-  Checkpoint, checkpoint, close, connect_to, count_writes_containing, power_loss, run_command,
+  Checkpoint, checkpoint, close, connect_to, count_writes_containing, kill, power_loss, run_command,
   send_sigterm, set_disk_fault, start, wait, write_bytes, write_bytes_until,
 }
 import ./model { Label, Model, Step }
@@ -119,6 +119,22 @@ test "two administrators share the catalog, and each change is logged under its 
       `admin bo made the change revoke("a")`,
       `admin bo made the change reinstate("a")`,
     ]
+  })
+}
+
+test "a change that survives a kill in the middle of its save is logged with its author" {
+  with_server(() => {
+    since = checkpoint()
+    set_disk_fault(:slow(2s))
+    expect write_bytes("admin", "APPROVE a\n", 1s).bytes().is_empty()
+    kill()
+
+    set_disk_fault(:ok)
+    start([])
+    expect send("host", "ASK") == "OK 1\nINSTALL a newest"
+    expect since.log_lines()
+      .any(line => line.contains("admin ann") and line.contains(`approve("a")`))
+    expect not since.was_logged("made the change")
   })
 }
 
