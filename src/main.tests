@@ -549,3 +549,40 @@ test "whatever fails, no change that was confirmed or shown to a host is lost" {
     expect_serial_order([opened] + raced + [closed])
   })
 }
+
+// A change, how the log writes it, and what a SHOW of `patch` gets just when it has been made.
+table Attempt | request: Str    | as_logged: Str        | patch: Str | if_made: Str {
+  approve     | "APPROVE a"     | `approve("a")`        | "a"        | "OK approved"
+  revoke      | "REVOKE b"      | `revoke("b")`         | "b"        | "OK revoked"
+  reinstate   | "REINSTATE c"   | `reinstate("c")`      | "c"        | "OK approved"
+  supersede   | "SUPERSEDE e d" | `supersede("e", "d")` | "d"        | "OK pending superseded e"
+}
+
+const administrators: List<(Str, Str)> = [("ann", token), ("bo", bo_token)]
+
+fn administrator_for(attempt: Attempt) -> (Str, Str) { administrators[Int(attempt) % 2] }
+
+test "whatever fails, the log names the author of each change that's there, and says made of no other" {
+  set_time_limit(120s)
+  with_server(() => {
+    for request in ["APPROVE b", "APPROVE c", "REVOKE c"] { expect send("admin", request) == "OK" }
+    since = checkpoint()
+    _ = simulate(() => tasks.map(Attempt.all, attempt => tasks.uncanceled(forever, () => {
+      lines = "AUTH {administrator_for(attempt).1}\n{attempt.request}\n"
+      write_bytes_until(attempt.name, lines, 10s, so_far => so_far.bytes().size > "OK\n".size)
+    })))
+
+    kill()
+    start([])
+    sign_in("afterward")
+    for attempt in Attempt.all {
+      lines = since.log_lines().filter(line => line.contains(attempt.as_logged))
+      expect lines.all(line => line.contains("admin {administrator_for(attempt).0}"))
+      if send("afterward", "SHOW {attempt.patch}") == attempt.if_made {
+        expect not lines.is_empty()
+      } else {
+        expect not lines.any(line => line.contains("made"))
+      }
+    }
+  })
+}
