@@ -1,7 +1,7 @@
 # Notes
 
 ## Open questions
-- **Must every change's author be on record?** The author is logged after the save, so a crash can lose it for one change on each console. The alternatives are a log line before each save too, or saving the author with the change.
+None.
 
 ## What must always hold
 1. A host is never offered a patch that's revoked, that nobody approved, or that it already has.
@@ -13,6 +13,7 @@
 7. Only an administrator can change what hosts are offered.
 8. After a record is removed, every answer follows from just the records that are left, also after a restart.
 9. Hosts on the first address can't keep an administrator from revoking a patch on the second.
+10. No change survives a kill without its author's name in the log. No line says that a change was made before that's known.
 
 ## Other rules
 - A replacement that awaits approval holds back the older patch, so its chain may offer nothing until it's approved or revoked.

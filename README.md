@@ -6,9 +6,11 @@ A TCP server that tells hosts which patches to install. Administrators approve p
     export ADMIN_TOKENS=ann:$(od -An -N16 -tx1 /dev/urandom | tr -d ' ')
     tmp/main --listen 127.0.0.1:7000 --data data &
 
-`ADMIN_TOKENS` holds comma-separated `name:token` pairs, and the log names the administrator who made each change, unless the server crashes just after saving it. There's no TLS, so use a network that you trust, or a tunnel. Stop the server with SIGTERM before you upgrade it, since a new build won't replay the log that a crash of the old one left, unless you set `DATA_NEW_RULES=1`.
+`ADMIN_TOKENS` holds comma-separated `name:token` pairs. There's no TLS, so use a network that you trust, or a tunnel. Stop the server with SIGTERM before you upgrade it, since a new build won't replay the log that a crash of the old one left, unless you set `DATA_NEW_RULES=1`.
 
 Hosts can take every place on that address, and a console then gets `ERR try_later`. So add `--admin-listen HOST:PORT`, a second address to keep for consoles, and keep hosts away from it. It has 64 places of its own, which come out of the first address's. That may be fewer if the server has under 256 file descriptors, and one public IP address may get only half. Both addresses speak the same protocol, with the same sign-in. The server prints `listening on HOST:PORT` and `listening for consoles on HOST:PORT`, and exits with status 1 if it can't listen on one of them.
+
+The log goes to standard error. It says `admin NAME asked for the change …` before each change is tried, and `admin NAME made the change …` once it's saved. A change that was refused has only the first line, and so may one that was saved just before a kill, so check with `SHOW`. The server doesn't sync the log, so a power failure can still lose its last lines.
 
 Then, in bash:
 
@@ -74,7 +76,7 @@ The proofs are about calls that end, and don't rule out a panic or running out o
 
 ## What's only tested
 - Reading requests, writing replies, and passing both between a connection and the engine. Replies are compared with a plain model of the spec, which has every request but `AUTH`.
-- Which tokens are accepted, who the log says made a change, and that the server needs `ADMIN_TOKENS`. No token shows in a reply, the log or the data, for a few right and mistyped lines.
+- Which tokens are accepted, who the log says made a change, also after a crash, and that the server needs `ADMIN_TOKENS`. No token shows in a reply, the log or the data, for a few right and mistyped lines.
 - That replies to several hosts and consoles at once match some serial order, in one fixed race and in generated ones.
 - That no confirmed change is lost in a crash, a power failure or a disk fault, and whether a failed change gets `try_later` or `maybe_saved`.
 - That a batch of requests gets each reply on time, the two connection timeouts, and shutting down.

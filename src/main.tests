@@ -100,7 +100,8 @@ test "the log says who made a change" {
   with_server(() => {
     since = checkpoint()
     expect send("admin", "APPROVE a") == "OK"
-    expect since.log_lines() == [`admin ann made the change approve("a")`]
+    expect since.log_lines()
+      == [`admin ann asked for the change approve("a")`, `admin ann made the change approve("a")`]
   })
 }
 
@@ -115,8 +116,12 @@ test "two administrators share the catalog, and each change is logged under its 
     expect send("admin", "AUTH {bo_token}") == "OK"
     expect send("admin", "REINSTATE a") == "OK"
     expect since.log_lines() == [
+      `admin ann asked for the change approve("a")`,
       `admin ann made the change approve("a")`,
+      `admin bo asked for the change revoke("a")`,
       `admin bo made the change revoke("a")`,
+      `admin ann asked for the change approve("a")`,
+      `admin bo asked for the change reinstate("a")`,
       `admin bo made the change reinstate("a")`,
     ]
   })
@@ -337,7 +342,7 @@ test "a change whose sync fails isn't confirmed, and the log still says who aske
     expect write_bytes("admin", "APPROVE a\n", 2m).bytes().utf8_lossy() == "ERR maybe_saved\n"
     expect since.was_logged(`can't save admin ann's change approve("a")`)
 
-    // The change did reach the disk, so that line is the only record of its author.
+    // The change did reach the disk, though the log never says that it was made.
     set_disk_fault(:ok)
     start([])
     expect send("host", "ASK") == "OK 1\nINSTALL a newest"

@@ -92,6 +92,8 @@ fn change(author: Admin, command: Command) -> Text {
   claim state_machine.execute.calls.size == 1
   claim (result == "OK\n") == (state_machine.execute returned _)
 
+  // A kill can come at any time after the save, so the author is logged before it.
+  Log.line("admin {author.name} asked for the change {command}")
   state_machine.execute(Engine, command) catch e {
     match e {
       Refusal(refusal) => return "ERR {refusal.name}\n"
