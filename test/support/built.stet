@@ -4,11 +4,12 @@ import net
 import server/listener
 
 pub const token: Literal = "a-token-for-the-script"
+pub const bo_token: Literal = "another-administrator's"
 
-// Starts the server, with `ann` as its administrator. `ready_port` reads what it prints.
+// Starts the server, for the administrators ann and bo. `ready_port` reads what it prints.
 pub fn start(args: [Text], options: exec.Start = exec.Start {}) -> exec.Child {
   program = Env.get("PROGRAM") else panic("PROGRAM isn't set")
-  tokens = exec.EnvVar { name: "ADMIN_TOKENS", value: "ann:{token}" }
+  tokens = exec.EnvVar { name: "ADMIN_TOKENS", value: "ann:{token},bo:{bo_token}" }
   piped = exec.Start { ..options, output: :pipe, settings: [tokens] }
   :started(server) =
     exec.start(exec.any_program(program, args), piped) else panic("the server didn't start")

@@ -1,0 +1,101 @@
+// Kills the built server while consoles approve patches, and looks in its log for the author of
+// each one that it kept. A scene's log can't fall behind or fail, and here it does both.
+import exec
+import io
+import net
+import tasks
+import ./support/built { expect_reply, request }
+
+const console_count = 20
+
+// Together, the consoles log several times what a pipe holds.
+const approvals_each = 200
+
+type Server { process: exec.Child, port: net.Port }
+data Approval { author: Text, patch: Text }
+
+fn start_server(folder: Text, log: exec.Stdio) -> Server {
+  process = built.start(["--listen", "127.0.0.1:0", "--data", folder], exec.Start { error: log })
+  var output = built.read_stream(process, :output)
+  port = built.ready_port(edit output, "listening on")
+  Server { process, port }
+}
+
+// Each console goes on until it doesn't get OK. Returns all that they sent.
+fn approve_at_once(port: net.Port) -> List<Approval> {
+  tasks
+    .map_index(console_count, console => {
+      (author, token) = if console % 2 == 0 { ("ann", built.token) } else { ("bo", built.bo_token) }
+      socket = net.connect("127.0.0.1", port)
+      expect_reply(socket, "AUTH {token}", "OK")
+
+      var sent = List<Approval>()
+      for number in 0..approvals_each {
+        patch = "p{console}-{number}"
+        sent.push(Approval { author, patch })
+        reply = request(socket, "APPROVE {patch}") catch _ { break }
+        if reply != "OK" { break }
+      }
+
+      sent
+    })
+    .flat_map(sent => sent)
+}
+
+fn kill(server: Server) {
+  _ = Exec.signal(server.process, :kill, false)
+  _ = Exec.wait_without_reaping(server.process)
+}
+
+fn Server.log_pipe(self) -> net.ConnId {
+  Exec.stream(@process, :error) else panic("the log isn't a pipe")
+}
+
+// Starts the server again, and returns how many of the approvals it kept.
+fn count_kept(folder: Text, sent: [Approval], log: [u8]) -> Int {
+  lines = Set.of(log.utf8_lossy().lines().map(line => Text(line)))
+  server = start_server(folder, :discard)
+  console = built.sign_in(server.port)
+  kept = sent.filter(approval => request(console, "SHOW {approval.patch}") != "ERR unknown_patch")
+  for approval in kept {
+    line = "admin {approval.author} asked for the change approve(\"{approval.patch}\")"
+    if not lines.has(line) {
+      panic("{approval.patch} was kept in {folder}, with no author")
+    }
+  }
+
+  kept.size
+}
+
+fn check_log_in_a_file() {
+  server = start_server("file", :file("file.log", :truncate))
+  (sent, _) = tasks.all(
+    () => approve_at_once(server.port),
+    () => {
+      watcher = built.sign_in(server.port)
+      while request(watcher, "SHOW p0-50") != "OK approved" {}
+      kill(server)
+    },
+  )
+  if count_kept("file", sent, io.read("file.log")) <= 50 { panic("approvals were lost") }
+}
+
+fn check_log_that_nobody_reads() {
+  server = start_server("unread", :pipe)
+  sent = approve_at_once(server.port)
+
+  // Hosts don't wait for the log.
+  if not request(net.connect("127.0.0.1", server.port), "ASK").starts_with("OK ") {
+    panic("a host got no answer")
+  }
+
+  kill(server)
+  var log = List<u8>()
+  while Net.read(server.log_pipe(), edit log, 1 << 16) is :ok(_) {}
+  if count_kept("unread", sent, log) == 0 { panic("nothing was approved") }
+}
+
+fn main() {
+  check_log_in_a_file()
+  check_log_that_nobody_reads()
+}
