@@ -95,7 +95,45 @@ fn check_log_that_nobody_reads() {
   if count_kept("unread", sent, log) == 0 { panic("nothing was approved") }
 }
 
+// However the log fails, nothing changes without it, and the console is told so.
+fn expect_no_changes(port: net.Port) {
+  console = built.sign_in(port)
+  expect_reply(console, "APPROVE unlogged", "ERR try_later")
+  expect_reply(console, "SHOW unlogged", "ERR unknown_patch")
+}
+
+fn check_log_on_a_full_disk() {
+  server = start_server("full", :file("/dev/full", :append))
+  expect_no_changes(server.port)
+}
+
+fn check_log_whose_reader_is_gone() {
+  server = start_server("gone", :pipe)
+  _ = server.log_pipe().into_owner()
+  expect_no_changes(server.port)
+}
+
+fn check_log_that_catches_up() {
+  server = start_server("slow", :pipe)
+  _ = approve_at_once(server.port)
+  expect_no_changes(server.port)
+
+  var log = List<u8>()
+  (_, sent) = tasks.all(
+    () => while Net.read(server.log_pipe(), edit log, 1 << 16) is :ok(_) {},
+    () => {
+      approvals = approve_at_once(server.port)
+      kill(server)
+      approvals
+    },
+  )
+  if count_kept("slow", sent, log) != console_count * approvals_each { panic("some were refused") }
+}
+
 fn main() {
   check_log_in_a_file()
+  check_log_on_a_full_disk()
+  check_log_whose_reader_is_gone()
   check_log_that_nobody_reads()
+  check_log_that_catches_up()
 }
