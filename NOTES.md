@@ -1,7 +1,7 @@
 # Notes
 
 ## Open questions
-None.
+- **Should a revocation go ahead when the log can't be written?** It doesn't, since no change may survive without its author there. So while the log's disk is full, or its reader is stuck or gone, every change gets `try_later`. The alternative is to let a revocation through with no author on record.
 
 ## What must always hold
 1. A host is never offered a patch that's revoked, that nobody approved, or that it already has.

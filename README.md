@@ -10,7 +10,7 @@ A TCP server that tells hosts which patches to install. Administrators approve p
 
 Hosts can take every place on that address, and a console then gets `ERR try_later`. So add `--admin-listen HOST:PORT`, a second address to keep for consoles, and keep hosts away from it. It has 64 places of its own, which come out of the first address's. That may be fewer if the server has under 256 file descriptors, and one public IP address may get only half. Both addresses speak the same protocol, with the same sign-in. The server prints `listening on HOST:PORT` and `listening for consoles on HOST:PORT`, and exits with status 1 if it can't listen on one of them.
 
-The log goes to standard error. It says `admin NAME asked for the change …` before each change is tried, and `admin NAME made the change …` once it's saved. A change that was refused has only the first line, and so may one that was saved just before a kill, so check with `SHOW`. The server doesn't sync the log, so a power failure can still lose its last lines.
+The log goes to standard error. It says `admin NAME asked for the change …` before each change is tried, and `admin NAME made the change …` once it's saved. A change that was refused has only the first line, and so may one that was saved just before a kill, so check with `SHOW`. If the first line can't be written, or a pipe's reader hasn't caught up in 5 s, the change gets `ERR try_later`, even if it's a revocation. Hosts still get answers. The server doesn't sync the log, so a power failure can still lose its last lines.
 
 Then, in bash:
 
@@ -45,7 +45,7 @@ An admin console sends `AUTH token` first, where the token is the rest of the li
 
 A refusal is `ERR` and its word, and changes nothing. These can also come:
 - `ERR bad_request`, `bad_name`, `too_long`, `bad_token` and `not_admin` close the connection.
-- `ERR try_later` means that nothing was done, because the server or its disk is full or failing. It may close the connection too.
+- `ERR try_later` means that nothing was done, because the server, its disk or its log is full or failing. It may close the connection too.
 - After `ERR maybe_saved`, or no reply, a change may or may not have been made. Send it again, or check with `SHOW`.
 
 The server holds up to 50,000 patches and 100,000 records, and an `ASK` may name 100,000 patches.
@@ -67,6 +67,7 @@ Of the changes that the engine makes (`execute`):
 
 Of a connection:
 - It gets no change or `SHOW` to the engine until the library has accepted a token on it.
+- No change goes to the engine until `audit.log_request` has been given it and its author, and has reported their line as written. That the line was written is only tested.
 - The reply that's made for a change is `OK` just when server/state_machine reports that change as accepted.
 
 Of a restart:
@@ -76,7 +77,7 @@ The proofs are about calls that end, and don't rule out a panic or running out o
 
 ## What's only tested
 - Reading requests, writing replies, and passing both between a connection and the engine. Replies are compared with a plain model of the spec, which has every request but `AUTH`.
-- Which tokens are accepted, who the log says made a change, also after a crash, and that the server needs `ADMIN_TOKENS`. No token shows in a reply, the log or the data, for a few right and mistyped lines.
+- Which tokens are accepted, who the log says made a change, also after a crash or with a log that stalls or fails (test/authors.stet), and that the server needs `ADMIN_TOKENS`. No token shows in a reply, the log or the data, for a few right and mistyped lines.
 - That replies to several hosts and consoles at once match some serial order, in one fixed race and in generated ones.
 - That no confirmed change is lost in a crash, a power failure or a disk fault, and whether a failed change gets `try_later` or `maybe_saved`.
 - That a batch of requests gets each reply on time, the two connection timeouts, and shutting down.

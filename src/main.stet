@@ -29,6 +29,9 @@ claim before state_machine.look_up<Catalog, Command, Query>(
   query is :ask(_) or has_signed_in()
 }
 
+// Every change goes through the function that logs its author first.
+claim never uses state_machine.execute except [talk.change]
+
 // This is the one other call that runs commands, and the rules above would miss it.
 claim never uses state_machine.call_all except [state_machine.execute, state_machine.look_up]
 

@@ -6,6 +6,7 @@ import server/config
 import server/listener
 import server/state_machine
 import ./admin { Admin }
+import ./audit
 import ./catalog { Catalog, Refusal }
 import ./engine { Command, Engine, Query, QueryResult }
 import ./protocol
@@ -89,11 +90,13 @@ fn look_up_in_turn(take query: Query) -> QueryResult {
 fn change(author: Admin, command: Command) -> Text {
   // It says OK just when the engine has accepted this command, which it does once that's on disk.
   claim before state_machine.execute<Catalog, Command>(_, sent) { sent == command }
-  claim state_machine.execute.calls.size == 1
+  claim state_machine.execute.calls.size == if audit.log_request returned true { 1 } else { 0 }
   claim (result == "OK\n") == (state_machine.execute returned _)
 
   // A kill can come at any time after the save, so the author is logged before it.
-  Log.line("admin {author.name} asked for the change {command}")
+  claim before state_machine.execute { audit.log_request(author, command) returned true }
+
+  if not audit.log_request(author, command) { return "ERR try_later\n" }
   state_machine.execute(Engine, command) catch e {
     match e {
       Refusal(refusal) => return "ERR {refusal.name}\n"

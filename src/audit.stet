@@ -1,0 +1,26 @@
+// Logs who asked for each change, where a kill can't lose it.
+import runtime
+import tasks
+import ./admin { Admin }
+import ./engine { Command }
+
+// How long a change waits for a log whose reader is behind.
+const max_log_wait = 5s
+
+// Returns whether the line has left the process. `Log.line` alone doesn't ensure that: it keeps
+// lines in memory while a pipe is full, and drops those that it can't keep or write.
+pub fn log_request(author: Admin, command: Command) -> Bool {
+  lost_before = runtime.read(:log_lost)
+  Log.line("admin {author.name} asked for the change {command}")
+  wait_for_log() and runtime.read(:log_lost) == lost_before
+}
+
+// Returns false if lines are still waiting. `Stderr.write` would stop hosts' answers as it waited.
+fn wait_for_log() -> Bool {
+  deadline = Clock.monotonic() + max_log_wait
+  while runtime.read(:log_behind_ms) is some(ms) and ms > 0 {
+    if Clock.monotonic() >= deadline or tasks.sleep(5ms) is not :woke { return false }
+  }
+
+  true
+}
