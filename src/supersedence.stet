@@ -70,22 +70,22 @@ spec fn is_named_from_within(records: [Record], chain_of: [Size]) -> Bool {
   every id, chain in chain_of { are_connected(records, id, chain) }
 }
 
-// The same test in nearly linear time.
-fn check_named_from_within(records: [Record], chain_of: [Size]) -> Bool {
-  require chain_of.all(chain => chain < chain_of.size)
-  require records.all(record => record.newer < chain_of.size and record.older < chain_of.size)
-  claim result == is_named_from_within(records, chain_of)
+// Works out each patch's chain from the records alone, and names it by its first patch.
+fn find_chains(records: [Record], patch_count: Size) -> List<Size> {
+  require records.all(record => record.newer < patch_count and record.older < patch_count)
+  claim result.size == patch_count and every chain in result { chain < patch_count }
+  claim follows_records(records, result) and is_named_from_within(records, result)
 
   var sets = UnionFind.new()
   for at, record in records {
-    invariant every id in 0..chain_of.size { are_connected(records, id, sets.smallest_in_set(id)) }
+    invariant every id in 0..patch_count { are_connected(records, id, sets.smallest_in_set(id)) }
     invariant every done in records[..at] {
       sets.smallest_in_set(done.newer) == sets.smallest_in_set(done.older)
     }
 
     spec before = sets
     _ = sets.union(record.newer, record.older)
-    prove every id in 0..chain_of.size { are_connected(records, id, sets.smallest_in_set(id)) } by {
+    prove every id in 0..patch_count { are_connected(records, id, sets.smallest_in_set(id)) } by {
       record_joins_chains(
         records,
         record,
@@ -96,7 +96,16 @@ fn check_named_from_within(records: [Record], chain_of: [Size]) -> Bool {
     }
   }
 
-  roots = sets.labels(chain_of.size)
+  sets.labels(patch_count)
+}
+
+// Tests `is_named_from_within` in nearly linear time.
+fn check_named_from_within(records: [Record], chain_of: [Size]) -> Bool {
+  require chain_of.all(chain => chain < chain_of.size)
+  require records.all(record => record.newer < chain_of.size and record.older < chain_of.size)
+  claim result == is_named_from_within(records, chain_of)
+
+  roots = find_chains(records, chain_of.size)
   prove every id, chain in chain_of {
     (roots[id] == roots[chain]) == are_connected(records, id, chain)
   } by {
@@ -294,6 +303,15 @@ pub fn Supersedence.add_record(edit self, record: Record) fails Cycle {
   if kept != merged {
     @chain_of = @chain_of.map(chain => if chain == merged { kept } else { chain })
   }
+}
+
+// The record's chain may come apart, so the chains are worked out again.
+pub fn Supersedence.remove_record(edit self, record: Record) {
+  claim @records == (old @records).filter(other => other != record)
+  claim @chain_of.size == old @chain_of.size
+
+  @records.retain(other => other != record)
+  @chain_of = find_chains(@records, @chain_of.size)
 }
 
 // Returns where the record fits without reordering the others. There's nearly always such a place,

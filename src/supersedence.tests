@@ -25,6 +25,16 @@ test "forks and merges are in one chain" {
   expect chain_of.map(chain => chain == chain_of[0]) == [true, true, true, true, true, false]
 }
 
+test "removing a record splits its chain, unless other records still connect it" {
+  var built = build(5, [(1, 0), (2, 1), (2, 0), (4, 3)])
+  built.remove_record(Record { newer: 2, older: 0 })
+  expect built.chain_of == [0, 0, 0, 3, 3]
+  built.remove_record(Record { newer: 1, older: 0 })
+  expect built.chain_of == [0, 1, 1, 3, 3]
+  expect built.find_superseders([true; 5]) == [none, 2, none, 4, none]
+  built.add_record(Record { newer: 0, older: 2 })
+}
+
 test "saved records that break a rule aren't loaded" {
   (down, up) = (Record { newer: 1, older: 0 }, Record { newer: 0, older: 1 })
   expect Supersedence.from_stand_in(([down], [0, 0])) == build(2, [(1, 0)])
