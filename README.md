@@ -41,12 +41,13 @@ An admin console sends `AUTH token` first, where the token is the rest of the li
 | `REVOKE name` | Withdraws the patch, whether or not it was approved. | `unknown_patch` |
 | `REINSTATE name` | Approves a revoked patch. | `unknown_patch`, `not_revoked` |
 | `SUPERSEDE newer older` | Records that `newer` replaces `older`. From then on `older` isn't offered unless `newer` is revoked, even while `newer` awaits approval. | `cycle`, `too_many_patches`, `too_many_records` |
+| `UNSUPERSEDE newer older` | Removes the one record that `SUPERSEDE newer older` made. Both patches stay as they are, and answers then go by the records that are left. | `unknown_patch`, `no_such_record` |
 | `SHOW name` | Replies `OK pending`, `OK approved` or `OK revoked`, followed by `superseded other` if `other` supersedes it and isn't revoked. | `unknown_patch` |
 
 A refusal is `ERR` and its word, and changes nothing. These can also come:
 - `ERR bad_request`, `bad_name`, `too_long`, `bad_token` and `not_admin` close the connection.
 - `ERR try_later` means that nothing was done, because the server, its disk or its log is full or failing. It may close the connection too.
-- After `ERR maybe_saved`, or no reply, a change may or may not have been made. Send it again, or check with `SHOW`.
+- After `ERR maybe_saved`, or no reply, a change may or may not have been made. Send it again, or check with `SHOW`. A removal that had been made then gets `no_such_record`.
 
 The server holds up to 50,000 patches and 100,000 records, and an `ASK` may name 100,000 patches.
 
@@ -63,6 +64,7 @@ Of the changes that the engine makes (`execute`):
 - No patch ever supersedes itself, and no change takes the catalog past its limits.
 - A refused change leaves the catalog as it was, and so does a repeated approval, revocation or record.
 - Approving, revoking or reinstating a patch sets its status, and changes no other status or record. A record adds just itself, and any patch that's new as pending.
+- Removing a record takes out just that one and frees its place, and leaves every patch's status and order alone. No other command loses a record.
 - A revoked patch stays revoked until it's reinstated, and a patch becomes approved only by a command that approves or reinstates it.
 
 Of a connection:

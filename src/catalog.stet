@@ -14,6 +14,7 @@ pub type Refusal =
   | cycle             // The record would make a patch supersede itself.
   | too_many_patches  // The catalog has no room for another patch.
   | too_many_records  // It has no room for another supersedence record.
+  | no_such_record    // That very record isn't there, though others may imply it.
 
 pub type Catalog {
   // In the order in which the server first heard of them. A patch's id is its position here.
@@ -86,6 +87,18 @@ pub spec fn Catalog.has_only_recorded(self, before: Catalog, newer: Name, older:
     is_added = before.status_of(name) is none and (name == newer or name == older)
     @status_of(name) == if is_added { :pending } else { before.status_of(name) }
   }
+}
+
+// Whether the record is gone and its place is free, and all else is as it was `before`.
+pub spec fn Catalog.has_only_removed(self, before: Catalog, newer: Name, older: Name) -> Bool {
+  has_one_less_record = every first: Name, second: Name {
+    is_removed = first == newer and second == older
+    @replaces(first, second) == (before.replaces(first, second) and not is_removed)
+  }
+
+  has_one_less_record
+    and @supersedence.records.size < before.supersedence.records.size
+    and @patches == before.patches
 }
 
 // Returns, for each patch, one that supersedes it and isn't revoked, if there is one.
@@ -187,6 +200,18 @@ pub fn Catalog.supersede(edit self, newer: Name, older: Name) fails Refusal {
   proof supersedence.superseding_is_in_range((old self).supersedence, older_id, newer_id)
   @supersedence.add_record(record) catch _ { fail Refusal.cycle }
   proof supersedence.record_supersedes(@supersedence.records, record)
+}
+
+// Removes the one record that `supersede` made of these names.
+pub fn Catalog.unsupersede(edit self, newer: Name, older: Name) fails Refusal {
+  claim succeeds == (old self).replaces(newer, older)
+  claim if fails { identical(self, old self) } else { @has_only_removed(old self, newer, older) }
+
+  newer_id = @id_of(newer) else fail Refusal.unknown_patch
+  older_id = @id_of(older) else fail Refusal.unknown_patch
+  record = Record { newer: newer_id, older: older_id }
+  if not @supersedence.records.has(record) { fail Refusal.no_such_record }
+  @supersedence.remove_record(record)
 }
 
 fn Catalog.has_record(self, newer: Name, older: Name) -> Bool {

@@ -13,6 +13,7 @@ pub type Command =
   | revoke(Name)
   | reinstate(Name)
   | supersede(newer: Name, older: Name)
+  | unsupersede(newer: Name, older: Name)
 
 pub Command is Bytes
 
@@ -42,6 +43,10 @@ spec fn refusal_for(state: Catalog, command: Command) -> Refusal? {
       if not state.has_room_for(newer, older) { return :too_many_patches }
       if state.supersedes(older, newer) { :cycle } else { none }
     }
+    :unsupersede(newer, older) => {
+      if state.status_of(newer) is none or state.status_of(older) is none { return :unknown_patch }
+      if state.replaces(newer, older) { none } else { :no_such_record }
+    }
   }
 }
 
@@ -51,6 +56,7 @@ spec fn has_carried_out(after: Catalog, before: Catalog, command: Command) -> Bo
     :approve(name) | :reinstate(name) => after.has_only_set(before, name, :approved)
     :revoke(name) => after.has_only_set(before, name, :revoked)
     :supersede(newer, older) => after.has_only_recorded(before, newer, older)
+    :unsupersede(newer, older) => after.has_only_removed(before, newer, older)
   }
 }
 
@@ -59,7 +65,7 @@ spec fn is_repeat(state: Catalog, command: Command) -> Bool {
   match command {
     :approve(name) => state.status_of(name) == :approved
     :revoke(name) => state.status_of(name) == :revoked
-    :reinstate(_) => false
+    :reinstate(_) | :unsupersede(_, _) => false  // These are refused the second time.
     :supersede(newer, older) => state.replaces(newer, older)
   }
 }
@@ -100,6 +106,13 @@ pub fn execute(edit catalog: Catalog, command: Command) fails Refusal {
     }
   }
 
+  // A record is never lost by accident, which could let out a patch that it held back.
+  claim every newer: Name, older: Name {
+    if (old catalog).replaces(newer, older) and command != :unsupersede(newer, older) {
+      catalog.replaces(newer, older)
+    }
+  }
+
   // No command takes the catalog past its limits.
   claim catalog.patches.size <= max(old catalog.patches.size, max_patches)
   claim catalog.supersedence.records.size <= max(old catalog.supersedence.records.size, max_records)
@@ -109,6 +122,7 @@ pub fn execute(edit catalog: Catalog, command: Command) fails Refusal {
     :revoke(name) => catalog.revoke(name)
     :reinstate(name) => catalog.reinstate(name)
     :supersede(newer, older) => catalog.supersede(newer, older)
+    :unsupersede(newer, older) => catalog.unsupersede(newer, older)
   }
 }
 
@@ -127,8 +141,8 @@ pub fn look_up(catalog: Catalog, query: Query) -> QueryResult {
 
 // When memory is short, only these are refused, so a bad patch can still be revoked.
 table may_grow(command: Command) -> Bool {
-  :approve(_) or :supersede(_, _) => true
-  :revoke(_) or :reinstate(_)     => false
+  :approve(_) or :supersede(_, _)                   => true
+  :revoke(_) or :reinstate(_) or :unsupersede(_, _) => false
 }
 
 claim every name: Name { not may_grow(:revoke(name)) }

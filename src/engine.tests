@@ -40,3 +40,17 @@ test "tangled chains fall back as the model does" (
     + revocations.map(label => Step.revoke(label))
   expect_agreement(steps, [installed])
 }
+
+// Nor do they often name a record that's there. This removes them all, and makes them backward.
+test "tangled chains come apart as the model's do" (
+  records: [(Label, Label); 8],
+  revocations: [Label; 3],
+  installed: Label,
+) {
+  steps = records.map(((newer, older)) => Step.supersede(newer, older))
+    + Label.all.map(label => Step.approve(label))
+    + revocations.map(label => Step.revoke(label))
+    + records.map(((newer, older)) => Step.unsupersede(newer, older))
+    + records.map(((newer, older)) => Step.supersede(older, newer))
+  expect_agreement(steps, [installed])
+}

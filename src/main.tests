@@ -70,6 +70,71 @@ test "a record that would form a cycle is refused" {
   })
 }
 
+fn make_changes(requests: [Str]) {
+  for request in requests { expect send("admin", request) == "OK" }
+}
+
+test "a backward record can be removed, and the right one made" {
+  with_server(() => {
+    make_changes(["APPROVE ssl-1", "APPROVE ssl-2", "SUPERSEDE ssl-1 ssl-2"])
+    expect send("admin", "SUPERSEDE ssl-2 ssl-1") == "ERR cycle"
+    make_changes(["UNSUPERSEDE ssl-1 ssl-2"])
+    expect send("host", "ASK") == "OK 2\nINSTALL ssl-1 newest\nINSTALL ssl-2 newest"
+    make_changes(["SUPERSEDE ssl-2 ssl-1"])
+    expect send("host", "ASK") == "OK 1\nINSTALL ssl-2 newest"
+  })
+}
+
+test "only a record that's there can be removed, and it stays removed after a restart" {
+  answer = "OK 2\nINSTALL b newest\nINSTALL c newest"
+  with_server(() => {
+    make_changes(["APPROVE a", "APPROVE b", "APPROVE c", "SUPERSEDE b a", "SUPERSEDE c b"])
+    for names in ["c a", "a b", "a a"] {
+      expect send("admin", "UNSUPERSEDE {names}") == "ERR no_such_record"
+    }
+
+    for names in ["c x", "x c", "x x"] {
+      expect send("admin", "UNSUPERSEDE {names}") == "ERR unknown_patch"
+    }
+
+    make_changes(["UNSUPERSEDE c b"])
+    expect send("admin", "UNSUPERSEDE c b") == "ERR no_such_record"
+    expect send("host", "ASK") == answer
+
+    kill()
+    start([])
+    expect send("second", "ASK") == answer
+    send_sigterm()
+    start([])
+    expect send("third", "ASK") == answer
+  })
+}
+
+test "removing a shortcut leaves what the other records imply" {
+  with_server(() => {
+    make_changes(["APPROVE a", "APPROVE b", "APPROVE c", "SUPERSEDE b a", "SUPERSEDE c b"])
+    make_changes(["SUPERSEDE c a", "UNSUPERSEDE c a", "REVOKE b"])
+    expect send("admin", "SHOW a") == "OK approved superseded c"
+    expect send("host", "ASK c") == "OK 0"
+    expect send("admin", "SUPERSEDE a c") == "ERR cycle"
+  })
+}
+
+test "a patch that's taken out of a rollup is in a chain of its own" {
+  with_server(() => {
+    make_changes(["APPROVE a", "APPROVE b", "APPROVE r"])
+    make_changes(["SUPERSEDE r a", "SUPERSEDE r b", "REVOKE r"])
+    expect send("host", "ASK") == "OK 1\nINSTALL b fallback r"
+    expect send("stranger", "UNSUPERSEDE r a") == "ERR not_admin"
+
+    since = checkpoint()
+    make_changes(["UNSUPERSEDE r a"])
+    expect since.was_logged(`admin ann made the change unsupersede("r", "a")`)
+    expect send("host", "ASK") == "OK 2\nINSTALL a newest\nINSTALL b fallback r"
+    expect send("admin", "SHOW r") == "OK revoked"
+  })
+}
+
 test "an administrator can see what holds a patch back" {
   with_server(() => {
     expect send("admin", "SHOW a") == "ERR unknown_patch"
@@ -217,6 +282,8 @@ test "a bad line closes the connection, and the lines after it aren't run" {
     ("HELLO", "bad_request"),
     ("AUTH ", "bad_request"),
     ("APPROVE a b", "bad_request"),
+    ("UNSUPERSEDE a", "bad_request"),
+    ("UNSUPERSEDE a -b", "bad_name"),
     ("ASK a,b", "bad_name"),
   )
   with_server(() => {

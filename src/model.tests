@@ -9,6 +9,7 @@ pub type Step =
   | revoke(Label)
   | reinstate(Label)
   | supersede(newer: Label, older: Label)
+  | unsupersede(newer: Label, older: Label)
   | ask(installed: List<Label>)
   | show(Label)
 
@@ -18,6 +19,7 @@ pub fn Step.request(self) -> Text {
     :revoke(label) => "REVOKE {label.name}"
     :reinstate(label) => "REINSTATE {label.name}"
     :supersede(newer, older) => "SUPERSEDE {newer.name} {older.name}"
+    :unsupersede(newer, older) => "UNSUPERSEDE {newer.name} {older.name}"
     :ask(installed) => "ASK {installed.map(label => label.name).join(" ")}"
     :show(label) => "SHOW {label.name}"
   }
@@ -53,6 +55,11 @@ pub fn Model.accepts(edit self, step: Step, reply: Str) -> Bool {
       @known.push_unique(older)
       @known.push_unique(newer)
       @records.add((newer, older))
+    }
+    :unsupersede(newer, older) => {
+      if not @known.has(newer) or not @known.has(older) { return reply == "ERR unknown_patch" }
+      if not @records.has((newer, older)) { return reply == "ERR no_such_record" }
+      @records.swap_remove((newer, older))
     }
     :ask(installed) => return @is_right_answer(installed, reply.lines())
     :show(label) => return @right_standings(label).any(line => line == reply)

@@ -27,6 +27,7 @@ pub fn parse(line: [u8]) -> Request fails BadRequest {
     ["REVOKE", name] => :command(:revoke(parse_name(name)))
     ["REINSTATE", name] => :command(:reinstate(parse_name(name)))
     ["SUPERSEDE", newer, older] => :command(:supersede(parse_name(newer), parse_name(older)))
+    ["UNSUPERSEDE", newer, older] => :command(:unsupersede(parse_name(newer), parse_name(older)))
     else => fail BadRequest.bad_request
   }
 }
