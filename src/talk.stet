@@ -2,6 +2,7 @@
 import error
 import net
 import semaphore
+import server/auth_throttle
 import server/config
 import server/listener
 import server/state_machine
@@ -34,6 +35,8 @@ pub shared port Turns = semaphore.Semaphore
 pub fn handle_connection(edit connection: listener.Connection, tokens: config.Tokens) {
   var signed_in: Admin? = none
   loop {
+    invariant signed_in is none or auth_throttle.verify_token_text returned :valid(_)
+
     connection.mark_idle()  // A shutdown doesn't wait for a connection that is between requests.
     line = connection.read_line(protocol.max_line_size)
 
