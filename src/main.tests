@@ -1,4 +1,5 @@
 // These tests run the real main on a simulated network, disk and clock.
+import codec
 import concurrency_check { Call, Timing }
 import tasks
 import server/scenarios {
@@ -151,7 +152,15 @@ test "an administrator can see what holds a patch back" {
 }
 
 test "a connection that hasn't signed in can only ask what to install" {
-  attempt = each("APPROVE c", "REVOKE a", "REINSTATE b", "SUPERSEDE c a", "SHOW a", "SHOW c")
+  attempt = each(
+    "APPROVE c",
+    "REVOKE a",
+    "REINSTATE b",
+    "SUPERSEDE c a",
+    "UNSUPERSEDE b a",
+    "SHOW a",
+    "SHOW c",
+  )
   (greeting, word) = each(("", "not_admin"), ("AUTH {token}x\n", "bad_token"))
   with_server(() => {
     for request in ["APPROVE a", "APPROVE b", "REVOKE b"] { expect send("admin", request) == "OK" }
@@ -318,6 +327,31 @@ test "confirmed changes survive a power failure and a shutdown" {
     expect send("third", "SUPERSEDE a b") == "ERR cycle"
     expect send("third", "APPROVE b") == "ERR revoked"
   })
+}
+
+// What the server left at a clean stop before it had UNSUPERSEDE. `a`, `b` and `c` were approved,
+// `a` was recorded as replacing `b` and `c` as replacing `a`, and `c` was revoked.
+const earlier_snapshot: Text =
+  "CgoKCgoKCgoKCgoKCgoKCgoKCgoKCgoKCgoKCgoKCgoKCgoKCgoKCgoKCgoKCgoxOTU0MjUzOTEgIzIgMTQ3Cgo1"
+    + "Mjc1NjY1OTkgMCBTg6ZFv46kqGZBYQBBYgFBYwJiogIdDjDxAAIBAEMBAQGjAt8wpM1BYcB0oEFiwHSgQWPAErIK"
+    + "CjIxODQyMTM0OTYgMSAK"
+
+test "data that an earlier server saved still opens, and its records can be removed" {
+  snapshot = codec.from_base64(earlier_snapshot) else panic("that isn't base64")
+  scenarios.run(
+    main,
+    settings: ["--listen", "127.0.0.1:8090", "ADMIN_TOKENS=ann:{token}"],
+    files: [
+      ("data/state_machine.0", "\n{"-".repeat(62)}\n".bytes),
+      ("data/state_machine.1", snapshot[..]),
+    ],
+    () => {
+      expect send("host", "ASK") == "OK 1\nINSTALL a fallback c"
+      sign_in("admin")
+      make_changes(["UNSUPERSEDE a b"])
+      expect send("host", "ASK") == "OK 2\nINSTALL a fallback c\nINSTALL b newest"
+    },
+  )
 }
 
 test "each data folder has a catalog of its own" {
@@ -561,9 +595,9 @@ fn race(scripts: [List<Step>]) -> List<List<Call<Step, Text>>> {
 // Two consoles change the chains while two hosts ask, and a third console looks. Whichever of `c`
 // and `d` is recorded as the other's replacement first makes the second record a cycle.
 const contest: List<List<Step>> = [
-  [:revoke(:b), :supersede(:c, :d), :approve(:c), :reinstate(:c)],
-  [:approve(:b), :supersede(:d, :c), :revoke(:c), :reinstate(:b)],
-  [:ask([]), :ask([]), :ask([])],
+  [:revoke(:b), :supersede(:c, :d), :approve(:c), :reinstate(:c), :unsupersede(:d, :c)],
+  [:approve(:b), :supersede(:d, :c), :revoke(:c), :reinstate(:b), :unsupersede(:b, :a)],
+  [:ask([]), :ask([]), :ask([]), :ask([]), :ask([])],
   [:ask([:b]), :ask([:a]), :ask([:d])],
   [:show(:a), :show(:d), :show(:c)],
 ]
@@ -623,11 +657,12 @@ test "whatever fails, no change that was confirmed or shown to a host is lost" {
 }
 
 // A change, how the log writes it, and what a SHOW of `patch` gets just when it has been made.
-table Attempt | request: Str    | as_logged: Str        | patch: Str | if_made: Str {
-  approve     | "APPROVE a"     | `approve("a")`        | "a"        | "OK approved"
-  revoke      | "REVOKE b"      | `revoke("b")`         | "b"        | "OK revoked"
-  reinstate   | "REINSTATE c"   | `reinstate("c")`      | "c"        | "OK approved"
-  supersede   | "SUPERSEDE e d" | `supersede("e", "d")` | "d"        | "OK pending superseded e"
+table Attempt | request: Str      | as_logged: Str          | patch: Str | if_made: Str {
+  approve     | "APPROVE a"       | `approve("a")`          | "a"        | "OK approved"
+  revoke      | "REVOKE b"        | `revoke("b")`           | "b"        | "OK revoked"
+  reinstate   | "REINSTATE c"     | `reinstate("c")`        | "c"        | "OK approved"
+  supersede   | "SUPERSEDE e d"   | `supersede("e", "d")`   | "d"        | "OK pending superseded e"
+  unsupersede | "UNSUPERSEDE g f" | `unsupersede("g", "f")` | "f"        | "OK pending"
 }
 
 const administrators: List<(Str, Str)> = [("ann", token), ("bo", bo_token)]
@@ -637,7 +672,7 @@ fn administrator_for(attempt: Attempt) -> (Str, Str) { administrators[Int(attemp
 test "whatever fails, the log names the author of each change that's there, and says made of no other" {
   set_time_limit(120s)
   with_server(() => {
-    for request in ["APPROVE b", "APPROVE c", "REVOKE c"] { expect send("admin", request) == "OK" }
+    make_changes(["APPROVE b", "APPROVE c", "REVOKE c", "SUPERSEDE g f"])
     since = checkpoint()
     _ = simulate(() => tasks.map(Attempt.all, attempt => tasks.uncanceled(forever, () => {
       lines = "AUTH {administrator_for(attempt).1}\n{attempt.request}\n"

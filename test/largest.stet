@@ -86,6 +86,17 @@ fn check_limits(port: net.Port) {
   expect_reply(port, ["{ask_with(0, 2 * patch_count)}x"], ["ERR too_long"])
 }
 
+// A removed record leaves room for just one more. It ends with the records that it began with.
+fn check_removal(port: net.Port) {
+  (first, other) = ("{name(1)} {name(0)}", "{name(9)} {name(0)}")
+  expect_admin_reply(port, "UNSUPERSEDE {first}", "OK")
+  expect_admin_reply(port, "SHOW {name(0)}", "OK approved")
+  expect_admin_reply(port, "SUPERSEDE {other}", "OK")
+  expect_admin_reply(port, "SUPERSEDE {first}", "ERR too_many_records")
+  expect_admin_reply(port, "UNSUPERSEDE {other}", "OK")
+  expect_admin_reply(port, "SUPERSEDE {first}", "OK")
+}
+
 fn ask_with(from: Int, to: Int) -> Text {
   "ASK {List.filled_by(to - from, at => name(from + at)).join(" ")}"
 }
@@ -104,6 +115,7 @@ fn main() {
   server = start_server(port)
   check_long_batch(port)
   fill(port)
+  check_removal(port)
   check_limits(port)
   check_answers(port, "INSTALL {name(chain_size - 1)} newest")
 
