@@ -12,6 +12,7 @@ const console_count = 20
 const approvals_each = 200
 
 type Server { process: exec.Child, port: net.Port }
+type AdminConsole { id: Int, author: Text, socket: net.Conn }
 data Approval { author: Text, patch: Text }
 
 fn start_server(folder: Text, log: exec.Stdio) -> Server {
@@ -21,25 +22,33 @@ fn start_server(folder: Text, log: exec.Stdio) -> Server {
   Server { process, port }
 }
 
-// Each console goes on until it doesn't get OK. Returns all that they sent.
-fn approve_at_once(port: net.Port) -> List<Approval> {
-  tasks
-    .map_index(console_count, console => {
-      (author, token) = if console % 2 == 0 { ("ann", built.token) } else { ("bo", built.bo_token) }
-      socket = net.connect("127.0.0.1", port)
-      expect_reply(socket, "AUTH {token}", "OK")
+fn sign_in_consoles(port: net.Port) -> List<AdminConsole> {
+  var consoles = List<AdminConsole>()
+  for id in 0..console_count {
+    (author, token) = if id % 2 == 0 { ("ann", built.token) } else { ("bo", built.bo_token) }
+    socket = net.connect("127.0.0.1", port)
+    expect_reply(socket, "AUTH {token}", "OK")
+    consoles.push(AdminConsole { id, author, socket })
+  }
 
-      var sent = List<Approval>()
-      for number in 0..approvals_each {
-        patch = "p{console}-{number}"
-        sent.push(Approval { author, patch })
-        reply = request(socket, "APPROVE {patch}") catch _ { break }
-        if reply != "OK" { break }
-      }
+  consoles
+}
 
-      sent
-    })
-    .flat_map(sent => sent)
+// Goes on until it doesn't get OK, and returns all that it sent.
+fn AdminConsole.approve_new_patches(self) -> List<Approval> {
+  var sent = List<Approval>()
+  for number in 0..approvals_each {
+    patch = "p{@id}-{number}"
+    sent.push(Approval { author: @author, patch })
+    reply = request(@socket, "APPROVE {patch}") catch _ { break }
+    if reply != "OK" { break }
+  }
+
+  sent
+}
+
+fn approve_at_once(consoles: [AdminConsole]) -> List<Approval> {
+  tasks.map(consoles, console => console.approve_new_patches()).flat_map(sent => sent)
 }
 
 fn kill(server: Server) {
@@ -69,10 +78,11 @@ fn count_kept(folder: Text, sent: [Approval], log: [u8]) -> Int {
 
 fn check_log_in_a_file() {
   server = start_server("file", :file("file.log", :truncate))
+  consoles = sign_in_consoles(server.port)
+  watcher = built.sign_in(server.port)
   (sent, _) = tasks.all(
-    () => approve_at_once(server.port),
+    () => approve_at_once(consoles),
     () => {
-      watcher = built.sign_in(server.port)
       while request(watcher, "SHOW p0-50") != "OK approved" {}
       kill(server)
     },
@@ -82,7 +92,7 @@ fn check_log_in_a_file() {
 
 fn check_log_that_nobody_reads() {
   server = start_server("unread", :pipe)
-  sent = approve_at_once(server.port)
+  sent = approve_at_once(sign_in_consoles(server.port))
 
   // Hosts don't wait for the log.
   if not request(net.connect("127.0.0.1", server.port), "ASK").starts_with("OK ") {
@@ -115,14 +125,15 @@ fn check_log_whose_reader_is_gone() {
 
 fn check_log_that_catches_up() {
   server = start_server("slow", :pipe)
-  _ = approve_at_once(server.port)
+  consoles = sign_in_consoles(server.port)
+  _ = approve_at_once(consoles)
   expect_no_changes(server.port)
 
   var log = List<u8>()
   (_, sent) = tasks.all(
     () => while Net.read(server.log_pipe(), edit log, 1 << 16) is :ok(_) {},
     () => {
-      approvals = approve_at_once(server.port)
+      approvals = approve_at_once(consoles)
       kill(server)
       approvals
     },
