@@ -626,6 +626,17 @@ test "answers during approvals and revocations match some serial order" {
   })
 }
 
+test "replies on the two addresses together match some serial order" {
+  with_both_addresses(() => {
+    for console in ["client-0", "client-1"] { connect_to(console, 9000) }
+    opened = take_steps("console", opening)
+    set_disk_fault(:slow(200ms))
+    raced = simulate(only: [], () => race(contest))
+    expect raced.all(were_all_served)
+    expect_serial_order([opened] + raced)
+  })
+}
+
 test "any three consoles and a host at once get replies that match some serial order" (
   consoles: [[Step; 4]; 3],
 ) {
