@@ -6,11 +6,7 @@ A TCP server that tells hosts which patches to install. Administrators approve p
     export ADMIN_TOKENS=ann:$(od -An -N16 -tx1 /dev/urandom | tr -d ' ')
     tmp/main --listen 127.0.0.1:7000 --data data &
 
-`ADMIN_TOKENS` holds comma-separated `name:token` pairs. There's no TLS, so use a network that you trust, or a tunnel. Stop the server with SIGTERM before you upgrade it, since a new build won't replay the log that a crash of the old one left, unless you set `DATA_NEW_RULES=1`.
-
-Hosts can take every place on that address, and a console then gets `ERR try_later`. So add `--admin-listen HOST:PORT`, a second address to keep for consoles, and keep hosts away from it. It has 64 places of its own, which come out of the first address's. That may be fewer if the server has under 256 file descriptors, and one public IP address may get only half. Both addresses speak the same protocol, with the same sign-in. The server prints `listening on HOST:PORT` and `listening for consoles on HOST:PORT`, and exits with status 1 if it can't listen on one of them.
-
-The log goes to standard error. It says `admin NAME asked for the change …` before each change is tried, and `admin NAME made the change …` once it's saved. A change that was refused has only the first line, and so may one that was saved just before a kill, so check with `SHOW`. If the first line can't be written, or a pipe's reader hasn't caught up in 5 s, the change gets `ERR try_later`, even if it's a revocation. Hosts still get answers. The server doesn't sync the log, so a power failure can still lose its last lines.
+`ADMIN_TOKENS` holds comma-separated `name:token` pairs. There's no TLS, so use a network that you trust, or a tunnel. Stop the server with SIGTERM before you upgrade it, since a new build won't replay the saved changes that a crash of the old one left, unless you set `DATA_NEW_RULES=1`.
 
 Then, in bash:
 
@@ -20,6 +16,12 @@ Then, in bash:
     head -n 9 <&3
 
 The first `ASK` gets `INSTALL ssl-2 newest`, and the second gets `INSTALL ssl-1 fallback ssl-2`.
+
+### An address for consoles
+Hosts can take every place on the `--listen` address, and a console then gets `ERR try_later`. So add `--admin-listen HOST:PORT`, a second address to keep for consoles, and keep hosts away from it. It has 64 places of its own, which come out of the first address's. That may be fewer if the server has under 256 file descriptors, and one public IP address may get only half. Both addresses speak the same protocol, with the same sign-in. The server prints `listening on HOST:PORT` and `listening for consoles on HOST:PORT`, and exits with status 1 if it can't listen on one of them.
+
+### Who made a change
+The log goes to standard error. It says `admin NAME asked for the change …` before each change is tried, and `admin NAME made the change …` once it's saved. A change that was refused has only the first line, and so may one that was saved just before a kill, so check with `SHOW`. If the first line can't be written, or a pipe's reader hasn't caught up in 5 s, the change gets `ERR try_later`, even if it's a revocation. Hosts still get answers. The server doesn't sync the log, so a power failure can still lose its last lines.
 
 ## The protocol
 A request is one line of words, and replies come in the order of the requests, each as soon as it's ready. A client may send 12 MB of requests before it reads a reply. If it hangs up without reading, the rest of its requests may not be run.
@@ -84,12 +86,14 @@ The proofs are about calls that end, and don't rule out a panic or running out o
 - That no confirmed change is lost in a crash, a power failure or a disk fault, and whether a failed change gets `try_later` or `maybe_saved`.
 - That a batch of requests gets each reply on time, the two connection timeouts, and shutting down.
 - That 16 consoles can sign in and revoke on the second address while clients fill and flood the first (test/crowd.stet), and that a revocation goes ahead of waiting hosts.
+- That a snapshot from before `UNSUPERSEDE` still opens.
 - The limits' values, and that the built server works and restarts at them (test/largest.stet).
 
 No test runs the server short of memory, or has so many wrong tokens that sign-in is throttled.
 
 ## The code
 - **main**, **talk**, **admin** and **protocol** start the server and handle its connections.
-- **engine** runs one change or question at a time, and logs the changes.
+- **audit** logs who asked for a change, before it's made.
+- **engine** runs one change or question at a time, and saves the changes.
 - **catalog** and **patch** have the patches and the rules for changing them, **supersedence** has the records and chains, and **offers** chooses an answer.
 - src/proofs/ has the lemmas about paths and chains.
