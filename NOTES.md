@@ -1,36 +1,48 @@
 # Notes
 
 ## Open questions
-- **Should a revocation go ahead when the log can't be written?** It doesn't, since no change may survive without its author there. So while the log's disk is full, or its reader is stuck or gone, every change gets `try_later`. The alternative is to let a revocation through with no author on record.
+- **Should `REINSTATE` approve a patch for everyone after its revoked trial was ended?** It does, as for any revoked patch that has no trial. So `REVOKE`, `ENDTRIAL` and `REINSTATE` send a patch that failed its trial to the whole fleet, without its records, and there's no other way to try it again under the same name. To try it again, keep the trial. The alternative is for `REINSTATE` to leave such a patch pending.
 
 ## What must always hold
+Rules 1 to 4 hold for each host by the approvals and records that apply to it: the ordinary ones, and those of the trials that have its group.
+
 1. A host is never offered a patch that's revoked, that nobody approved, or that it already has.
 2. A host is never offered a superseded patch, unless every patch that supersedes it, directly or through others, has been revoked.
 3. An answer never holds two patches from the same chain.
 4. A host is never left without a patch that it should get: each chain that has one to offer is in the answer, with a true reason.
-5. No patch ever supersedes itself. A record that would form a cycle is refused, and changes nothing.
+5. No patch ever supersedes itself, even by the ordinary records and all trials' records together. A record that would form a cycle is refused, and changes nothing.
 6. Once an administrator is told OK, every later answer reflects the change, even after a crash, and no answer reflects half of one.
 7. Only an administrator can change what hosts are offered.
 8. After a record is removed, every answer follows from just the records that are left, also after a restart.
 9. Hosts on the first address can't keep an administrator from revoking a patch on the second.
 10. No change survives a kill without its author's name in the log. No line says that a change was made before that's known.
+11. Starting, widening or dropping a trial changes no answer for a host outside its groups.
+12. A release changes no answer in the trial's groups, except to drop the word `trial`. No limit or cycle can stop it.
 
 ## Other rules
 - A replacement that awaits approval holds back the older patch, so its chain may offer nothing until it's approved or revoked.
 - Chains may fork and merge. A chain is all the patches that records connect, in either direction, so it can have several in force. An answer holds one of them, and the host gets the next when it has installed that one and asks again.
 - Only `REINSTATE` undoes a revocation, so an approval that's late or sent twice can't bring a bad patch back.
-- Anyone who can reach the server may ask what to install. Everything else needs an administrator's token.
-- An `ASK` with an ill-formed name is refused whole, since a wrong list of what a host has would give a wrong answer.
+- Anyone who can reach the server may ask what to install, as a host of any group. Everything else needs an administrator's token.
+- An `ASK` or `ASKAS` with an ill-formed name is refused whole, since a wrong list of what a host has would give a wrong answer.
 - When a chain has several patches for a host, the one that the server heard of last goes first. An answer lists its patches in the order in which the server heard of them.
-- The server hears of a patch from `APPROVE` or `SUPERSEDE`, which takes the older name first. A well-formed name in an `ASK` that it hasn't heard of is ignored.
+- The server hears of a patch from `APPROVE`, `TRIAL` or `SUPERSEDE`, which takes the older name first. A well-formed name in an `ASK` that it hasn't heard of is ignored.
 - A host that has a revoked patch is offered the fallback, and isn't told to remove anything.
 - Repeating an approval, a revocation or a record gets `OK`, and changes nothing.
 - Patches are never removed. `UNSUPERSEDE` removes just the one record that it names, and both patches keep their statuses and their places in the order. The record no longer counts toward the limit, and can be made again.
 - Repeating a removal gets `no_such_record`, as does a record that's the other way round or only implied. An unknown name gets `unknown_patch` first.
-- With `--admin-listen`, the server works on 32 `ASK`s at a time, and a change or a `SHOW` goes ahead of the rest.
+- With `--admin-listen`, the server works on 32 `ASK`s and `ASKAS`es at a time, and a change, a `SHOW` or a `TRIALS` goes ahead of the rest.
 - When memory is short, a host's connection may be reset with no reply, and it should ask again. A few hundred clients that don't read large answers can cause that, until they're dropped some seconds later.
-- Once there's no room for records, a new one gets `too_many_records` even if it would also form a cycle, unless it names one patch twice.
+- Once there's no room for records, a new one gets `too_many_records` even if it would also form a cycle, unless it's a `SUPERSEDE` that names one patch twice.
 - A connection is closed after five idle minutes, or if a request takes over a minute to arrive. A last line with no newline isn't run.
 - The server doesn't start without `ADMIN_TOKENS`.
 - A second `AUTH` on a connection changes who is signed in there.
 - A change that gets `try_later` or `maybe_saved` from a failed save is logged with its author too.
+- No change is made while its author can't be logged, not even a revocation.
+- A trial's patch keeps the place in the order that it had when the server first heard of it, also after a release.
+- A `TRIAL` that names its own patch as an older one gets `unknown_patch` if that patch is new, and otherwise counts as a cycle.
+- An older patch that a `TRIAL` names twice makes one record, but counts twice toward the request's 100 names.
+- If a revoked trial and an ordinary record both replace a patch, the trial's groups are told of the trial's patch as the reason for falling back. Among several such trials, it's the one whose record was added last.
+- A host that has a patch from a dropped trial is offered what it replaced, as any other host is, and isn't told to remove anything.
+- Repeating a `RELEASE` or an `ENDTRIAL` gets `no_trial`.
+- When memory is short, a `TRIAL` may get `try_later`, but a `RELEASE` or an `ENDTRIAL` goes ahead as a revocation does.
