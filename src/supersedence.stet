@@ -1,8 +1,8 @@
 // Which patches replace which, and the chains that this ties them into. A patch is an id here, and
 // ids count up from 0.
-part proofs/chains, proofs/supersedence
+part search, proofs/chains, proofs/search, proofs/supersedence
 
-import graph { UnionFind }
+import graph { Graph, UnionFind }
 
 pub data Record { newer: Size, older: Size }
 

@@ -51,3 +51,26 @@ test "saved labels that join patches with no record between them aren't loaded" 
   expect Supersedence.from_stand_in(([first, second], [0, 0, 0, 0])) is none
   expect Supersedence.from_stand_in(([first, second], [0, 0, 2, 2])) == build(4, [(1, 0), (3, 2)])
 }
+
+type SmallId = Int where 0 <= it < 6
+
+test "a search of records in any order finds what a pass over the ordered ones does" (
+  pairs: List<(SmallId, SmallId)>,
+  counts: [Bool; 6],
+) {
+  var built = build(6, []), as_given = List<Record>()
+  for (newer, older) in pairs {
+    built.add_record(Record { newer, older }) catch _ { continue }
+    as_given.push(Record { newer, older })
+  }
+
+  expect find_superseded(as_given, counts)
+    == built.find_superseders(counts).map(superseder => superseder is not none)
+}
+
+test "a search ends on a cycle, whose patches supersede themselves" {
+  records = [(0, 1), (3, 2), (1, 2), (2, 0)].map(((newer, older)) => Record { newer, older })
+  expect any_supersedes(records, 4, [each(0, 1, 2, 3)], 0)
+  expect not any_supersedes(records, 4, [0, 1, 2, 3], 3)
+  expect not any_supersedes(records, 4, [], 0)
+}

@@ -1,0 +1,63 @@
+// Follows records that are in no particular order, as ordinary ones and trials' are together.
+part of supersedence
+
+// Whether a patch that `counts` supersedes `older`, directly or through others.
+pub spec fn is_superseded(records: [Record], counts: [Bool], older: Int) -> Bool {
+  any newer in 0..counts.size { counts[newer] and supersedes(records, newer, older) }
+}
+
+// Finds that for each patch. `Supersedence.find_superseders` is faster, but needs its order.
+pub fn find_superseded(records: [Record], counts: [Bool]) -> List<Bool> {
+  require records.all(record => record.newer < counts.size and record.older < counts.size)
+  claim result.size == counts.size
+  claim every older, is_found in result { is_found == is_superseded(records, counts, older) }
+
+  edges: List<(Int, Int)> = records.map(record => (record.newer, record.older))
+  downward = Graph.from_edges(counts.size, edges) else panic("the limits are far below a Graph's")
+  replaced: List<Int> = records.filter(record => counts[record.newer]).map(record => record.older)
+  reached = downward.reachable(replaced)
+  prove every record in records { edges.has((record.newer, record.older)) }
+  prove every record in records {
+    if counts[record.newer] { replaced.has(record.older) }
+  }
+
+  prove every record in records {
+    if counts[record.newer] or is_listed(reached, record.newer) { is_listed(reached, record.older) }
+  }
+
+  prove every at in 0..reached.size { is_led_to(records, counts, reached, at) }
+
+  var found = List.filled(counts.size, false)
+  for at, id in reached {
+    invariant every other, is_found in found { is_found == is_listed(reached[..at], other) }
+
+    found[id] = true
+  }
+
+  prove every older, is_found in found { is_found == is_superseded(records, counts, older) } by {
+    search_is_exact(records, counts, reached, older)
+  }
+
+  found
+}
+
+// Whether one of `tops` supersedes `bottom`.
+pub fn any_supersedes(records: [Record], patch_count: Size, tops: [Size], bottom: Size) -> Bool {
+  require records.all(record => record.newer < patch_count and record.older < patch_count)
+  require tops.all(top => top < patch_count) and bottom < patch_count
+  claim result == any top in tops { supersedes(records, top, bottom) }
+
+  // Nothing has replaced the newest patch of a chain, so most new records need no search.
+  records.any(record => record.older == bottom)
+    and find_superseded(records, flags_for(tops, patch_count))[bottom]
+}
+
+// Returns, for each patch, whether it's one of `ids`.
+pub fn flags_for(ids: [Size], patch_count: Size) -> List<Bool> {
+  require ids.all(id => id < patch_count)
+  claim result.size == patch_count and every id, flag in result { flag == ids.has(id) }
+
+  var flags = List.filled(patch_count, false)
+  for id in ids { flags[id] = true }
+  flags
+}
