@@ -1,30 +1,47 @@
 // All that the server knows and saves, and the rules for changing it.
+part snapshot, trials
+
 import bytes { Bytes }
 import ./patch { Name, Patch, Status }
 import ./supersedence { Record, Supersedence }
 
 pub const max_patches = 50_000
-pub const max_records = 100_000
+pub const max_records = 100_000  // ordinary ones and trials' together
 
 // Why a change wasn't made. The client gets "ERR" and the case's name.
 pub type Refusal =
-  | unknown_patch     // No approval or record has named the patch.
+  | unknown_patch     // No approval, record or trial has named the patch.
   | revoked           // A revoked patch has to be reinstated, and can't just be approved.
   | not_revoked       // Only a revoked patch can be reinstated.
   | cycle             // The record would make a patch supersede itself.
   | too_many_patches  // The catalog has no room for another patch.
   | too_many_records  // It has no room for another supersedence record.
   | no_such_record    // That very record isn't there, though others may imply it.
+  | on_trial          // A patch on trial has to be released, and can't just be approved.
+  | already_approved  // Every host may have the patch, so there's nothing to try.
+  | too_many_trials   // There's no room for another trial until one ends.
+  | too_many_groups   // The trial has no room for another group.
 
 pub type Catalog {
   // In the order in which the server first heard of them. A patch's id is its position here.
   pub readonly patches: List<Patch> = [],
   ids: Map<Name, Size> = Map(),
+  // The ordinary records, which apply to every host.
   pub readonly supersedence: Supersedence = Supersedence.new(),
+  // The groups of each patch that's on trial, by its id. A running trial's patch is pending.
+  pub readonly trials: Map<Size, List<Name>> = Map(),
+  // In the order in which they were added. Each belongs to the trial of its newer patch.
+  pub readonly trial_records: List<Record> = [],
 }
   claim @supersedence.chain_of.size == @patches.size
   claim every name, id in @ids { id < @patches.size and @patches[id].name == name }
   claim every id, patch in @patches { @ids.get(patch.name) == id }
+  claim every id, _ in @trials { id < @patches.size and @patches[id].status is not :approved }
+  claim every record in @trial_records {
+    @trials.has(record.newer) and record.older < @patches.size
+  }
+  // No patch supersedes itself, even by all the records together. So any trial can be released.
+  claim supersedence.is_acyclic(@supersedence.records + @trial_records)
 
 pub Catalog is Bytes
 
@@ -107,7 +124,7 @@ pub fn Catalog.find_blockers(self) -> List<Size?> {
 }
 
 // What an administrator needs to know to tell why a patch is or isn't on offer.
-pub data Standing { status: Status, blocker: Name? }
+pub data Standing { status: Status, is_on_trial: Bool, blocker: Name? }
 
 pub fn Catalog.standing_of(self, name: Name) -> Standing? {
   claim result?.status == @status_of(name)
@@ -125,7 +142,11 @@ pub fn Catalog.standing_of(self, name: Name) -> Standing? {
 
   id = try @id_of(name)
   blocker = @find_blockers()[id]
-  Standing { status: @patches[id].status, blocker: blocker.map(newer => copy @patches[newer].name) }
+  Standing {
+    status: @patches[id].status,
+    is_on_trial: @trials.has(id),
+    blocker: blocker.map(newer => copy @patches[newer].name),
+  }
 }
 
 pub fn Catalog.approve(edit self, name: Name) fails Refusal {
@@ -136,6 +157,7 @@ pub fn Catalog.approve(edit self, name: Name) fails Refusal {
   if not @ids.has(name) and @patches.size >= max_patches { fail Refusal.too_many_patches }
   id = @find_or_add(name)
   if @patches[id].status is :revoked { fail Refusal.revoked }
+  if @trials.has(id) { fail Refusal.on_trial }
   @patches[id].status = :approved
 }
 
@@ -149,14 +171,14 @@ pub fn Catalog.revoke(edit self, name: Name) fails Refusal {
   @patches[id].status = :revoked
 }
 
-// Approves a patch that was revoked.
+// Approves a patch that was revoked, or resumes its trial if it has one.
 pub fn Catalog.reinstate(edit self, name: Name) fails Refusal {
   claim succeeds == ((old self).status_of(name) == :revoked)
   claim if fails { identical(self, old self) } else { @has_only_set(old self, name, :approved) }
 
   id = @id_of(name) else fail Refusal.unknown_patch
   if @patches[id].status is not :revoked { fail Refusal.not_revoked }
-  @patches[id].status = :approved
+  @patches[id].status = if @trials.has(id) { :pending } else { :approved }
 }
 
 // Records that `newer` replaces `older`. A patch that's new to the catalog is added as pending.
@@ -189,9 +211,17 @@ pub fn Catalog.supersede(edit self, newer: Name, older: Name) fails Refusal {
     return
   }
 
-  if @supersedence.records.size >= max_records { fail Refusal.too_many_records }
+  if @record_count() >= max_records { fail Refusal.too_many_records }
   new_count = [newer, older].count(name => not @ids.has(name))
   if @patches.size + new_count > max_patches { fail Refusal.too_many_patches }
+
+  // `add_record` finds a cycle of ordinary records, and is faster than this search.
+  if not @trial_records.is_empty()
+      and @id_of(newer) is some(newer_id)
+      and @id_of(older) is some(older_id)
+      and @would_form_cycle(newer_id, [older_id]) {
+    fail Refusal.cycle
+  }
 
   // A patch that's added here can't be part of a cycle, so a refusal leaves nothing behind.
   older_id = @find_or_add(older)

@@ -20,3 +20,23 @@ test "the last two free places can take a record of two new patches" {
   expect state.supersede("c", "b") fails :too_many_patches
   expect state.supersede("a", "b") fails :cycle
 }
+
+test "a snapshot whose trials break a rule isn't loaded" {
+  var state = Catalog.new()
+  state.approve("a")
+  state.supersede("c", "b")
+  state.start_or_widen_trial("b", "canary", ["a"])
+  state.start_or_widen_trial("d", "web", ["c"])
+  var saved = state.stand_in()
+  expect Catalog.from_stand_in(saved) == state
+
+  // The ids are those of a to d. These are two cycles, a record with no trial, and an unknown
+  // patch.
+  (newer, older) = each((1, 1), (1, 3), (2, 0), (1, 4))
+  saved.trial_records.push(Record { newer, older })
+  expect Catalog.from_stand_in(saved) is none
+
+  saved = state.stand_in()
+  saved.trials[each(0, 4)] = ["canary"]  // an approved patch, and an unknown one
+  expect Catalog.from_stand_in(saved) is none
+}

@@ -3,7 +3,9 @@
 import bytes { Bytes }
 import error
 import server/state_machine
-import ./catalog { Catalog, max_patches, max_records, Refusal, Standing }
+import ./catalog {
+  Catalog, max_groups, max_patches, max_records, max_trials, Refusal, Standing, Trial,
+}
 import ./offers { Offer }
 import ./patch { Name }
 
@@ -14,11 +16,12 @@ pub type Command =
   | reinstate(Name)
   | supersede(newer: Name, older: Name)
   | unsupersede(newer: Name, older: Name)
+  | trial(name: Name, group: Name, olders: List<Name>)
 
 pub Command is Bytes
 
-pub type Query = ask(installed: Set<Name>) | show(Name)
-pub type QueryResult = offers(List<Offer>) | standing(Standing?)
+pub type Query = ask(installed: Set<Name>) | show(Name) | trials
+pub type QueryResult = offers(List<Offer>) | standing(Standing?) | trials(List<Trial>)
 
 pub shared port Engine = state_machine.Machine<Catalog, Command, Query, (), Refusal, QueryResult>
 
@@ -27,6 +30,7 @@ spec fn refusal_for(state: Catalog, command: Command) -> Refusal? {
   match command {
     :approve(name) => match state.status_of(name) {
       some(:revoked) => :revoked
+      some(_) if state.is_on_trial(name) => :on_trial
       none if state.patches.size >= max_patches => :too_many_patches
       else => none
     }
@@ -39,15 +43,38 @@ spec fn refusal_for(state: Catalog, command: Command) -> Refusal? {
     :supersede(newer, older) => {
       if newer == older { return :cycle }
       if state.replaces(newer, older) { return none }
-      if state.supersedence.records.size >= max_records { return :too_many_records }
+      if state.all_records().size >= max_records { return :too_many_records }
       if not state.has_room_for(newer, older) { return :too_many_patches }
-      if state.supersedes(older, newer) { :cycle } else { none }
+      if state.supersedes_by_all(older, newer) { :cycle } else { none }
     }
     :unsupersede(newer, older) => {
       if state.status_of(newer) is none or state.status_of(older) is none { return :unknown_patch }
       if state.replaces(newer, older) { none } else { :no_such_record }
     }
+    :trial(name, group, olders) => refusal_for_trial(state, name, group, olders)
   }
+}
+
+spec fn refusal_for_trial(state: Catalog, name: Name, group: Name, olders: [Name]) -> Refusal? {
+  if state.status_of(name) == :revoked { return :revoked }
+  if state.status_of(name) == :approved { return :already_approved }
+  if any older in olders { state.status_of(older) is none } { return :unknown_patch }
+  if state.status_of(name) is none and state.patches.size >= max_patches {
+    return :too_many_patches
+  }
+
+  if not state.is_on_trial(name) and state.trials.size >= max_trials { return :too_many_trials }
+  if not state.groups_of(name).has(group) and state.groups_of(name).size >= max_groups {
+    return :too_many_groups
+  }
+
+  new_count = state.count_new_records(name, olders)
+  if new_count > 0 and state.all_records().size + new_count > max_records {
+    return :too_many_records
+  }
+
+  if any older in olders { older == name or state.supersedes_by_all(older, name) } { return :cycle }
+  none
 }
 
 // Whether `after` is `before` with the command carried out, and no other status or record changed.
@@ -57,6 +84,7 @@ spec fn has_carried_out(after: Catalog, before: Catalog, command: Command) -> Bo
     :revoke(name) => after.has_only_set(before, name, :revoked)
     :supersede(newer, older) => after.has_only_recorded(before, newer, older)
     :unsupersede(newer, older) => after.has_only_removed(before, newer, older)
+    :trial(name, group, olders) => after.has_only_widened(before, name, group, olders)
   }
 }
 
@@ -67,6 +95,9 @@ spec fn is_repeat(state: Catalog, command: Command) -> Bool {
     :revoke(name) => state.status_of(name) == :revoked
     :reinstate(_) | :unsupersede(_, _) => false  // These are refused the second time.
     :supersede(newer, older) => state.replaces(newer, older)
+    :trial(name, group, olders) => state.status_of(name) != :revoked
+      and state.groups_of(name).has(group)
+      and every older in olders { state.replaces_on_trial(name, older) }
   }
 }
 
@@ -123,26 +154,29 @@ pub fn execute(edit catalog: Catalog, command: Command) fails Refusal {
     :reinstate(name) => catalog.reinstate(name)
     :supersede(newer, older) => catalog.supersede(newer, older)
     :unsupersede(newer, older) => catalog.unsupersede(newer, older)
+    :trial(name, group, olders) => catalog.start_or_widen_trial(name, group, olders)
   }
 }
 
 pub fn look_up(catalog: Catalog, query: Query) -> QueryResult {
-  // So the claims of `choose` and `standing_of` hold of what the server finds.
+  // So the claims of `choose`, `standing_of` and `list_trials` hold of what the server finds.
   claim match query {
     :ask(installed) => result is :offers(found) and found == offers.choose(catalog, installed)
     :show(name) => result is :standing(found) and found == catalog.standing_of(name)
+    :trials => result is :trials(found) and found == catalog.list_trials()
   }
 
   match query {
     :ask(installed) => :offers(offers.choose(catalog, installed))
     :show(name) => :standing(catalog.standing_of(name))
+    :trials => :trials(catalog.list_trials())
   }
 }
 
 // When memory is short, only these are refused, so a bad patch can still be revoked.
 table may_grow(command: Command) -> Bool {
-  :approve(_) or :supersede(_, _)                   => true
-  :revoke(_) or :reinstate(_) or :unsupersede(_, _) => false
+  :approve(_) or :supersede(_, _) or :trial(_, _, _) => true
+  :revoke(_) or :reinstate(_) or :unsupersede(_, _)  => false
 }
 
 claim every name: Name { not may_grow(:revoke(name)) }

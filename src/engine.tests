@@ -3,7 +3,8 @@ import ./model { Label, Model, Step }
 import ./protocol
 
 fn reply_to(edit state: Catalog, request: Str) -> Text {
-  match protocol.parse(request) {
+  parsed = protocol.parse(request) catch e { return "ERR {e.name}" }
+  match parsed {
     :query(query) => protocol.format(look_up(state, query)).trim_suffix("\n")
     :command(command) => {
       execute(edit state, command) catch refusal { return "ERR {refusal.name}" }
@@ -15,7 +16,7 @@ fn reply_to(edit state: Catalog, request: Str) -> Text {
 
 fn expect_agreement(steps: [Step], installed: [Label]) {
   var state = Catalog.new(), expected = Model {}
-  questions = Label.all.map(label => Step.show(label)) + [:ask([]), :ask(installed)]
+  questions = Label.all.map(label => Step.show(label)) + [:trials, :ask([]), :ask(installed)]
   for step in steps {
     for probe in [step] + questions {
       expect expected.accepts(probe, reply_to(edit state, probe.request()))

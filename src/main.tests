@@ -158,8 +158,10 @@ test "a connection that hasn't signed in can only ask what to install" {
     "REINSTATE b",
     "SUPERSEDE c a",
     "UNSUPERSEDE b a",
+    "TRIAL c canary a",
     "SHOW a",
     "SHOW c",
+    "TRIALS",
   )
   (greeting, word) = each(("", "not_admin"), ("AUTH {token}x\n", "bad_token"))
   with_server(() => {
@@ -294,6 +296,10 @@ test "a bad line closes the connection, and the lines after it aren't run" {
     ("UNSUPERSEDE a", "bad_request"),
     ("UNSUPERSEDE a -b", "bad_name"),
     ("ASK a,b", "bad_name"),
+    ("TRIAL a", "bad_request"),
+    ("TRIAL a b,c", "bad_name"),
+    ("TRIAL a canary -b", "bad_name"),
+    ("TRIALS a", "bad_request"),
   )
   with_server(() => {
     reply = write_bytes("admin", "{line}\nAPPROVE a\n", 1s)
@@ -466,6 +472,37 @@ test "a reply doesn't wait for the changes that were sent after its request" {
   })
 }
 
+// ## Trials
+
+fn expect_replies(connection: Str, exchanges: [(Str, Str)]) {
+  for (request, reply) in exchanges { expect send(connection, request) == reply }
+}
+
+test "a trial can be widened, and a refused one leaves nothing behind" {
+  with_server(() => {
+    make_changes(["APPROVE a", "SUPERSEDE y x", "TRIAL b web y a y", "TRIAL x canary"])
+    make_changes(["TRIAL b canary a x", "TRIAL b web"])
+    expect_replies("admin", [
+      ("TRIAL a web nope", "ERR already_approved"),
+      ("TRIAL new web new", "ERR unknown_patch"),
+      ("TRIAL b db b", "ERR cycle"),
+      ("TRIAL x db a b", "ERR cycle"),
+      ("SUPERSEDE a b", "ERR cycle"),
+      ("SHOW new", "ERR unknown_patch"),
+      ("SHOW x", "OK trial superseded y"),
+      ("TRIALS", "OK 2\nTRIAL x running canary -\nTRIAL b running web,canary y,a,x"),
+    ])
+  })
+}
+
+test "a TRIAL may name 100 older patches, and no more" {
+  with_server(() => {
+    make_changes(["APPROVE a", "TRIAL b canary{" a".repeat(100)}"])
+    reply = write_bytes("admin", "TRIAL c canary{" a".repeat(101)}\nAPPROVE d\n", 1s)
+    expect reply.bytes().utf8_lossy() == "ERR too_long\n" and reply.is_closed()
+  })
+}
+
 // ## The consoles' own address
 
 const both_addresses: List<Text> = [
@@ -605,7 +642,9 @@ const contest: List<List<Step>> = [
 const opening: List<Step> = [:approve(:a), :supersede(:b, :a), :approve(:d)]
 
 // A lost change may not show in any answer to a host, but it does in one of these.
-fn look_at_everything() -> List<Step> { Label.all.map(label => Step.show(label)) + [:ask([])] }
+fn look_at_everything() -> List<Step> {
+  Label.all.map(label => Step.show(label)) + [:trials, :ask([])]
+}
 
 // A request that got "try_later" must have had no effect.
 fn fits(edit state: Model, call: Call<Step, Text>) -> Bool {

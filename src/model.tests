@@ -1,8 +1,10 @@
-// A slow, plain model of the server, written from SPEC.md and NOTES.md. It calls none of the
-// server's code, and judges the text of each reply.
+// A slow, plain model of the server, written from SPEC.md, README.md and NOTES.md. It calls none of
+// the server's code, and judges the text of each reply.
 
 // With so few names, random steps often meet.
 pub type Label = a | b | c | d | e | f
+
+pub type Group = canary | web
 
 pub type Step =
   | approve(Label)
@@ -10,8 +12,10 @@ pub type Step =
   | reinstate(Label)
   | supersede(newer: Label, older: Label)
   | unsupersede(newer: Label, older: Label)
+  | trial(label: Label, group: Group, olders: List<Label>)
   | ask(installed: List<Label>)
   | show(Label)
+  | trials
 
 pub fn Step.request(self) -> Text {
   match self {
@@ -20,16 +24,23 @@ pub fn Step.request(self) -> Text {
     :reinstate(label) => "REINSTATE {label.name}"
     :supersede(newer, older) => "SUPERSEDE {newer.name} {older.name}"
     :unsupersede(newer, older) => "UNSUPERSEDE {newer.name} {older.name}"
-    :ask(installed) => "ASK {installed.map(label => label.name).join(" ")}"
+    :trial(label, group, olders) => "TRIAL {label.name} {group.name} {words(olders)}"
+    :ask(installed) => "ASK {words(installed)}"
     :show(label) => "SHOW {label.name}"
+    :trials => "TRIALS"
   }
 }
+
+fn words(labels: [Label]) -> Text { labels.map(label => label.name).join(" ") }
+
+pub data Trial { groups: List<Group> = [], olders: List<Label> = [] }
 
 pub data Model {
   known: List<Label> = [],  // in the order in which they were first named
   approved: Set<Label> = Set(),
   revoked: Set<Label> = Set(),
   records: Set<(Label, Label)> = Set(),  // the newer patch, and then the older
+  trials: Map<Label, Trial> = Map(),
 }
 
 // Takes the step, and returns whether `reply`, without its last newline, is right for it.
@@ -37,6 +48,7 @@ pub fn Model.accepts(edit self, step: Step, reply: Str) -> Bool {
   match step {
     :approve(label) => {
       if @revoked.has(label) { return reply == "ERR revoked" }
+      if @trials.has(label) { return reply == "ERR on_trial" }
       @known.push_unique(label)
       @approved.add(label)
     }
@@ -48,10 +60,10 @@ pub fn Model.accepts(edit self, step: Step, reply: Str) -> Bool {
       if not @known.has(label) { return reply == "ERR unknown_patch" }
       if not @revoked.has(label) { return reply == "ERR not_revoked" }
       @revoked.swap_remove(label)
-      @approved.add(label)
+      if not @trials.has(label) { @approved.add(label) }
     }
     :supersede(newer, older) => {
-      if newer == older or @supersedes(older, newer) { return reply == "ERR cycle" }
+      if @would_form_cycle(newer, older) { return reply == "ERR cycle" }
       @known.push_unique(older)
       @known.push_unique(newer)
       @records.add((newer, older))
@@ -61,11 +73,47 @@ pub fn Model.accepts(edit self, step: Step, reply: Str) -> Bool {
       if not @records.has((newer, older)) { return reply == "ERR no_such_record" }
       @records.swap_remove((newer, older))
     }
+    :trial(label, group, olders) => {
+      if olders.size > 100 { return reply == "ERR too_long" }
+      if @revoked.has(label) { return reply == "ERR revoked" }
+      if @approved.has(label) { return reply == "ERR already_approved" }
+      if not olders.all(older => @known.has(older)) { return reply == "ERR unknown_patch" }
+      if olders.any(older => @would_form_cycle(label, older)) { return reply == "ERR cycle" }
+      @known.push_unique(label)
+      edit trial = @trials.get_or_insert(label, Trial {})
+      trial.groups.push_unique(group)
+      for older in olders { trial.olders.push_unique(older) }
+    }
+    :trials => return reply == @listing()
     :ask(installed) => return @is_right_answer(installed, reply.lines())
     :show(label) => return @right_standings(label).any(line => line == reply)
   }
 
   reply == "OK"
+}
+
+fn Model.would_form_cycle(self, newer: Label, older: Label) -> Bool {
+  var together = copy self
+  for label, trial in @trials { together.make_ordinary(label, trial) }
+  newer == older or together.supersedes(older, newer)
+}
+
+fn Model.make_ordinary(edit self, label: Label, trial: Trial) {
+  @approved.add(label)
+  for older in trial.olders { @records.add((label, older)) }
+}
+
+fn Model.listing(self) -> Text {
+  var text = "OK {@trials.size}"
+  for label in @known {
+    trial = @trials.get(label) else continue
+    state = if @revoked.has(label) { "revoked" } else { "running" }
+    groups = trial.groups.map(group => group.name).join(",")
+    olders = trial.olders.map(older => older.name).join(",")
+    text.add("\nTRIAL {label.name} {state} {groups} {if olders == "" { "-" } else { olders }}")
+  }
+
+  text
 }
 
 fn Model.is_right_answer(self, installed: [Label], lines: [Str]) -> Bool {
@@ -91,6 +139,8 @@ fn Model.right_standings(self, label: Label) -> List<Text> {
     "revoked"
   } else if @approved.has(label) {
     "approved"
+  } else if @trials.has(label) {
+    "trial"
   } else {
     "pending"
   }

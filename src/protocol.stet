@@ -1,11 +1,13 @@
 // Reads requests and writes replies. README.md describes them.
-import ./catalog { max_patches, Standing }
+import ./catalog { max_patches, Standing, Trial }
 import ./engine { Command, Query, QueryResult }
 import ./offers { Offer }
 import ./patch { max_name_size, Name }
 
 // A host may have every patch in the catalog, and as many again that the server doesn't know.
 const max_installed = 2 * max_patches
+
+const max_olders = 100  // in one TRIAL
 
 pub const max_line_size = "ASK".size + max_installed * (1 + max_name_size)
 
@@ -23,11 +25,17 @@ pub fn parse(line: [u8]) -> Request fails BadRequest {
     // A token may have spaces inside it, so it's all the rest of the line.
     ["AUTH", _, ..] => :sign_in(text.trim().trim_prefix("AUTH").trim())
     ["SHOW", name] => :query(:show(parse_name(name)))
+    ["TRIALS"] => :query(:trials)
     ["APPROVE", name] => :command(:approve(parse_name(name)))
     ["REVOKE", name] => :command(:revoke(parse_name(name)))
     ["REINSTATE", name] => :command(:reinstate(parse_name(name)))
     ["SUPERSEDE", newer, older] => :command(:supersede(parse_name(newer), parse_name(older)))
     ["UNSUPERSEDE", newer, older] => :command(:unsupersede(parse_name(newer), parse_name(older)))
+    ["TRIAL", name, group, ..] => {
+      olders = words[3..]
+      if olders.size > max_olders { fail BadRequest.too_long }
+      :command(:trial(parse_name(name), parse_name(group), olders.map(parse_name)))
+    }
     else => fail BadRequest.bad_request
   }
 }
@@ -45,6 +53,7 @@ pub fn format(found: QueryResult) -> Text {
     :offers(offers) => listing(offers.map(format_offer))
     :standing(none) => "ERR unknown_patch\n"
     :standing(some(standing)) => format_standing(standing)
+    :trials(trials) => listing(trials.map(format_trial))
   }
 }
 
@@ -56,8 +65,23 @@ fn format_offer(offer: Offer) -> Text {
 }
 
 fn format_standing(standing: Standing) -> Text {
-  blocker = standing.blocker else return "OK {standing.status.name}\n"
-  "OK {standing.status.name} superseded {blocker}\n"
+  state = if standing.is_on_trial and standing.status is :pending {
+    "trial"
+  } else {
+    standing.status.name
+  }
+
+  blocker = standing.blocker else return "OK {state}\n"
+  "OK {state} superseded {blocker}\n"
+}
+
+fn format_trial(trial: Trial) -> Text {
+  state = if trial.is_revoked { "revoked" } else { "running" }
+  "TRIAL {trial.name} {state} {format_names(trial.groups)} {format_names(trial.olders)}"
+}
+
+fn format_names(names: [Name]) -> Text {
+  if names.is_empty() { "-" } else { names.join(",") }
 }
 
 // The count comes first, so that a client can tell when a reply was cut short.

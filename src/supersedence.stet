@@ -11,6 +11,10 @@ pub spec fn supersedes(records: [Record], newer: Int, older: Int) -> Bool {
   any steps: Steps { has_path(records, newer, older, steps.count) }
 }
 
+pub spec fn is_acyclic(records: [Record]) -> Bool {
+  every id: Size { not supersedes(records, id, id) }
+}
+
 pub spec data Steps { count: Int }
 
 // Whether at most `steps` records lead from `newer` down to `older`.

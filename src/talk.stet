@@ -72,8 +72,8 @@ fn reply(edit connection: listener.Connection, text: Str) {
 }
 
 table needs_admin(query: Query) -> Bool {
-  :ask(_)  => false
-  :show(_) => true
+  :ask(_)             => false
+  :show(_) or :trials => true
 }
 
 fn answer(take query: Query) -> Text {
