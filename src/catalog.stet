@@ -74,13 +74,6 @@ pub spec fn Catalog.replaces(self, newer: Name, older: Name) -> Bool {
   }
 }
 
-// Whether records connect the two patches, in either direction, or they're the same patch.
-pub spec fn Catalog.are_in_one_chain(self, first: Name, second: Name) -> Bool {
-  @id_of(first) is some(first_id)
-    and @id_of(second) is some(second_id)
-    and supersedence.are_connected(@supersedence.records, first_id, second_id)
-}
-
 // Whether there's room for those of the patches that the server hasn't heard of.
 pub spec fn Catalog.has_room_for(self, first: Name, second: Name) -> Bool {
   @patches.size + [first, second].count(name => @status_of(name) is none) <= max_patches

@@ -20,7 +20,7 @@ pub type Command =
 
 pub Command is Bytes
 
-pub type Query = ask(installed: Set<Name>) | show(Name) | trials
+pub type Query = ask(group: Name?, installed: Set<Name>) | show(Name) | trials
 pub type QueryResult = offers(List<Offer>) | standing(Standing?) | trials(List<Trial>)
 
 pub shared port Engine = state_machine.Machine<Catalog, Command, Query, (), Refusal, QueryResult>
@@ -161,13 +161,14 @@ pub fn execute(edit catalog: Catalog, command: Command) fails Refusal {
 pub fn look_up(catalog: Catalog, query: Query) -> QueryResult {
   // So the claims of `choose`, `standing_of` and `list_trials` hold of what the server finds.
   claim match query {
-    :ask(installed) => result is :offers(found) and found == offers.choose(catalog, installed)
+    :ask(group, installed) =>
+      result is :offers(found) and found == offers.choose(catalog, group, installed)
     :show(name) => result is :standing(found) and found == catalog.standing_of(name)
     :trials => result is :trials(found) and found == catalog.list_trials()
   }
 
   match query {
-    :ask(installed) => :offers(offers.choose(catalog, installed))
+    :ask(group, installed) => :offers(offers.choose(catalog, group, installed))
     :show(name) => :standing(catalog.standing_of(name))
     :trials => :trials(catalog.list_trials())
   }

@@ -1,5 +1,5 @@
 import bytes
-import ./model { Label, Model, Step }
+import ./model { Group, Label, Model, Step }
 import ./protocol
 
 fn reply_to(edit state: Catalog, request: Str) -> Text {
@@ -16,7 +16,10 @@ fn reply_to(edit state: Catalog, request: Str) -> Text {
 
 fn expect_agreement(steps: [Step], installed: [Label]) {
   var state = Catalog.new(), expected = Model {}
-  questions = Label.all.map(label => Step.show(label)) + [:trials, :ask([]), :ask(installed)]
+  questions = Label.all.map(label => Step.show(label))
+    + [:trials, :ask([]), :ask(installed)]
+    + Group.all.map(group => Step.ask_as(group, []))
+    + Group.all.map(group => Step.ask_as(group, installed))
   for step in steps {
     for probe in [step] + questions {
       expect expected.accepts(probe, reply_to(edit state, probe.request()))
@@ -54,4 +57,25 @@ test "tangled chains come apart as the model's do" (
     + records.map(((newer, older)) => Step.unsupersede(newer, older))
     + records.map(((newer, older)) => Step.supersede(older, newer))
   expect_agreement(steps, [installed])
+}
+
+// Random steps seldom leave several trials tangled with ordinary records, so this does.
+data Tangle {
+  approvals: [Label; 3],
+  records: [(Label, Label); 4],
+  trials: [(Label, Group, Label); 5],
+  later_records: [(Label, Label); 2],
+  revocations: [Label; 3],
+}
+
+fn Tangle.steps(self) -> List<Step> {
+  @approvals.map(label => Step.approve(label))
+    + @records.map(((newer, older)) => Step.supersede(newer, older))
+    + @trials.map(((label, group, older)) => Step.trial(label, group, [older]))
+    + @later_records.map(((newer, older)) => Step.supersede(newer, older))
+    + @revocations.map(label => Step.revoke(label))
+}
+
+test "tangled trials get the model's answers in each group" (tangle: Tangle, installed: Label) {
+  expect_agreement(tangle.steps() + Label.all.map(label => Step.reinstate(label)), [installed])
 }

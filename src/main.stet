@@ -26,7 +26,7 @@ claim before state_machine.execute inside talk.handle_connection { has_signed_in
 claim before state_machine.look_up<Catalog, Command, Query>(
   _, query,
 ) inside talk.handle_connection {
-  query is :ask(_) or has_signed_in()
+  query is :ask(_, _) or has_signed_in()
 }
 
 // Every change goes through the function that logs its author first.

@@ -296,6 +296,9 @@ test "a bad line closes the connection, and the lines after it aren't run" {
     ("UNSUPERSEDE a", "bad_request"),
     ("UNSUPERSEDE a -b", "bad_name"),
     ("ASK a,b", "bad_name"),
+    ("ASKAS", "bad_request"),
+    ("ASKAS a/b", "bad_name"),
+    ("ASKAS canary a,b", "bad_name"),
     ("TRIAL a", "bad_request"),
     ("TRIAL a b,c", "bad_name"),
     ("TRIAL a canary -b", "bad_name"),
@@ -478,6 +481,79 @@ fn expect_replies(connection: Str, exchanges: [(Str, Str)]) {
   for (request, reply) in exchanges { expect send(connection, request) == reply }
 }
 
+fn expect_ssl_trial(connection: Str) {
+  expect_replies(connection, [
+    ("ASKAS canary", "OK 1\nINSTALL ssl-2 newest trial"),
+    ("ASKAS canary ssl-2", "OK 0"),
+    ("ASK", "OK 1\nINSTALL ssl-1 newest"),
+    ("SHOW ssl-1", "OK approved"),
+    ("SHOW ssl-2", "OK trial"),
+  ])
+}
+
+fn expect_wider_ssl_trial(connection: Str) {
+  expect_ssl_trial(connection)
+  expect send(connection, "ASKAS web") == "OK 1\nINSTALL ssl-2 newest trial"
+  expect send(connection, "TRIALS") == "OK 1\nTRIAL ssl-2 running canary,web ssl-1"
+}
+
+test "a patch on trial is offered in its groups alone, also after a restart" {
+  with_server(() => {
+    make_changes(["APPROVE ssl-1", "TRIAL ssl-2 canary ssl-1"])
+    expect_ssl_trial("admin")
+    expect send("host", "ASKAS web") == "OK 1\nINSTALL ssl-1 newest"
+    make_changes(["TRIAL ssl-2 web"])
+    expect_wider_ssl_trial("admin")
+
+    kill()
+    start([])
+    sign_in("second")
+    expect_wider_ssl_trial("second")
+    send_sigterm()
+    start([])
+    sign_in("third")
+    expect_wider_ssl_trial("third")
+  })
+}
+
+test "a revoked trial's records still join chains, in its groups alone" {
+  with_server(() => {
+    make_changes([
+      "APPROVE x",
+      "APPROVE y",
+      "TRIAL roll canary x y",
+      "TRIAL z canary",
+      "REVOKE roll",
+    ])
+    expect_replies("admin", [
+      ("ASKAS canary", "OK 2\nINSTALL y fallback roll\nINSTALL z newest trial"),
+      ("ASK", "OK 2\nINSTALL x newest\nINSTALL y newest"),
+      ("TRIALS", "OK 2\nTRIAL roll revoked canary x,y\nTRIAL z running canary -"),
+    ])
+  })
+}
+
+test "ordinary records apply to a patch on trial, and to the hosts outside its groups" {
+  with_server(() => {
+    make_changes(["APPROVE a", "SUPERSEDE b a"])
+    expect send("host", "ASK") == "OK 0"
+    make_changes(["TRIAL b canary"])
+    expect send("host", "ASK") == "OK 0"
+    make_changes(["SUPERSEDE c b"])
+    expect send("host", "ASKAS canary") == "OK 0"
+    make_changes(["REVOKE c"])
+    expect send("host", "ASKAS canary") == "OK 1\nINSTALL b fallback c trial"
+  })
+}
+
+test "a group is told of its own revoked trial, though an ordinary record is a reason too" {
+  with_server(() => {
+    make_changes(["APPROVE a", "TRIAL b canary a", "SUPERSEDE c a", "REVOKE b", "REVOKE c"])
+    expect send("host", "ASKAS canary") == "OK 1\nINSTALL a fallback b"
+    expect send("host", "ASK") == "OK 1\nINSTALL a fallback c"
+  })
+}
+
 test "a trial can be widened, and a refused one leaves nothing behind" {
   with_server(() => {
     make_changes(["APPROVE a", "SUPERSEDE y x", "TRIAL b web y a y", "TRIAL x canary"])
@@ -577,6 +653,7 @@ test "a shutdown finishes a console's change, though the hosts' address has noth
 
 // Work takes no time in a scene, so here a slow save is what keeps the hosts' questions waiting.
 test "a revocation goes ahead of a crowd of hosts that are waiting for answers" {
+  request = each("ASK b\n", "ASKAS canary b\n")
   hosts = List.filled_by(100, number => "host-{number}")
   with_both_addresses(() => {
     sign_in("first")
@@ -584,7 +661,7 @@ test "a revocation goes ahead of a crowd of hosts that are waiting for answers" 
     expect send("first", "APPROVE a") == "OK"
     set_disk_fault(:slow(2s))
     _ = write_bytes("first", "APPROVE b\n", 100ms)
-    _ = tasks.map(hosts, host => write_bytes(host, "ASK b\n", 100ms))
+    _ = tasks.map(hosts, host => write_bytes(host, request, 100ms))
     expect send("console", "REVOKE a") == "OK"
 
     answers = tasks.map(hosts, host => write_bytes(host, "", 10s).bytes().utf8_lossy())
@@ -598,7 +675,11 @@ test "a revocation goes ahead of a crowd of hosts that are waiting for answers" 
 // Returns the step's reply, or none if the client can't tell what happened. A fault may have closed
 // the connection, so a change signs in again in the same write.
 fn take_step(connection: Str, step: Step) -> Text? {
-  (greeting, welcome) = if step is :ask(_) { ("", "") } else { ("AUTH {token}\n", "OK\n") }
+  (greeting, welcome) = if step is :ask(_) | :ask_as(_, _) {
+    ("", "")
+  } else {
+    ("AUTH {token}\n", "OK\n")
+  }
 
   // A scene can't go on once a fault has canceled one of its own waits.
   received = tasks.uncanceled(
@@ -643,7 +724,8 @@ const opening: List<Step> = [:approve(:a), :supersede(:b, :a), :approve(:d)]
 
 // A lost change may not show in any answer to a host, but it does in one of these.
 fn look_at_everything() -> List<Step> {
-  Label.all.map(label => Step.show(label)) + [:trials, :ask([])]
+  Label.all.map(label => Step.show(label))
+    + [:trials, :ask([]), :ask_as(:canary, []), :ask_as(:web, [])]
 }
 
 // A request that got "try_later" must have had no effect.

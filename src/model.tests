@@ -14,6 +14,7 @@ pub type Step =
   | unsupersede(newer: Label, older: Label)
   | trial(label: Label, group: Group, olders: List<Label>)
   | ask(installed: List<Label>)
+  | ask_as(group: Group, installed: List<Label>)
   | show(Label)
   | trials
 
@@ -26,6 +27,7 @@ pub fn Step.request(self) -> Text {
     :unsupersede(newer, older) => "UNSUPERSEDE {newer.name} {older.name}"
     :trial(label, group, olders) => "TRIAL {label.name} {group.name} {words(olders)}"
     :ask(installed) => "ASK {words(installed)}"
+    :ask_as(group, installed) => "ASKAS {group.name} {words(installed)}"
     :show(label) => "SHOW {label.name}"
     :trials => "TRIALS"
   }
@@ -86,6 +88,14 @@ pub fn Model.accepts(edit self, step: Step, reply: Str) -> Bool {
     }
     :trials => return reply == @listing()
     :ask(installed) => return @is_right_answer(installed, reply.lines())
+    :ask_as(group, installed) => {
+      var local = copy self
+      for label, trial in @trials {
+        if trial.groups.has(group) { local.make_ordinary(label, trial) }
+      }
+
+      return local.is_right_answer(installed, reply.lines())
+    }
     :show(label) => return @right_standings(label).any(line => line == reply)
   }
 
@@ -129,8 +139,9 @@ fn Model.is_right_answer(self, installed: [Label], lines: [Str]) -> Bool {
 
 fn Model.right_lines(self, label: Label) -> List<Text> {
   replacements = @known.filter(other => @records.has((other, label)))
-  if replacements.is_empty() { return ["INSTALL {label.name} newest"] }
-  replacements.map(other => "INSTALL {label.name} fallback {other.name}")
+  ending = if @trials.has(label) { " trial" } else { "" }
+  if replacements.is_empty() { return ["INSTALL {label.name} newest{ending}"] }
+  replacements.map(other => "INSTALL {label.name} fallback {other.name}{ending}")
 }
 
 fn Model.right_standings(self, label: Label) -> List<Text> {

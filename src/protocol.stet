@@ -9,7 +9,10 @@ const max_installed = 2 * max_patches
 
 const max_olders = 100  // in one TRIAL
 
-pub const max_line_size = "ASK".size + max_installed * (1 + max_name_size)
+const max_ask_size = "ASK".size + max_installed * (1 + max_name_size)
+
+// An ASKAS may name as many patches as an ASK, after its group.
+pub const max_line_size = "ASKAS".size + (1 + max_installed) * (1 + max_name_size)
 
 pub type Request = sign_in(token: Text) | query(Query) | command(Command)
 
@@ -17,11 +20,15 @@ pub type Request = sign_in(token: Text) | query(Query) | command(Command)
 pub type BadRequest = bad_request | bad_name | too_long
 
 pub fn parse(line: [u8]) -> Request fails BadRequest {
+  has_group = line.words().first() == "ASKAS".bytes
+  if not has_group and line.size > max_ask_size { fail BadRequest.too_long }
   text = line.utf8() else fail BadRequest.bad_request
-  if text.words().count() > 1 + max_installed { fail BadRequest.too_long }
+  max_words = max_installed + if has_group { 2 } else { 1 }
+  if text.words().count() > max_words { fail BadRequest.too_long }
   words = text.words().list()
   match words[..] {
-    ["ASK", ..] => :query(:ask(parse_names(words[1..])))
+    ["ASK", ..] => :query(:ask(none, parse_names(words[1..])))
+    ["ASKAS", group, ..] => :query(:ask(parse_name(group), parse_names(words[2..])))
     // A token may have spaces inside it, so it's all the rest of the line.
     ["AUTH", _, ..] => :sign_in(text.trim().trim_prefix("AUTH").trim())
     ["SHOW", name] => :query(:show(parse_name(name)))
@@ -58,9 +65,10 @@ pub fn format(found: QueryResult) -> Text {
 }
 
 fn format_offer(offer: Offer) -> Text {
+  ending = if offer.is_on_trial { " trial" } else { "" }
   match offer.reason {
-    :newest => "INSTALL {offer.name} newest"
-    :fallback(revoked) => "INSTALL {offer.name} fallback {revoked}"
+    :newest => "INSTALL {offer.name} newest{ending}"
+    :fallback(revoked) => "INSTALL {offer.name} fallback {revoked}{ending}"
   }
 }
 

@@ -52,6 +52,28 @@ pub fn any_supersedes(records: [Record], patch_count: Size, tops: [Size], bottom
     and find_superseded(records, flags_for(tops, patch_count))[bottom]
 }
 
+// Returns a label for each patch. Two have the same one just when records connect them.
+pub fn label_chains(records: [Record], patch_count: Size) -> List<Size> {
+  require records.all(record => record.newer < patch_count and record.older < patch_count)
+  claim result.size == patch_count and every label in result { label < patch_count }
+  claim every a, a_label in result {
+    every b, b_label in result { (a_label == b_label) == are_connected(records, a, b) }
+  } by {
+    labels_tell_chains(records, result, a, b)
+  }
+
+  find_chains(records, patch_count)
+}
+
+// Returns, for each patch, the newer patch of the last record that replaces it, if there is one.
+pub fn find_last_replacers(records: [Record], patch_count: Size) -> List<Size?> {
+  require records.all(record => record.older < patch_count)
+
+  var found = List<Size?>.filled(patch_count, none)
+  for record in records { found[record.older] = record.newer }
+  found
+}
+
 // Returns, for each patch, whether it's one of `ids`.
 pub fn flags_for(ids: [Size], patch_count: Size) -> List<Bool> {
   require ids.all(id => id < patch_count)

@@ -29,7 +29,8 @@ pub const console_options: listener.Options = listener.Options {
   accept_queue_timeout: forever,
 }
 
-// An ASK holds one of these while the engine has it. The rest wait here, so a change can pass them.
+// An ASK or ASKAS holds one of these while the engine has it. The rest wait here, so a change can
+// pass them.
 pub shared port Turns = semaphore.Semaphore
 
 pub fn handle_connection(edit connection: listener.Connection, tokens: config.Tokens) {
@@ -72,7 +73,7 @@ fn reply(edit connection: listener.Connection, text: Str) {
 }
 
 table needs_admin(query: Query) -> Bool {
-  :ask(_)             => false
+  :ask(_, _)          => false
   :show(_) or :trials => true
 }
 

@@ -30,6 +30,38 @@ pub spec fn Catalog.supersedes_by_all(self, newer: Name, older: Name) -> Bool {
     and supersedence.supersedes(@all_records(), newer_id, older_id)
 }
 
+// Whether the patch with this id is on trial in the group. A host that sends ASK has none for a
+// group.
+pub spec fn Catalog.is_tried_in(self, group: Name?, id: Size) -> Bool {
+  group is some(name) and @trials.get(id) is some(groups) and groups.has(name)
+}
+
+// The records that apply to a host in the group.
+pub spec fn Catalog.records_for(self, group: Name?) -> [Record] {
+  @supersedence.records + @trial_records.filter(record => @is_tried_in(group, record.newer))
+}
+
+// Whether the patch is approved, or counts as approved in the group since it's on trial there.
+pub spec fn Catalog.is_approved_for(self, group: Name?, name: Name) -> Bool {
+  @id_of(name) is some(id)
+    and (@patches[id].status is :approved
+      or (@is_tried_in(group, id) and @patches[id].status is not :revoked))
+}
+
+// Whether `newer` supersedes `older` by the records that apply in the group.
+pub spec fn Catalog.supersedes_for(self, group: Name?, newer: Name, older: Name) -> Bool {
+  @id_of(newer) is some(newer_id)
+    and @id_of(older) is some(older_id)
+    and supersedence.supersedes(@records_for(group), newer_id, older_id)
+}
+
+// Whether those records connect the two patches, in either direction, or they're the same patch.
+pub spec fn Catalog.are_in_one_chain(self, group: Name?, first: Name, second: Name) -> Bool {
+  @id_of(first) is some(first_id)
+    and @id_of(second) is some(second_id)
+    and supersedence.are_connected(@records_for(group), first_id, second_id)
+}
+
 // How many different patches among `olders` the trial of `name` has no record for.
 pub spec fn Catalog.count_new_records(self, name: Name, olders: [Name]) -> Int {
   Set.of(olders.filter(older => not @replaces_on_trial(name, older))).size
@@ -55,6 +87,12 @@ pub spec fn Catalog.has_only_widened(
 }
 
 fn Catalog.record_count(self) -> Int { @supersedence.records.size + @trial_records.size }
+
+// Returns the ids of the patches that are on trial in the group.
+pub fn Catalog.find_trials_in(self, group: Name?) -> List<Size> {
+  name = group else return []
+  @trials.keys().filter(id => @trials[id].has(name))
+}
 
 // Starts a trial of `name`, or adds the group and the records to the one that it has.
 pub fn Catalog.start_or_widen_trial(edit self, name: Name, group: Name, olders: [Name])

@@ -1,0 +1,39 @@
+// Works out which approvals and records apply to a host, and what follows from them.
+import ./catalog { Catalog }
+import ./patch { Name }
+import ./supersedence
+
+// Each list has an item for each patch.
+pub data View {
+  is_tried: List<Bool>,      // It's on trial in the host's group.
+  is_held_back: List<Bool>,  // A patch that isn't revoked supersedes it.
+  chain_of: List<Size>,      // This is the same for the patches of one chain.
+  replacers: List<Size?>,    // The newer patch of the last record that replaces it.
+}
+
+// `group` is none for a host that's in no group.
+pub fn View.of(catalog: Catalog, group: Name?) -> View {
+  count = catalog.patches.size
+  ordinary = catalog.supersedence
+  is_tried = supersedence.flags_for(catalog.find_trials_in(group), count)
+  tried_records = catalog.trial_records.filter(record => is_tried[record.newer])
+
+  // The ordinary records are kept in order and with their chains, so they need no search.
+  if tried_records.is_empty() {
+    return View {
+      is_tried,
+      is_held_back: catalog.find_blockers().map(blocker => blocker is not none),
+      chain_of: ordinary.chain_of,
+      replacers: supersedence.find_last_replacers(ordinary.records, count),
+    }
+  }
+
+  records = ordinary.records + tried_records
+  is_in_force = catalog.patches.map(patch => patch.status is not :revoked)
+  View {
+    is_tried,
+    is_held_back: supersedence.find_superseded(records, is_in_force),
+    chain_of: supersedence.label_chains(records, count),
+    replacers: supersedence.find_last_replacers(records, count),
+  }
+}
