@@ -21,6 +21,7 @@ pub type Refusal =
   | already_approved  // Every host may have the patch, so there's nothing to try.
   | too_many_trials   // There's no room for another trial until one ends.
   | too_many_groups   // The trial has no room for another group.
+  | no_trial          // The patch isn't on trial.
 
 pub type Catalog {
   // In the order in which the server first heard of them. A patch's id is its position here.

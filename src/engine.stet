@@ -17,6 +17,7 @@ pub type Command =
   | supersede(newer: Name, older: Name)
   | unsupersede(newer: Name, older: Name)
   | trial(name: Name, group: Name, olders: List<Name>)
+  | end_trial(Name)
 
 pub Command is Bytes
 
@@ -52,6 +53,7 @@ spec fn refusal_for(state: Catalog, command: Command) -> Refusal? {
       if state.replaces(newer, older) { none } else { :no_such_record }
     }
     :trial(name, group, olders) => refusal_for_trial(state, name, group, olders)
+    :end_trial(name) => if state.is_on_trial(name) { none } else { :no_trial }
   }
 }
 
@@ -85,6 +87,7 @@ spec fn has_carried_out(after: Catalog, before: Catalog, command: Command) -> Bo
     :supersede(newer, older) => after.has_only_recorded(before, newer, older)
     :unsupersede(newer, older) => after.has_only_removed(before, newer, older)
     :trial(name, group, olders) => after.has_only_widened(before, name, group, olders)
+    :end_trial(name) => after.has_only_ended(before, name)
   }
 }
 
@@ -93,7 +96,8 @@ spec fn is_repeat(state: Catalog, command: Command) -> Bool {
   match command {
     :approve(name) => state.status_of(name) == :approved
     :revoke(name) => state.status_of(name) == :revoked
-    :reinstate(_) | :unsupersede(_, _) => false  // These are refused the second time.
+    // These are refused the second time.
+    :reinstate(_) | :unsupersede(_, _) | :end_trial(_) => false
     :supersede(newer, older) => state.replaces(newer, older)
     :trial(name, group, olders) => state.status_of(name) != :revoked
       and state.groups_of(name).has(group)
@@ -155,6 +159,7 @@ pub fn execute(edit catalog: Catalog, command: Command) fails Refusal {
     :supersede(newer, older) => catalog.supersede(newer, older)
     :unsupersede(newer, older) => catalog.unsupersede(newer, older)
     :trial(name, group, olders) => catalog.start_or_widen_trial(name, group, olders)
+    :end_trial(name) => catalog.end_trial(name)
   }
 }
 
@@ -176,8 +181,8 @@ pub fn look_up(catalog: Catalog, query: Query) -> QueryResult {
 
 // When memory is short, only these are refused, so a bad patch can still be revoked.
 table may_grow(command: Command) -> Bool {
-  :approve(_) or :supersede(_, _) or :trial(_, _, _) => true
-  :revoke(_) or :reinstate(_) or :unsupersede(_, _)  => false
+  :approve(_) or :supersede(_, _) or :trial(_, _, _)                 => true
+  :revoke(_) or :reinstate(_) or :unsupersede(_, _) or :end_trial(_) => false
 }
 
 claim every name: Name { not may_grow(:revoke(name)) }

@@ -79,3 +79,37 @@ fn Tangle.steps(self) -> List<Step> {
 test "tangled trials get the model's answers in each group" (tangle: Tangle, installed: Label) {
   expect_agreement(tangle.steps() + Label.all.map(label => Step.reinstate(label)), [installed])
 }
+
+test "tangled trials end as the model's do" (tangle: Tangle, installed: Label) {
+  backward = tangle.trials.map(((label, _, older)) => Step.supersede(older, label))
+  expect_agreement(
+    tangle.steps() + Label.all.flat_map(label => [Step.end_trial(label)] + backward),
+    [installed],
+  )
+}
+
+fn state_after(steps: [Step]) -> Catalog {
+  var state = Catalog.new()
+  for step in steps { _ = reply_to(edit state, step.request()) }
+  state
+}
+
+fn answers_to(take state: Catalog, start: Str) -> List<Text> {
+  [reply_to(edit state, start)]
+    + Label.all.map(label => reply_to(edit state, "{start} {label.name}"))
+}
+
+// The model takes any true reason, but here the very same one has to be given.
+test "starting, widening or dropping a trial changes no answer outside its groups" (
+  tangle: Tangle,
+  label: Label,
+  olders: [Label; 2],
+) {
+  before = state_after(tangle.steps())
+  step = each(Step.trial(label, :canary, olders), Step.end_trial(label))
+  after = state_after(tangle.steps() + [step])
+  expect answers_to(after, "ASK") == answers_to(before, "ASK")
+  if not tangle.trials.any(((tried, group, _)) => tried == label and group is :web) {
+    expect answers_to(after, "ASKAS web") == answers_to(before, "ASKAS web")
+  }
+}

@@ -159,6 +159,7 @@ test "a connection that hasn't signed in can only ask what to install" {
     "SUPERSEDE c a",
     "UNSUPERSEDE b a",
     "TRIAL c canary a",
+    "ENDTRIAL a",
     "SHOW a",
     "SHOW c",
     "TRIALS",
@@ -551,6 +552,25 @@ test "a group is told of its own revoked trial, though an ordinary record is a r
     make_changes(["APPROVE a", "TRIAL b canary a", "SUPERSEDE c a", "REVOKE b", "REVOKE c"])
     expect send("host", "ASKAS canary") == "OK 1\nINSTALL a fallback b"
     expect send("host", "ASK") == "OK 1\nINSTALL a fallback c"
+  })
+}
+
+test "trials in different groups don't join chains, but no cycle may run through them" {
+  with_server(() => {
+    make_changes(["APPROVE a", "TRIAL b g1 a", "TRIAL c g2 b"])
+    expect_replies("admin", [
+      ("ASKAS g1", "OK 1\nINSTALL b newest trial"),
+      ("ASKAS g2", "OK 2\nINSTALL a newest\nINSTALL c newest trial"),
+      ("SUPERSEDE a c", "ERR cycle"),
+      ("TRIAL b g3 c", "ERR cycle"),
+      ("ASKAS g3", "OK 1\nINSTALL a newest"),
+      ("TRIAL d g1 a nope", "ERR unknown_patch"),
+      ("SHOW d", "ERR unknown_patch"),
+      ("ENDTRIAL d", "ERR no_trial"),
+      ("ENDTRIAL c", "OK"),
+      ("ENDTRIAL c", "ERR no_trial"),
+      ("SUPERSEDE a c", "OK"),
+    ])
   })
 }
 

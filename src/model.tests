@@ -13,6 +13,7 @@ pub type Step =
   | supersede(newer: Label, older: Label)
   | unsupersede(newer: Label, older: Label)
   | trial(label: Label, group: Group, olders: List<Label>)
+  | end_trial(Label)
   | ask(installed: List<Label>)
   | ask_as(group: Group, installed: List<Label>)
   | show(Label)
@@ -26,6 +27,7 @@ pub fn Step.request(self) -> Text {
     :supersede(newer, older) => "SUPERSEDE {newer.name} {older.name}"
     :unsupersede(newer, older) => "UNSUPERSEDE {newer.name} {older.name}"
     :trial(label, group, olders) => "TRIAL {label.name} {group.name} {words(olders)}"
+    :end_trial(label) => "ENDTRIAL {label.name}"
     :ask(installed) => "ASK {words(installed)}"
     :ask_as(group, installed) => "ASKAS {group.name} {words(installed)}"
     :show(label) => "SHOW {label.name}"
@@ -86,6 +88,7 @@ pub fn Model.accepts(edit self, step: Step, reply: Str) -> Bool {
       trial.groups.push_unique(group)
       for older in olders { trial.olders.push_unique(older) }
     }
+    :end_trial(label) => if @trials.swap_remove(label) is none { return reply == "ERR no_trial" }
     :trials => return reply == @listing()
     :ask(installed) => return @is_right_answer(installed, reply.lines())
     :ask_as(group, installed) => {

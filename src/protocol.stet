@@ -43,6 +43,7 @@ pub fn parse(line: [u8]) -> Request fails BadRequest {
       if olders.size > max_olders { fail BadRequest.too_long }
       :command(:trial(parse_name(name), parse_name(group), olders.map(parse_name)))
     }
+    ["ENDTRIAL", name] => :command(:end_trial(parse_name(name)))
     else => fail BadRequest.bad_request
   }
 }

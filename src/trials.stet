@@ -86,6 +86,24 @@ pub spec fn Catalog.has_only_widened(
   has_group and has_records and @supersedence.records == before.supersedence.records
 }
 
+// Whether the patch's trial and its records are gone, and the other trials are as they were
+// `before`.
+pub spec fn Catalog.has_dropped_trial(self, before: Catalog, name: Name) -> Bool {
+  before.id_of(name) is some(id)
+    and @trial_records == before.trial_records.filter(record => record.newer != id)
+    and @trials.size == before.trials.size - 1
+    and every other: Size {
+      @trials.get(other) == if other == id { none } else { before.trials.get(other) }
+    }
+}
+
+// Whether that's the only change.
+pub spec fn Catalog.has_only_ended(self, before: Catalog, name: Name) -> Bool {
+  @has_dropped_trial(before, name)
+    and @patches == before.patches
+    and @supersedence.records == before.supersedence.records
+}
+
 fn Catalog.record_count(self) -> Int { @supersedence.records.size + @trial_records.size }
 
 // Returns the ids of the patches that are on trial in the group.
@@ -125,6 +143,18 @@ pub fn Catalog.start_or_widen_trial(edit self, name: Name, group: Name, olders: 
   newer = @find_or_add(name)
   @trials.get_or_insert(newer, []).push_unique(group)
   @trial_records.append(added.map(older => Record { newer, older }))
+}
+
+// Drops the patch's trial and its records. The patch stays pending or revoked.
+pub fn Catalog.end_trial(edit self, name: Name) fails Refusal { @drop_trial(@find_trial(name)) }
+
+fn Catalog.find_trial(self, name: Name) -> Size fails Refusal {
+  if @id_of(name) is some(id) and @trials.has(id) { id } else { fail Refusal.no_trial }
+}
+
+fn Catalog.drop_trial(edit self, id: Size) {
+  @trial_records.retain(record => record.newer != id)
+  @trials.swap_remove(id)
 }
 
 // Returns the ids of those `olders` that the trial of `name` has no record for, each once.
