@@ -18,6 +18,7 @@ pub type Command =
   | unsupersede(newer: Name, older: Name)
   | trial(name: Name, group: Name, olders: List<Name>)
   | end_trial(Name)
+  | release(Name)
 
 pub Command is Bytes
 
@@ -54,6 +55,10 @@ spec fn refusal_for(state: Catalog, command: Command) -> Refusal? {
     }
     :trial(name, group, olders) => refusal_for_trial(state, name, group, olders)
     :end_trial(name) => if state.is_on_trial(name) { none } else { :no_trial }
+    :release(name) => {
+      if not state.is_on_trial(name) { return :no_trial }
+      if state.status_of(name) == :revoked { :revoked } else { none }
+    }
   }
 }
 
@@ -88,6 +93,7 @@ spec fn has_carried_out(after: Catalog, before: Catalog, command: Command) -> Bo
     :unsupersede(newer, older) => after.has_only_removed(before, newer, older)
     :trial(name, group, olders) => after.has_only_widened(before, name, group, olders)
     :end_trial(name) => after.has_only_ended(before, name)
+    :release(name) => after.has_only_released(before, name)
   }
 }
 
@@ -97,7 +103,7 @@ spec fn is_repeat(state: Catalog, command: Command) -> Bool {
     :approve(name) => state.status_of(name) == :approved
     :revoke(name) => state.status_of(name) == :revoked
     // These are refused the second time.
-    :reinstate(_) | :unsupersede(_, _) | :end_trial(_) => false
+    :reinstate(_) | :unsupersede(_, _) | :end_trial(_) | :release(_) => false
     :supersede(newer, older) => state.replaces(newer, older)
     :trial(name, group, olders) => state.status_of(name) != :revoked
       and state.groups_of(name).has(group)
@@ -137,7 +143,7 @@ pub fn execute(edit catalog: Catalog, command: Command) fails Refusal {
 
   claim every name: Name {
     if catalog.status_of(name) == :approved and (old catalog).status_of(name) != :approved {
-      command == :approve(name) or command == :reinstate(name)
+      command == :approve(name) or command == :reinstate(name) or command == :release(name)
     }
   }
 
@@ -160,6 +166,7 @@ pub fn execute(edit catalog: Catalog, command: Command) fails Refusal {
     :unsupersede(newer, older) => catalog.unsupersede(newer, older)
     :trial(name, group, olders) => catalog.start_or_widen_trial(name, group, olders)
     :end_trial(name) => catalog.end_trial(name)
+    :release(name) => catalog.release(name)
   }
 }
 
@@ -181,11 +188,12 @@ pub fn look_up(catalog: Catalog, query: Query) -> QueryResult {
 
 // When memory is short, only these are refused, so a bad patch can still be revoked.
 table may_grow(command: Command) -> Bool {
-  :approve(_) or :supersede(_, _) or :trial(_, _, _)                 => true
-  :revoke(_) or :reinstate(_) or :unsupersede(_, _) or :end_trial(_) => false
+  :approve(_) or :supersede(_, _) or :trial(_, _, _) => true
+  :revoke(_) or :reinstate(_) or :unsupersede(_, _)  => false
+  :end_trial(_) or :release(_)                       => false
 }
 
-claim every name: Name { not may_grow(:revoke(name)) }
+claim every name: Name { not may_grow(:revoke(name)) and not may_grow(:release(name)) }
 
 // Loads the catalog from `folder`, and takes calls for as long as `serve` runs.
 pub fn run(folder: Path, serve: concurrent fn() fails error.Error) {

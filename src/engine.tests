@@ -88,6 +88,13 @@ test "tangled trials end as the model's do" (tangle: Tangle, installed: Label) {
   )
 }
 
+test "tangled trials are released as the model's are" (tangle: Tangle, installed: Label) {
+  steps = tangle.steps()
+    + Label.all.map(label => Step.release(label))
+    + tangle.trials.map(((label, _, older)) => Step.unsupersede(label, older))
+  expect_agreement(steps, [installed])
+}
+
 fn state_after(steps: [Step]) -> Catalog {
   var state = Catalog.new()
   for step in steps { _ = reply_to(edit state, step.request()) }
@@ -112,4 +119,24 @@ test "starting, widening or dropping a trial changes no answer outside its group
   if not tangle.trials.any(((tried, group, _)) => tried == label and group is :web) {
     expect answers_to(after, "ASKAS web") == answers_to(before, "ASKAS web")
   }
+}
+
+test "a release changes no answer in the trial's groups, except to drop a word" (tangle: Tangle) {
+  (label, group, _) = tangle.trials[each(0..5)]
+  var state = state_after(tangle.steps())
+  if not state.find_trials_in(Name(group.name)).any(id => state.patches[id].name == label.name) {
+    return
+  }
+
+  before = answers_to(state, "ASKAS {group.name}")
+  if reply_to(edit state, "RELEASE {label.name}") == "ERR revoked" { return }
+  expect answers_to(state, "ASKAS {group.name}") == before.map(
+    answer => answer.lines()
+      .map(line => if line.starts_with("INSTALL {label.name} ") {
+        line.trim_suffix(" trial")
+      } else {
+        line
+      })
+      .join("\n")
+  )
 }

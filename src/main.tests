@@ -160,6 +160,7 @@ test "a connection that hasn't signed in can only ask what to install" {
     "UNSUPERSEDE b a",
     "TRIAL c canary a",
     "ENDTRIAL a",
+    "RELEASE a",
     "SHOW a",
     "SHOW c",
     "TRIALS",
@@ -514,6 +515,44 @@ test "a patch on trial is offered in its groups alone, also after a restart" {
     start([])
     sign_in("third")
     expect_wider_ssl_trial("third")
+  })
+}
+
+test "a release gives every host the patch and its records, and ends the trial" {
+  with_server(() => {
+    make_changes(["APPROVE ssl-1", "TRIAL ssl-2 canary ssl-1", "TRIAL ssl-2 web"])
+    expect_replies("admin", [
+      ("APPROVE ssl-2", "ERR on_trial"),
+      ("UNSUPERSEDE ssl-2 ssl-1", "ERR no_such_record"),
+      ("RELEASE ssl-2", "OK"),
+      ("ASK", "OK 1\nINSTALL ssl-2 newest"),
+      ("ASKAS canary", "OK 1\nINSTALL ssl-2 newest"),
+      ("SHOW ssl-1", "OK approved superseded ssl-2"),
+      ("TRIALS", "OK 0"),
+      ("RELEASE ssl-2", "ERR no_trial"),
+      ("RELEASE nope", "ERR no_trial"),
+      ("TRIAL ssl-2 db", "ERR already_approved"),
+    ])
+  })
+}
+
+test "a revoked trial is kept, and reinstating it approves nothing for other hosts" {
+  with_server(() => {
+    make_changes(["APPROVE a", "TRIAL b canary a", "REVOKE b"])
+    expect_replies("admin", [
+      ("ASKAS canary b", "OK 1\nINSTALL a fallback b"),
+      ("ASK", "OK 1\nINSTALL a newest"),
+      ("TRIALS", "OK 1\nTRIAL b revoked canary a"),
+      ("RELEASE b", "ERR revoked"),
+      ("APPROVE b", "ERR revoked"),
+      ("TRIAL b web", "ERR revoked"),
+      ("REINSTATE b", "OK"),
+      ("ASKAS canary", "OK 1\nINSTALL b newest trial"),
+      ("ASK", "OK 1\nINSTALL a newest"),
+      ("ENDTRIAL b", "OK"),
+      ("ASKAS canary", "OK 1\nINSTALL a newest"),
+      ("SHOW b", "OK pending"),
+    ])
   })
 }
 

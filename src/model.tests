@@ -14,6 +14,7 @@ pub type Step =
   | unsupersede(newer: Label, older: Label)
   | trial(label: Label, group: Group, olders: List<Label>)
   | end_trial(Label)
+  | release(Label)
   | ask(installed: List<Label>)
   | ask_as(group: Group, installed: List<Label>)
   | show(Label)
@@ -28,6 +29,7 @@ pub fn Step.request(self) -> Text {
     :unsupersede(newer, older) => "UNSUPERSEDE {newer.name} {older.name}"
     :trial(label, group, olders) => "TRIAL {label.name} {group.name} {words(olders)}"
     :end_trial(label) => "ENDTRIAL {label.name}"
+    :release(label) => "RELEASE {label.name}"
     :ask(installed) => "ASK {words(installed)}"
     :ask_as(group, installed) => "ASKAS {group.name} {words(installed)}"
     :show(label) => "SHOW {label.name}"
@@ -89,6 +91,12 @@ pub fn Model.accepts(edit self, step: Step, reply: Str) -> Bool {
       for older in olders { trial.olders.push_unique(older) }
     }
     :end_trial(label) => if @trials.swap_remove(label) is none { return reply == "ERR no_trial" }
+    :release(label) => {
+      trial = @trials.get(label) else return reply == "ERR no_trial"
+      if @revoked.has(label) { return reply == "ERR revoked" }
+      @make_ordinary(label, trial)
+      @trials.swap_remove(label)
+    }
     :trials => return reply == @listing()
     :ask(installed) => return @is_right_answer(installed, reply.lines())
     :ask_as(group, installed) => {

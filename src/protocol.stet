@@ -44,6 +44,7 @@ pub fn parse(line: [u8]) -> Request fails BadRequest {
       :command(:trial(parse_name(name), parse_name(group), olders.map(parse_name)))
     }
     ["ENDTRIAL", name] => :command(:end_trial(parse_name(name)))
+    ["RELEASE", name] => :command(:release(parse_name(name)))
     else => fail BadRequest.bad_request
   }
 }

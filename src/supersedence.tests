@@ -74,3 +74,11 @@ test "a search ends on a cycle, whose patches supersede themselves" {
   expect not any_supersedes(records, 4, [0, 1, 2, 3], 3)
   expect not any_supersedes(records, 4, [], 0)
 }
+
+test "records that are added together leave each patch's replacements in their order" {
+  var built = build(4, [(1, 0), (2, 0)])
+  built.add_records([Record { newer: 3, older: 1 }])
+  expect find_last_replacers(built.records, 4) == [2, 3, none, none]
+  expect built.find_superseders([false, false, false, true]) == [3, 3, none, none]
+  expect built.chain_of == [0, 0, 0, 0]
+}

@@ -104,6 +104,19 @@ pub spec fn Catalog.has_only_ended(self, before: Catalog, name: Name) -> Bool {
     and @supersedence.records == before.supersedence.records
 }
 
+// Whether the trial has ended with its patch approved and its records ordinary, and all else is as
+// it was `before`.
+pub spec fn Catalog.has_only_released(self, before: Catalog, name: Name) -> Bool {
+  has_records = every newer: Name, older: Name {
+    is_released = newer == name and before.replaces_on_trial(newer, older)
+    @replaces(newer, older) == (is_released or before.replaces(newer, older))
+  }
+
+  has_records and @has_dropped_trial(before, name) and every other: Name {
+    @status_of(other) == if other == name { :approved } else { before.status_of(other) }
+  }
+}
+
 fn Catalog.record_count(self) -> Int { @supersedence.records.size + @trial_records.size }
 
 // Returns the ids of the patches that are on trial in the group.
@@ -143,6 +156,18 @@ pub fn Catalog.start_or_widen_trial(edit self, name: Name, group: Name, olders: 
   newer = @find_or_add(name)
   @trials.get_or_insert(newer, []).push_unique(group)
   @trial_records.append(added.map(older => Record { newer, older }))
+}
+
+// Approves the patch for everyone, makes its trial's records ordinary, and ends the trial.
+pub fn Catalog.release(edit self, name: Name) fails Refusal {
+  id = @find_trial(name)
+  if @patches[id].status is :revoked { fail Refusal.revoked }
+
+  already_ordinary = Set.of(@supersedence.records.filter(record => record.newer == id))
+  added = @trial_records.filter(record => record.newer == id and not already_ordinary.has(record))
+  @drop_trial(id)
+  @supersedence.add_records(added)
+  @patches[id].status = :approved
 }
 
 // Drops the patch's trial and its records. The patch stays pending or revoked.
