@@ -11,8 +11,21 @@ const max_log_wait = 5s
 // lines in memory while a pipe is full, and drops those that it can't keep or write.
 pub fn log_request(author: Admin, command: Command) -> Bool {
   lost_before = runtime.read(:log_lost)
-  Log.line("admin {author.name} asked for the change {command}")
+  Log.line("admin {author.name} asked for the change {describe(command)}")
   wait_for_log() and runtime.read(:log_lost) == lost_before
+}
+
+// The log cuts any one value at 1,000 bytes, which would lose most of a long TRIAL's patches.
+pub fn describe(command: Command) -> LogLine {
+  :trial(name, group, olders) = command else return "{command}"
+  var line: LogLine = "trial({quoted_line(name)}, {quoted_line(group)}, ["
+  for at, older in olders {
+    if at > 0 { line.add(", ") }
+    line.add(quoted_line(older))
+  }
+
+  line.add("])")
+  line
 }
 
 // Returns false if lines are still waiting. `Stderr.write` would stop hosts' answers as it waited.

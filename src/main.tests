@@ -638,6 +638,18 @@ test "a TRIAL may name 100 older patches, and no more" {
   })
 }
 
+test "the log has the whole of the longest TRIAL" {
+  olders = List.filled_by(100, number => number.zero_pad(128))
+  change = `trial("b", "canary", ["` + olders.join(`", "`) + `"])`
+  with_server(() => {
+    for older in olders { make_changes(["APPROVE {older}"]) }
+    since = checkpoint()
+    make_changes(["TRIAL b canary {olders.join(" ")}"])
+    expect since.log_lines()
+      == ["admin ann asked for the change {change}", "admin ann made the change {change}"]
+  })
+}
+
 // ## The consoles' own address
 
 const both_addresses: List<Text> = [
@@ -848,12 +860,15 @@ test "whatever fails, no change that was confirmed or shown to a host is lost" {
 }
 
 // A change, how the log writes it, and what a SHOW of `patch` gets just when it has been made.
-table Attempt | request: Str      | as_logged: Str          | patch: Str | if_made: Str {
-  approve     | "APPROVE a"       | `approve("a")`          | "a"        | "OK approved"
-  revoke      | "REVOKE b"        | `revoke("b")`           | "b"        | "OK revoked"
-  reinstate   | "REINSTATE c"     | `reinstate("c")`        | "c"        | "OK approved"
-  supersede   | "SUPERSEDE e d"   | `supersede("e", "d")`   | "d"        | "OK pending superseded e"
-  unsupersede | "UNSUPERSEDE g f" | `unsupersede("g", "f")` | "f"        | "OK pending"
+table Attempt | request: Str      | as_logged: Str             | patch: Str | if_made: Str {
+  approve     | "APPROVE a"       | `approve("a")`             | "a"        | "OK approved"
+  revoke      | "REVOKE b"        | `revoke("b")`              | "b"        | "OK revoked"
+  reinstate   | "REINSTATE c"     | `reinstate("c")`           | "c"        | "OK approved"
+  supersede   | "SUPERSEDE e d"   | `supersede("e", "d")`      | "d"        | "OK pending superseded e"
+  unsupersede | "UNSUPERSEDE g f" | `unsupersede("g", "f")`    | "f"        | "OK pending"
+  trial       | "TRIAL h web f"   | `trial("h", "web", ["f"])` | "h"        | "OK trial"
+  end_trial   | "ENDTRIAL i"      | `end_trial("i")`           | "i"        | "OK pending"
+  release     | "RELEASE j"       | `release("j")`             | "j"        | "OK approved"
 }
 
 const administrators: List<(Str, Str)> = [("ann", token), ("bo", bo_token)]
@@ -864,6 +879,7 @@ test "whatever fails, the log names the author of each change that's there, and 
   set_time_limit(120s)
   with_server(() => {
     make_changes(["APPROVE b", "APPROVE c", "REVOKE c", "SUPERSEDE g f"])
+    make_changes(["TRIAL i web", "TRIAL j web"])
     since = checkpoint()
     _ = simulate(() => tasks.map(Attempt.all, attempt => tasks.uncanceled(forever, () => {
       lines = "AUTH {administrator_for(attempt).1}\n{attempt.request}\n"

@@ -105,13 +105,13 @@ fn change(author: Admin, command: Command) -> Text {
     match e {
       Refusal(refusal) => return "ERR {refusal.name}\n"
       error.Error(failure) => {
-        Log.line("can't save admin {author.name}'s change {command}: {failure}")
+        Log.line("can't save admin {author.name}'s change {audit.describe(command)}: {failure}")
         return if failure.had_no_effect() { "ERR try_later\n" } else { "ERR maybe_saved\n" }
       }
     }
   }
 
-  Log.line("admin {author.name} made the change {command}")
+  Log.line("admin {author.name} made the change {audit.describe(command)}")
   "OK\n"
 }
 
