@@ -209,10 +209,10 @@ pub fn Catalog.supersede(edit self, newer: Name, older: Name) fails Refusal {
   new_count = [newer, older].count(name => not @ids.has(name))
   if @patches.size + new_count > max_patches { fail Refusal.too_many_patches }
 
-  // `add_record` finds a cycle of ordinary records, and is faster than this search.
-  if not @trial_records.is_empty()
-      and @id_of(newer) is some(newer_id)
+  // `add_record` finds a cycle of ordinary records, and is much faster than this search.
+  if @id_of(newer) is some(newer_id)
       and @id_of(older) is some(older_id)
+      and @may_lead_to_a_trial(older_id)
       and @would_form_cycle(newer_id, [older_id]) {
     fail Refusal.cycle
   }

@@ -613,6 +613,14 @@ test "trials in different groups don't join chains, but no cycle may run through
   })
 }
 
+test "a cycle is refused when an ordinary record leads to the trial that closes it" {
+  with_server(() => {
+    make_changes(["APPROVE a", "TRIAL b canary a", "SUPERSEDE c b"])
+    expect send("admin", "SUPERSEDE a c") == "ERR cycle"
+    make_changes(["SUPERSEDE c a"])
+  })
+}
+
 test "a trial can be widened, and a refused one leaves nothing behind" {
   with_server(() => {
     make_changes(["APPROVE a", "SUPERSEDE y x", "TRIAL b web y a y", "TRIAL x canary"])

@@ -184,12 +184,19 @@ fn Catalog.drop_trial(edit self, id: Size) {
 
 // Returns the ids of those `olders` that the trial of `name` has no record for, each once.
 fn Catalog.find_new_olders(self, name: Name, olders: [Name]) -> List<Size> {
-  require olders.all(older => @ids.has(older))
+  proved require every older in olders { @ids.has(older) }
 
   newer = @id_of(name)
   recorded = @trial_records.filter(record => newer == record.newer).map(record => record.older)
   is_recorded = supersedence.flags_for(recorded, @patches.size)
   Set.of(olders.filter(older => not is_recorded[@ids[older]])).map(older => @ids[older])
+}
+
+// If this is false, the patch supersedes others by ordinary records alone.
+fn Catalog.may_lead_to_a_trial(self, id: Size) -> Bool {
+  if @trial_records.is_empty() { return false }
+  is_on_trial = supersedence.flags_for(@trials.keys(), @patches.size)
+  @trials.has(id) or @supersedence.records.any(record => is_on_trial[record.older])
 }
 
 // Whether records that `newer` replaces `olders` would form a cycle with all the others.
