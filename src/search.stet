@@ -1,4 +1,4 @@
-// Follows records that are in no particular order, as ordinary ones and trials' are together.
+// Finds what follows from a list of records. Ordinary ones and trials' together are in no order.
 part of supersedence
 
 // Whether a patch that `counts` supersedes `older`, directly or through others.
@@ -6,8 +6,31 @@ pub spec fn is_superseded(records: [Record], counts: [Bool], older: Int) -> Bool
   any newer in 0..counts.size { counts[newer] and supersedes(records, newer, older) }
 }
 
-// Finds that for each patch. `Supersedence.find_superseders` is faster, but needs its order.
-pub fn find_superseded(records: [Record], counts: [Bool]) -> List<Bool> {
+// Finds that for each patch in one pass, which the order of the ordinary records allows.
+pub fn Supersedence.find_superseded(self, counts: [Bool]) -> List<Bool> {
+  require counts.size == @patch_count()
+  claim result.size == counts.size
+  claim every older, is_found in result { is_found == is_superseded(@records, counts, older) }
+
+  var found = List.filled(counts.size, false)
+  for at, record in @records {
+    invariant is_complete(@records[..at], counts, found)
+    invariant every id, is_found in found {
+      if is_found { is_superseded(@records, counts, id) }
+    }
+
+    if counts[record.newer] or found[record.newer] {
+      proof record_passes_down(@records, counts, record)
+      found[record.older] = true
+    }
+  }
+
+  proof superseded_are_found(@records, counts, found)
+  found
+}
+
+// The same, for records in any order.
+pub fn search_superseded(records: [Record], counts: [Bool]) -> List<Bool> {
   require records.all(record => record.newer < counts.size and record.older < counts.size)
   claim result.size == counts.size
   claim every older, is_found in result { is_found == is_superseded(records, counts, older) }
@@ -34,10 +57,11 @@ pub fn find_superseded(records: [Record], counts: [Bool]) -> List<Bool> {
     found[id] = true
   }
 
-  prove every older, is_found in found { is_found == is_superseded(records, counts, older) } by {
-    search_is_exact(records, counts, reached, older)
+  prove every at, id in reached { is_superseded(records, counts, id) } by {
+    reached_is_superseded(records, counts, reached, at)
   }
 
+  proof superseded_are_found(records, counts, found)
   found
 }
 
@@ -49,7 +73,7 @@ pub fn any_supersedes(records: [Record], patch_count: Size, tops: [Size], bottom
 
   // Nothing has replaced the newest patch of a chain, so most new records need no search.
   records.any(record => record.older == bottom)
-    and find_superseded(records, flags_for(tops, patch_count))[bottom]
+    and search_superseded(records, flags_for(tops, patch_count))[bottom]
 }
 
 // Returns a label for each patch. Two have the same one just when records connect them.

@@ -312,7 +312,10 @@ pub fn Supersedence.add_record(edit self, record: Record) fails Cycle {
 // Adds one patch's records in a few passes, however many they are. Unlike `add_record`, this never
 // reorders the records that replace any one patch, so a fallback goes on naming the same reason.
 pub fn Supersedence.add_records(edit self, added: [Record]) {
-  require added.all(record => record.newer < @patch_count() and record.older < @patch_count())
+  proved require every record in added {
+    record.newer < @patch_count() and record.older < @patch_count()
+  }
+
   proved require every first in added {
     every second in added {
       first.newer != second.older and not supersedes(@records, second.older, first.newer)
@@ -323,9 +326,9 @@ pub fn Supersedence.add_records(edit self, added: [Record]) {
   claim @chain_of.size == old @chain_of.size
 
   // The records that lead down from the older patches have to follow the new ones.
-  above = @find_superseders(flags_for(added.map(record => record.older), @patch_count()))
-  before = @records.filter(other => above[other.older] is none)
-  after = @records.filter(other => above[other.older] is not none)
+  is_below = @find_superseded(flags_for(added.map(record => record.older), @patch_count()))
+  before = @records.filter(other => not is_below[other.older])
+  after = @records.filter(other => is_below[other.older])
   @records = before + added + after
   @chain_of = find_chains(@records, @chain_of.size)
 }

@@ -64,8 +64,9 @@ test "a search of records in any order finds what a pass over the ordered ones d
     as_given.push(Record { newer, older })
   }
 
-  expect find_superseded(as_given, counts)
-    == built.find_superseders(counts).map(superseder => superseder is not none)
+  expected = built.find_superseders(counts).map(superseder => superseder is not none)
+  expect search_superseded(as_given, counts) == expected
+  expect built.find_superseded(counts) == expected
 }
 
 test "a search ends on a cycle, whose patches supersede themselves" {

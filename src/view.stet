@@ -15,6 +15,7 @@ pub data View {
 pub fn View.of(catalog: Catalog, group: Name?) -> View {
   count = catalog.patches.size
   ordinary = catalog.supersedence
+  is_unrevoked = catalog.patches.map(patch => patch.status is not :revoked)
   is_tried = supersedence.flags_for(catalog.find_trials_in(group), count)
   tried_records = catalog.trial_records.filter(record => is_tried[record.newer])
 
@@ -22,17 +23,16 @@ pub fn View.of(catalog: Catalog, group: Name?) -> View {
   if tried_records.is_empty() {
     return View {
       is_tried,
-      is_held_back: catalog.find_blockers().map(blocker => blocker is not none),
+      is_held_back: ordinary.find_superseded(is_unrevoked),
       chain_of: ordinary.chain_of,
       replacers: supersedence.find_last_replacers(ordinary.records, count),
     }
   }
 
   records = ordinary.records + tried_records
-  is_in_force = catalog.patches.map(patch => patch.status is not :revoked)
   View {
     is_tried,
-    is_held_back: supersedence.find_superseded(records, is_in_force),
+    is_held_back: supersedence.search_superseded(records, is_unrevoked),
     chain_of: supersedence.label_chains(records, count),
     replacers: supersedence.find_last_replacers(records, count),
   }

@@ -14,13 +14,25 @@ spec fn is_led_to(records: [Record], counts: [Bool], reached: [u32], at: Int) ->
   }
 }
 
-// Whether the search has followed each record that it should.
-spec fn is_complete(records: [Record], counts: [Bool], reached: [u32]) -> Bool {
-  every record in records {
+// Whether `found` has been passed down along each of the records.
+spec fn is_complete(records: [Record], counts: [Bool], found: [Bool]) -> Bool {
+  found.size == counts.size and every record in records {
     record.newer < counts.size
-      and if counts[record.newer] or is_listed(reached, record.newer) {
-        is_listed(reached, record.older)
-      }
+      and record.older < counts.size
+      and if counts[record.newer] or found[record.newer] { found[record.older] }
+  }
+}
+
+proof fn record_passes_down(records: [Record], counts: [Bool], record: Record) {
+  require records.has(record), record.newer < counts.size
+  require counts[record.newer] or is_superseded(records, counts, record.newer)
+  claim is_superseded(records, counts, record.older)
+
+  record_supersedes(records, record)
+  prove every top in 0..counts.size {
+    if supersedes(records, top, record.newer) { supersedes(records, top, record.older) }
+  } by {
+    record_extends_path(records, top, record)
   }
 }
 
@@ -35,55 +47,28 @@ proof fn reached_is_superseded(records: [Record], counts: [Bool], reached: [u32]
   }
 
   prove is_led_to(records, counts, reached, at)
-  prove every record in records { supersedes(records, record.newer, record.older) } by {
-    record_supersedes(records, record)
-  }
-
   prove every record in records {
-    every top in 0..counts.size {
-      if supersedes(records, top, record.newer) { supersedes(records, top, record.older) }
+    if record.newer < counts.size
+        and (counts[record.newer] or is_superseded(records, counts, record.newer)) {
+      is_superseded(records, counts, record.older)
     }
   } by {
-    record_extends_path(records, top, record)
+    record_passes_down(records, counts, record)
   }
 }
 
-proof fn path_is_reached(
-  records: [Record],
-  counts: [Bool],
-  reached: [u32],
-  newer: Int,
-  older: Int,
-  steps: Int,
-) {
-  require is_complete(records, counts, reached), 0 <= newer < counts.size, counts[newer]
-  require has_path(records, newer, older, steps)
-  claim is_listed(reached, older)
-  decreases steps
-
-  prove every record in records {
-    if has_path(records, newer, record.newer, steps - 1) { is_listed(reached, record.newer) }
-  } by {
-    path_is_reached(records, counts, reached, newer, record.newer, steps - 1)
-  }
-}
-
-proof fn search_is_exact(records: [Record], counts: [Bool], reached: [u32], older: Int) {
-  require is_complete(records, counts, reached)
-  require every at in 0..reached.size { is_led_to(records, counts, reached, at) }
-  claim is_listed(reached, older) == is_superseded(records, counts, older)
-
-  prove every at, id in reached { is_superseded(records, counts, id) } by {
-    reached_is_superseded(records, counts, reached, at)
+proof fn superseded_are_found(records: [Record], counts: [Bool], found: [Bool]) {
+  require is_complete(records, counts, found)
+  claim every older, is_found in found {
+    if is_superseded(records, counts, older) { is_found }
   }
 
-  prove every newer in 0..counts.size {
-    every steps: Steps {
-      if counts[newer] and has_path(records, newer, older, steps.count) {
-        is_listed(reached, older)
-      }
+  marks: [Size?] = found.map(is_found => if is_found { some(0) } else { none })
+  prove every older in 0..counts.size {
+    every newer in 0..counts.size {
+      if counts[newer] and supersedes(records, newer, older) { found[older] }
     }
   } by {
-    path_is_reached(records, counts, reached, newer, older, steps.count)
+    superseder_is_found(records, counts, marks, newer, older)
   }
 }
