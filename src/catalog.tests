@@ -40,3 +40,14 @@ test "a snapshot whose trials break a rule isn't loaded" {
   saved.trials[each(0, 4)] = ["canary"]  // an approved patch, and an unknown one
   expect Catalog.from_stand_in(saved) is none
 }
+
+test "a pair that's both ordinary and a trial's counts twice, until the trial ends" {
+  var state = Catalog.new()
+  state.start_or_widen_trial("b", "canary", [])
+  state.supersede("b", "a")
+  state.start_or_widen_trial("b", "canary", ["a", "a"])
+  expect state.record_count() == 2
+
+  if each(true, false) { state.release("b") } else { state.end_trial("b") }
+  expect state.record_count() == 1 and state.standing_of("a")?.blocker == "b"
+}

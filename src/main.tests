@@ -621,6 +621,10 @@ test "a cycle is refused when an ordinary record leads to the trial that closes 
   })
 }
 
+test "a host needs no sign-in to ask as one of a group" {
+  with_server(() => { expect send("host", "ASKAS canary") == "OK 0" })
+}
+
 test "a trial can be widened, and a refused one leaves nothing behind" {
   with_server(() => {
     make_changes(["APPROVE a", "SUPERSEDE y x", "TRIAL b web y a y", "TRIAL x canary"])
@@ -799,6 +803,15 @@ const contest: List<List<Step>> = [
   [:show(:a), :show(:d), :show(:c)],
 ]
 
+// Three consoles start, widen, revoke, release and drop trials, while hosts in each group ask.
+const trial_contest: List<List<Step>> = [
+  [:trial(:c, :canary, [:b, :d]), :revoke(:c), :reinstate(:c), :release(:c)],
+  [:trial(:c, :web, [:a]), :trial(:b, :web, [:c]), :release(:b), :end_trial(:c)],
+  [:supersede(:d, :c), :trials, :approve(:c), :show(:c)],
+  [:ask_as(:canary, []), :ask_as(:canary, []), :ask_as(:canary, [:c]), :ask_as(:canary, [])],
+  [:ask_as(:web, []), :ask([]), :ask_as(:web, []), :ask([])],
+]
+
 const opening: List<Step> = [:approve(:a), :supersede(:b, :a), :approve(:d)]
 
 // A lost change may not show in any answer to a host, but it does in one of these.
@@ -816,11 +829,12 @@ fn expect_serial_order(take calls: List<List<Call<Step, Text>>>) {
   expect concurrency_check.find_violation(Model {}, concurrency_check.merge(calls), fits) is none
 }
 
-test "answers during approvals and revocations match some serial order" {
+test "answers during approvals, revocations and trials match some serial order" {
+  scripts = each(contest, trial_contest)
   with_server(() => {
     opened = take_steps("admin", opening)
     set_disk_fault(:slow(200ms))  // so that requests arrive while a change is being saved
-    raced = simulate(only: [], () => race(contest))
+    raced = simulate(only: [], () => race(scripts))
     expect raced.all(were_all_served)
     expect_serial_order([opened] + raced)
   })
@@ -853,11 +867,10 @@ test "any three consoles and a host at once get replies that match some serial o
 }
 
 // This runs many times, each with a different crash, power loss, full disk or failed sync.
-test "whatever fails, no change that was confirmed or shown to a host is lost" {
-  set_time_limit(120s)
+fn expect_nothing_lost(scripts: [List<Step>]) {
   with_server(() => {
     opened = take_steps("admin", opening)
-    raced = simulate(() => race(contest))
+    raced = simulate(() => race(scripts))
 
     power_loss()
     start([])
@@ -865,6 +878,16 @@ test "whatever fails, no change that was confirmed or shown to a host is lost" {
     expect were_all_served(closed)
     expect_serial_order([opened] + raced + [closed])
   })
+}
+
+test "whatever fails, no change that was confirmed or shown to a host is lost" {
+  set_time_limit(120s)
+  expect_nothing_lost(contest)
+}
+
+test "whatever fails, no trial or release is lost or left half made" {
+  set_time_limit(120s)
+  expect_nothing_lost(trial_contest)
 }
 
 // A change, how the log writes it, and what a SHOW of `patch` gets just when it has been made.

@@ -151,7 +151,9 @@ pub fn Catalog.start_or_widen_trial(edit self, name: Name, group: Name, olders: 
   }
 
   // A patch that's new can't be part of a cycle.
-  if known is some(id) and @would_form_cycle(id, added) { fail Refusal.cycle }
+  if known is some(id) and not added.is_empty() and @would_form_cycle(id, added) {
+    fail Refusal.cycle
+  }
 
   newer = @find_or_add(name)
   @trials.get_or_insert(newer, []).push_unique(group)

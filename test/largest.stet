@@ -4,55 +4,15 @@ import exec
 import net
 import settings
 import tasks
-import server/listener
+import ./support/bulk {
+  expect_admin_reply, expect_reply, make_changes, name, names, start_server, stop_cleanly, token,
+}
 
 const patch_count = 50_000
 const record_count = 100_000
 const chain_size = 25_010
-const console_count = 100
 const host_count = 100
 const batch_size = 90_000
-const token: Literal = "a-token-for-the-script"
-
-fn name(number: Int) -> Text { "p{number.zero_pad(127)}" }
-
-fn start_server(port: net.Port) -> exec.Child {
-  program = Env.get("PROGRAM") else panic("PROGRAM isn't set")
-  command = exec.any_program(program, ["--listen", "127.0.0.1:{port}"])
-  tokens = exec.EnvVar { name: "ADMIN_TOKENS", value: "ann:{token}" }
-  :started(server) = exec.start(command, exec.Start { output: :pipe, settings: [tokens] })
-    else panic("the server didn't start")
-  if Exec.stream(server, :output)?.next() is none { panic("the server didn't start") }
-  server
-}
-
-fn stop_cleanly(take server: exec.Child) {
-  if exec.stop(server, :term, 30s) is not :exited(0) { panic("the server didn't stop cleanly") }
-}
-
-// Sends the requests on one new connection, and checks the first lines that come back.
-fn expect_reply(port: net.Port, requests: [Text], expected: [Text]) {
-  socket = net.connect("127.0.0.1", port)
-  var connection = listener.wrap_outgoing(socket.id(), 2m)
-  connection.send("{requests.join("\n")}\n")
-  for line in expected {
-    received = connection.read_line(1_000).utf8_lossy()
-    if received != line { panic("expected {line}, but got {received}") }
-  }
-}
-
-fn expect_admin_reply(port: net.Port, request: Text, expected: Text) {
-  expect_reply(port, ["AUTH {token}", request], ["OK", expected])
-}
-
-// Shares the changes among many consoles, so that they share the waits for the disk.
-fn make_changes(port: net.Port, changes: [Text]) {
-  _ = tasks.map_index(console_count, console => {
-    var requests: List<Text> = ["AUTH {token}"]
-    for at in console..changes.size by console_count { requests.push(changes[at]) }
-    expect_reply(port, requests, List.filled(requests.size, Text("OK")))
-  })
-}
 
 // A console sends 12 MB of requests before it reads a reply, which is more than the sockets hold.
 fn check_long_batch(port: net.Port) {
@@ -97,9 +57,7 @@ fn check_removal(port: net.Port) {
   expect_admin_reply(port, "SUPERSEDE {first}", "OK")
 }
 
-fn ask_with(from: Int, to: Int) -> Text {
-  "ASK {List.filled_by(to - from, at => name(from + at)).join(" ")}"
-}
+fn ask_with(from: Int, to: Int) -> Text { "ASK {names(from, to).join(" ")}" }
 
 // `offer` is what the deep chain should offer.
 fn check_answers(port: net.Port, offer: Text) {
