@@ -61,6 +61,9 @@ pub fn Catalog.id_of(self, name: Name) -> Size? {
 
 pub spec fn Catalog.status_of(self, name: Name) -> Status? { @patches[try @id_of(name)].status }
 
+// How many patches the server had heard of before this one.
+pub spec fn Catalog.rank(self, name: Name) -> Int { @id_of(name) else @patches.size }
+
 // Whether `newer` supersedes `older`, directly or through other patches.
 pub spec fn Catalog.supersedes(self, newer: Name, older: Name) -> Bool {
   @id_of(newer) is some(newer_id)
@@ -80,11 +83,19 @@ pub spec fn Catalog.has_room_for(self, first: Name, second: Name) -> Bool {
   @patches.size + [first, second].count(name => @status_of(name) is none) <= max_patches
 }
 
-// Whether `name` now has `status`, and the records and other statuses are as they were `before`.
+// Whether `name` now has `status`, and the records, trials and other statuses are as they were
+// `before`.
 pub spec fn Catalog.has_only_set(self, before: Catalog, name: Name, status: Status) -> Bool {
-  @supersedence.records == before.supersedence.records and every other: Name {
-    @status_of(other) == if other == name { status } else { before.status_of(other) }
-  }
+  @supersedence.records == before.supersedence.records
+    and @has_same_trials(before)
+    and every other: Name {
+      @status_of(other) == if other == name { status } else { before.status_of(other) }
+    }
+}
+
+// A patch on trial goes back to pending, so only its trial's groups get it.
+pub spec fn Catalog.has_only_reinstated(self, before: Catalog, name: Name) -> Bool {
+  @has_only_set(before, name, if before.is_on_trial(name) { :pending } else { :approved })
 }
 
 // Whether the record is there now, with any new patch pending, and all else is as it was `before`.
@@ -94,7 +105,7 @@ pub spec fn Catalog.has_only_recorded(self, before: Catalog, newer: Name, older:
     @replaces(first, second) == (is_new or before.replaces(first, second))
   }
 
-  has_one_more_record and every name: Name {
+  has_one_more_record and @has_same_trials(before) and every name: Name {
     is_added = before.status_of(name) is none and (name == newer or name == older)
     @status_of(name) == if is_added { :pending } else { before.status_of(name) }
   }
@@ -110,6 +121,7 @@ pub spec fn Catalog.has_only_removed(self, before: Catalog, newer: Name, older: 
   has_one_less_record
     and @supersedence.records.size < before.supersedence.records.size
     and @patches == before.patches
+    and @has_same_trials(before)
 }
 
 // Returns, for each patch, one that supersedes it and isn't revoked, if there is one.
@@ -122,6 +134,7 @@ pub data Standing { status: Status, is_on_trial: Bool, blocker: Name? }
 
 pub fn Catalog.standing_of(self, name: Name) -> Standing? {
   claim result?.status == @status_of(name)
+  claim if result is some(standing) { standing.is_on_trial == @is_on_trial(name) }
 
   // It names a patch that's holding this one back, whenever there is one.
   claim if result is some(standing) {
@@ -145,7 +158,10 @@ pub fn Catalog.standing_of(self, name: Name) -> Standing? {
 
 pub fn Catalog.approve(edit self, name: Name) fails Refusal {
   spec status = (old self).status_of(name)
-  claim fails == (status == :revoked or (status is none and old @patches.size >= max_patches))
+  claim fails
+    == (status == :revoked
+      or (old self).is_on_trial(name)
+      or (status is none and old @patches.size >= max_patches))
   claim if fails { identical(self, old self) } else { @has_only_set(old self, name, :approved) }
 
   if not @ids.has(name) and @patches.size >= max_patches { fail Refusal.too_many_patches }
@@ -168,7 +184,7 @@ pub fn Catalog.revoke(edit self, name: Name) fails Refusal {
 // Approves a patch that was revoked, or resumes its trial if it has one.
 pub fn Catalog.reinstate(edit self, name: Name) fails Refusal {
   claim succeeds == ((old self).status_of(name) == :revoked)
-  claim if fails { identical(self, old self) } else { @has_only_set(old self, name, :approved) }
+  claim if fails { identical(self, old self) } else { @has_only_reinstated(old self, name) }
 
   id = @id_of(name) else fail Refusal.unknown_patch
   if @patches[id].status is not :revoked { fail Refusal.not_revoked }
@@ -177,9 +193,9 @@ pub fn Catalog.reinstate(edit self, name: Name) fails Refusal {
 
 // Records that `newer` replaces `older`. A patch that's new to the catalog is added as pending.
 pub fn Catalog.supersede(edit self, newer: Name, older: Name) fails Refusal {
-  spec is_cycle = newer == older or (old self).supersedes(older, newer)
+  spec is_cycle = newer == older or (old self).supersedes_by_all(older, newer)
   spec has_room =
-    (old self).has_room_for(newer, older) and old @supersedence.records.size < max_records
+    (old self).has_room_for(newer, older) and (old self).all_records().size < max_records
   claim succeeds == (not is_cycle and (has_room or (old self).replaces(newer, older)))
   claim if fails { identical(self, old self) } else { @supersedes(newer, older) }
   claim if succeeds { @has_only_recorded(old self, newer, older) }
@@ -199,7 +215,7 @@ pub fn Catalog.supersede(edit self, newer: Name, older: Name) fails Refusal {
   if @has_record(newer, older) {
     proof if @id_of(newer) is some(newer_id) and @id_of(older) is some(older_id) {
       known = Record { newer: newer_id, older: older_id }
-      supersedence.record_is_one_way(@supersedence, known)
+      supersedence.record_leads_one_way(@all_records(), known)
     }
 
     return
@@ -209,21 +225,30 @@ pub fn Catalog.supersede(edit self, newer: Name, older: Name) fails Refusal {
   new_count = [newer, older].count(name => not @ids.has(name))
   if @patches.size + new_count > max_patches { fail Refusal.too_many_patches }
 
-  // `add_record` finds a cycle of ordinary records, and is much faster than this search.
-  if @id_of(newer) is some(newer_id)
-      and @id_of(older) is some(older_id)
-      and @may_lead_to_a_trial(older_id)
-      and @would_form_cycle(newer_id, [older_id]) {
-    fail Refusal.cycle
-  }
+  if @closes_cycle_through_trials(newer, older) { fail Refusal.cycle }
 
   // A patch that's added here can't be part of a cycle, so a refusal leaves nothing behind.
   older_id = @find_or_add(older)
   newer_id = @find_or_add(newer)
   record = Record { newer: newer_id, older: older_id }
   proof supersedence.superseding_is_in_range((old self).supersedence, older_id, newer_id)
-  @supersedence.add_record(record) catch _ { fail Refusal.cycle }
+  proof supersedence.superseding_has_ends(@all_records(), older_id, newer_id)
+  @add_record(record) catch _ { fail Refusal.cycle }
   proof supersedence.record_supersedes(@supersedence.records, record)
+}
+
+fn Catalog.add_record(edit self, record: Record) fails supersedence.Cycle {
+  proved require record.newer < @patches.size and record.older < @patches.size
+  proved require if supersedence.supersedes(@all_records(), record.older, record.newer) {
+    supersedence.supersedes(@supersedence.records, record.older, record.newer)
+  }
+
+  @supersedence.add_record(record)
+  proof supersedence.more_stay_acyclic(
+    (old self).all_records(),
+    @supersedence.records + @trial_records,
+    record.newer,
+  )
 }
 
 // Removes the one record that `supersede` made of these names.
@@ -236,6 +261,10 @@ pub fn Catalog.unsupersede(edit self, newer: Name, older: Name) fails Refusal {
   record = Record { newer: newer_id, older: older_id }
   if not @supersedence.records.has(record) { fail Refusal.no_such_record }
   @supersedence.remove_record(record)
+  proof supersedence.fewer_stay_acyclic(
+    @supersedence.records + @trial_records,
+    (old self).all_records(),
+  )
 }
 
 fn Catalog.has_record(self, newer: Name, older: Name) -> Bool {

@@ -53,7 +53,7 @@ spec fn refusal_for(state: Catalog, command: Command) -> Refusal? {
       if state.status_of(newer) is none or state.status_of(older) is none { return :unknown_patch }
       if state.replaces(newer, older) { none } else { :no_such_record }
     }
-    :trial(name, group, olders) => refusal_for_trial(state, name, group, olders)
+    :trial(name, group, olders) => state.refusal_for_trial(name, group, olders)
     :end_trial(name) => if state.is_on_trial(name) { none } else { :no_trial }
     :release(name) => {
       if not state.is_on_trial(name) { return :no_trial }
@@ -62,32 +62,11 @@ spec fn refusal_for(state: Catalog, command: Command) -> Refusal? {
   }
 }
 
-spec fn refusal_for_trial(state: Catalog, name: Name, group: Name, olders: [Name]) -> Refusal? {
-  if state.status_of(name) == :revoked { return :revoked }
-  if state.status_of(name) == :approved { return :already_approved }
-  if any older in olders { state.status_of(older) is none } { return :unknown_patch }
-  if state.status_of(name) is none and state.patches.size >= max_patches {
-    return :too_many_patches
-  }
-
-  if not state.is_on_trial(name) and state.trials.size >= max_trials { return :too_many_trials }
-  if not state.groups_of(name).has(group) and state.groups_of(name).size >= max_groups {
-    return :too_many_groups
-  }
-
-  new_count = state.count_new_records(name, olders)
-  if new_count > 0 and state.all_records().size + new_count > max_records {
-    return :too_many_records
-  }
-
-  if any older in olders { older == name or state.supersedes_by_all(older, name) } { return :cycle }
-  none
-}
-
-// Whether `after` is `before` with the command carried out, and no other status or record changed.
+// Whether `after` is `before` with the command carried out, and nothing else changed.
 spec fn has_carried_out(after: Catalog, before: Catalog, command: Command) -> Bool {
   match command {
-    :approve(name) | :reinstate(name) => after.has_only_set(before, name, :approved)
+    :approve(name) => after.has_only_set(before, name, :approved)
+    :reinstate(name) => after.has_only_reinstated(before, name)
     :revoke(name) => after.has_only_set(before, name, :revoked)
     :supersede(newer, older) => after.has_only_recorded(before, newer, older)
     :unsupersede(newer, older) => after.has_only_removed(before, newer, older)
@@ -105,9 +84,8 @@ spec fn is_repeat(state: Catalog, command: Command) -> Bool {
     // These are refused the second time.
     :reinstate(_) | :unsupersede(_, _) | :end_trial(_) | :release(_) => false
     :supersede(newer, older) => state.replaces(newer, older)
-    :trial(name, group, olders) => state.status_of(name) != :revoked
-      and state.groups_of(name).has(group)
-      and every older in olders { state.replaces_on_trial(name, older) }
+    :trial(name, group, olders) =>
+      state.status_of(name) != :revoked and state.has_in_trial(name, group, olders)
   }
 }
 
@@ -147,6 +125,13 @@ pub fn execute(edit catalog: Catalog, command: Command) fails Refusal {
     }
   }
 
+  // A patch on trial gets out to other hosts only by its release.
+  claim every name: Name {
+    if (old catalog).is_on_trial(name) and command != :release(name) {
+      catalog.status_of(name) != :approved
+    }
+  }
+
   // A record is never lost by accident, which could let out a patch that it held back.
   claim every newer: Name, older: Name {
     if (old catalog).replaces(newer, older) and command != :unsupersede(newer, older) {
@@ -156,7 +141,11 @@ pub fn execute(edit catalog: Catalog, command: Command) fails Refusal {
 
   // No command takes the catalog past its limits.
   claim catalog.patches.size <= max(old catalog.patches.size, max_patches)
-  claim catalog.supersedence.records.size <= max(old catalog.supersedence.records.size, max_records)
+  claim catalog.all_records().size <= max((old catalog).all_records().size, max_records)
+  claim catalog.trials.size <= max(old catalog.trials.size, max_trials)
+  claim every id, groups in catalog.trials {
+    groups.size <= max((old catalog.trials).get(id)?.size else 0, max_groups)
+  }
 
   match command {
     :approve(name) => catalog.approve(name)

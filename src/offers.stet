@@ -1,6 +1,7 @@
 // Decides what a host should install.
 import ./catalog { Catalog }
 import ./patch { Name }
+import ./supersedence
 import ./view { View }
 
 pub type Reason =
@@ -29,9 +30,6 @@ spec fn has_true_reason(catalog: Catalog, group: Name?, offer: Offer) -> Bool {
   }
 }
 
-// How many patches the server had heard of before this one.
-spec fn rank(catalog: Catalog, name: Name) -> Int { catalog.id_of(name) else catalog.patches.size }
-
 // Returns what to offer a host that's in `group`, if any, and has the `installed` patches.
 pub fn choose(catalog: Catalog, group: Name?, installed: Set<Name>) -> List<Offer> {
   claim every offer in result { is_due(catalog, group, installed, offer.name) }
@@ -50,7 +48,7 @@ pub fn choose(catalog: Catalog, group: Name?, installed: Set<Name>) -> List<Offe
     if is_due(catalog, group, installed, patch.name) {
       any offer in result {
         catalog.are_in_one_chain(group, offer.name, patch.name)
-          and rank(catalog, offer.name) >= rank(catalog, patch.name)
+          and catalog.rank(offer.name) >= catalog.rank(patch.name)
       }
     }
   }
@@ -58,7 +56,7 @@ pub fn choose(catalog: Catalog, group: Name?, installed: Set<Name>) -> List<Offe
   // Patches are listed in the order in which the server heard of them.
   claim every late in 0..result.size {
     every early in 0..late {
-      rank(catalog, result[early].name) < rank(catalog, result[late].name)
+      catalog.rank(result[early].name) < catalog.rank(result[late].name)
     }
   }
 
@@ -77,7 +75,19 @@ pub fn choose(catalog: Catalog, group: Name?, installed: Set<Name>) -> List<Offe
     is_approved and not view.is_held_back[id] and not installed.has(patches[id].name)
   })
 
+  prove every id, patch in patches {
+    can_offer[id] == is_due(catalog, group, installed, patch.name)
+  }
+
   // Nothing holds these back, so any patch that replaces one has been revoked.
+  prove every id, replacer in view.replacers {
+    if replacer is some(newer) {
+      newer < patches.size and supersedence.supersedes(catalog.records_for(group), newer, id)
+    }
+  } by {
+    supersedence.last_replacer_supersedes(catalog.records_for(group), id)
+  }
+
   choose_ids(can_offer, view.chain_of).map(id => Offer {
     name: patches[id].name,
     reason: if view.replacers[id] is some(newer) {

@@ -89,12 +89,31 @@ pub fn label_chains(records: [Record], patch_count: Size) -> List<Size> {
   find_chains(records, patch_count)
 }
 
-// Returns, for each patch, the newer patch of the last record that replaces it, if there is one.
+// The newer patch of the last record that replaces `older`, if there is one.
+pub spec fn last_replacer(records: [Record], older: Int) -> Size? {
+  claim if result is some(newer) {
+    any record in records { record.newer == newer and record.older == older }
+  } else {
+    every record in records { record.older != older }
+  }
+
+  last = records.last() else return none
+  if last.older == older { last.newer } else { last_replacer(records[..records.size - 1], older) }
+}
+
+// Finds that for each patch.
 pub fn find_last_replacers(records: [Record], patch_count: Size) -> List<Size?> {
   require records.all(record => record.older < patch_count)
+  claim result.size == patch_count
+  claim every older, newer in result { newer == last_replacer(records, older) }
 
   var found = List<Size?>.filled(patch_count, none)
-  for record in records { found[record.older] = record.newer }
+  for at, record in records {
+    invariant every older, newer in found { newer == last_replacer(records[..at], older) }
+
+    found[record.older] = record.newer
+  }
+
   found
 }
 

@@ -48,6 +48,15 @@ fn Snapshot.has_sound_ids(self) -> Bool {
 
 // The ordinary records have been checked, so any cycle passes through a patch that's on trial.
 fn Snapshot.has_no_cycle(self) -> Bool {
+  proved require @has_sound_ids()
+  claim result == supersedence.is_acyclic(@supersedence.records + @trial_records)
+
   records = @supersedence.records + @trial_records
+  proof supersedence.cycle_passes_through(@supersedence, @trial_records)
   @trials.all((id, _) => not supersedence.any_supersedes(records, @patches.size, [id], id))
+}
+
+// **Restarts.** These checks never turn away what the server saved.
+pub proof fn loads_as_saved(state: Catalog) {
+  claim if Catalog.from_stand_in(state.stand_in()) returns loaded { loaded == state }
 }

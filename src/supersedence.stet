@@ -1,6 +1,6 @@
 // Which patches replace which, and the chains that this ties them into. A patch is an id here, and
 // ids count up from 0.
-part search, proofs/chains, proofs/search, proofs/supersedence
+part search, proofs/chains, proofs/cycles, proofs/search, proofs/supersedence
 
 import graph { Graph, UnionFind }
 
@@ -323,13 +323,29 @@ pub fn Supersedence.add_records(edit self, added: [Record]) {
   }
 
   claim is_permutation(@records, old @records + added)
+  claim @records.size == old @records.size + added.size
   claim @chain_of.size == old @chain_of.size
 
   // The records that lead down from the older patches have to follow the new ones.
-  is_below = @find_superseded(flags_for(added.map(record => record.older), @patch_count()))
+  is_older = flags_for(added.map(record => record.older), @patch_count())
+  is_below = @find_superseded(is_older)
+  prove every record in added { is_older[record.older] }
+  prove every record in added { not is_older[record.newer] and not is_below[record.newer] }
+  prove every other in @records {
+    if is_older[other.newer] or is_below[other.newer] { is_below[other.older] }
+  } by {
+    record_passes_down(@records, is_older, other)
+  }
+
   before = @records.filter(other => not is_below[other.older])
   after = @records.filter(other => is_below[other.older])
+
+  // So no record in `added` or `after` replaces the newer patch of an earlier one.
+  prove every other in before { not is_older[other.newer] and not is_below[other.newer] }
+  prove every other in after { is_below[other.older] }
+  prove is_newest_first(before) and is_newest_first(added) and is_newest_first(after)
   @records = before + added + after
+  prove is_newest_first(@records)
   @chain_of = find_chains(@records, @chain_of.size)
 }
 

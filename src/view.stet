@@ -13,14 +13,40 @@ pub data View {
 
 // `group` is none for a host that's in no group.
 pub fn View.of(catalog: Catalog, group: Name?) -> View {
+  spec applying = catalog.records_for(group)
+  spec size = catalog.patches.size
+  claim result.is_tried.size == size and result.is_held_back.size == size
+  claim result.chain_of.size == size and result.replacers.size == size
+  claim every id, is_tried in result.is_tried { is_tried == catalog.is_tried_in(group, id) }
+  claim every older, is_held_back in result.is_held_back {
+    is_held_back == any newer in 0..size {
+      catalog.patches[newer].status is not :revoked
+        and supersedence.supersedes(applying, newer, older)
+    }
+  }
+
+  claim every chain in result.chain_of { chain < size }
+  claim every a, a_chain in result.chain_of {
+    every b, b_chain in result.chain_of {
+      (a_chain == b_chain) == supersedence.are_connected(applying, a, b)
+    }
+  }
+
+  claim every older, newer in result.replacers {
+    newer == supersedence.last_replacer(applying, older)
+  }
+
   count = catalog.patches.size
   ordinary = catalog.supersedence
   is_unrevoked = catalog.patches.map(patch => patch.status is not :revoked)
   is_tried = supersedence.flags_for(catalog.find_trials_in(group), count)
   tried_records = catalog.trial_records.filter(record => is_tried[record.newer])
+  prove applying == ordinary.records + tried_records
 
   // The ordinary records are kept in order and with their chains, so they need no search.
   if tried_records.is_empty() {
+    prove applying == ordinary.records
+    proof supersedence.labels_are_chains(ordinary)
     return View {
       is_tried,
       is_held_back: ordinary.find_superseded(is_unrevoked),

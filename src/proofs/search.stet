@@ -72,3 +72,11 @@ proof fn superseded_are_found(records: [Record], counts: [Bool], found: [Bool]) 
     superseder_is_found(records, counts, marks, newer, older)
   }
 }
+
+pub proof fn last_replacer_supersedes(records: [Record], older: Int) {
+  claim if last_replacer(records, older) is some(newer) { supersedes(records, newer, older) }
+
+  prove every record in records { supersedes(records, record.newer, record.older) } by {
+    record_supersedes(records, record)
+  }
+}

@@ -122,12 +122,3 @@ pub proof fn superseding_is_in_range(graph: Supersedence, newer: Int, older: Int
     superseding_runs_forward(graph.records, newer, older)
   }
 }
-
-pub proof fn record_is_one_way(graph: Supersedence, record: Record) {
-  require graph.records.has(record)
-  claim not supersedes(graph.records, record.older, record.newer)
-
-  if supersedes(graph.records, record.older, record.newer) {
-    superseding_runs_forward(graph.records, record.older, record.newer)
-  }
-}
