@@ -1,5 +1,5 @@
 // All that the server knows and saves, and the rules for changing it.
-part snapshot, trials
+part snapshot, trials, proofs/trials
 
 import bytes { Bytes }
 import ./patch { Name, Patch, Status }
@@ -63,6 +63,11 @@ pub spec fn Catalog.status_of(self, name: Name) -> Status? { @patches[try @id_of
 
 // How many patches the server had heard of before this one.
 pub spec fn Catalog.rank(self, name: Name) -> Int { @id_of(name) else @patches.size }
+
+// Whether each patch that was known `before` has the same place in the order.
+pub spec fn Catalog.has_kept_order(self, before: Catalog) -> Bool {
+  every id, patch in before.patches { @id_of(patch.name) == id }
+}
 
 // Whether `newer` supersedes `older`, directly or through other patches.
 pub spec fn Catalog.supersedes(self, newer: Name, older: Name) -> Bool {

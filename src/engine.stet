@@ -107,7 +107,7 @@ pub fn execute(edit catalog: Catalog, command: Command) fails Refusal {
 
   // A patch keeps its place in the order that answers follow. A new record's older patch goes
   // first.
-  claim every id, patch in old catalog.patches { catalog.id_of(patch.name) == id }
+  claim catalog.has_kept_order(old catalog)
   claim if succeeds and command is :supersede(newer, _) and (old catalog).status_of(newer) is none {
     catalog.id_of(newer) == catalog.patches.size - 1
   }
@@ -157,6 +157,58 @@ pub fn execute(edit catalog: Catalog, command: Command) fails Refusal {
     :end_trial(name) => catalog.end_trial(name)
     :release(name) => catalog.release(name)
   }
+}
+
+// The two rules below are about any change that `execute` accepts, as its claims describe it.
+
+// **Other hosts.** Starting, widening or dropping a trial changes no answer outside its groups.
+pub proof fn trial_changes_no_other_answer(
+  after: Catalog,
+  before: Catalog,
+  command: Command,
+  group: Name?,
+  installed: Set<Name>,
+) {
+  require refusal_for(before, command) is none
+  require has_carried_out(after, before, command), after.has_kept_order(before)
+  require match command {
+    :trial(name, added, _) => group != added and not before.is_in_trial_of(name, group)
+    :end_trial(name) => not before.is_in_trial_of(name, group)
+    else => false
+  }
+
+  claim if offers.choose(after, group, installed) returns now
+      and offers.choose(before, group, installed) returns then {
+    now == then
+  }
+
+  if command is :trial(name, added, olders) {
+    catalog.widening_leaves_alone(after, before, name, added, olders, group)
+  }
+
+  if command is :end_trial(name) { catalog.ending_leaves_alone(after, before, name, group) }
+  offers.answers_agree(after, before, group, installed)
+}
+
+// **Releases.** A release changes no answer in the trial's groups, except to drop the word "trial".
+pub proof fn release_changes_one_word(
+  after: Catalog,
+  before: Catalog,
+  name: Name,
+  group: Name?,
+  installed: Set<Name>,
+) {
+  require refusal_for(before, :release(name)) is none, before.is_in_trial_of(name, group)
+  require has_carried_out(after, before, :release(name)), after.has_kept_order(before)
+  claim if offers.choose(after, group, installed) returns now
+      and offers.choose(before, group, installed) returns then {
+    offers.has_same_lines(now, then) and every at, offer in now {
+      offer.is_on_trial == (then[at].is_on_trial and offer.name != name)
+    }
+  }
+
+  catalog.release_leaves_alone(after, before, name, group)
+  offers.answers_agree(after, before, group, installed)
 }
 
 pub fn look_up(catalog: Catalog, query: Query) -> QueryResult {

@@ -1,4 +1,6 @@
 // Decides what a host should install.
+part proofs/offers
+
 import ./catalog { Catalog }
 import ./patch { Name }
 import ./supersedence
@@ -67,6 +69,9 @@ pub fn choose(catalog: Catalog, group: Name?, installed: Set<Name>) -> List<Offe
     }
   }
 
+  // Nothing is left open, not even which of several true reasons is given.
+  claim is_answer(catalog, group, installed, result)
+
   view = View.of(catalog, group)
   patches = catalog.patches
   can_offer = List.filled_by(patches.size, id => {
@@ -97,6 +102,13 @@ pub fn choose(catalog: Catalog, group: Name?, installed: Set<Name>) -> List<Offe
     },
     is_on_trial: view.is_tried[id],
   })
+}
+
+// Whether two answers have the same patches, reasons and order.
+pub spec fn has_same_lines(first: [Offer], second: [Offer]) -> Bool {
+  first.size == second.size and every at, offer in first {
+    offer.name == second[at].name and offer.reason == second[at].reason
+  }
 }
 
 // A chain that forks or merges may have several patches to offer. The one that the server heard of

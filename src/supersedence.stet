@@ -324,6 +324,12 @@ pub fn Supersedence.add_records(edit self, added: [Record]) {
 
   claim is_permutation(@records, old @records + added)
   claim @records.size == old @records.size + added.size
+  claim every older: Size {
+    if every record in added { record.older != older } {
+      last_replacer(@records, older) == last_replacer(old @records, older)
+    }
+  }
+
   claim @chain_of.size == old @chain_of.size
 
   // The records that lead down from the older patches have to follow the new ones.
@@ -343,7 +349,20 @@ pub fn Supersedence.add_records(edit self, added: [Record]) {
   // So no record in `added` or `after` replaces the newer patch of an earlier one.
   prove every other in before { not is_older[other.newer] and not is_below[other.newer] }
   prove every other in after { is_below[other.older] }
+  prove before == @records.filter(other => is_below.get(other.older) == false)
+  prove after == @records.filter(other => is_below.get(other.older) == true)
   prove is_newest_first(before) and is_newest_first(added) and is_newest_first(after)
+  prove every older: Size {
+    if every record in added { record.older != older } {
+      last_replacer(before + added + after, older) == last_replacer(@records, older)
+    }
+  } by {
+    last_replacer_of_both(before + added, after, older)
+    last_replacer_of_both(before, added, older)
+    last_replacer_of_some(@records, other => is_below.get(other.older) == false, older)
+    last_replacer_of_some(@records, other => is_below.get(other.older) == true, older)
+  }
+
   @records = before + added + after
   prove is_newest_first(@records)
   @chain_of = find_chains(@records, @chain_of.size)

@@ -40,6 +40,11 @@ pub spec fn Catalog.is_tried_in(self, group: Name?, id: Size) -> Bool {
   group is some(name) and @trials.get(id) is some(groups) and groups.has(name)
 }
 
+// The same, by the patch's name.
+pub spec fn Catalog.is_in_trial_of(self, name: Name, group: Name?) -> Bool {
+  @id_of(name) is some(id) and @is_tried_in(group, id)
+}
+
 // The records that apply to a host in the group.
 pub spec fn Catalog.records_for(self, group: Name?) -> [Record] {
   @supersedence.records + @trial_records.filter(record => @is_tried_in(group, record.newer))
@@ -159,7 +164,16 @@ pub spec fn Catalog.has_only_released(self, before: Catalog, name: Name) -> Bool
     @replaces(newer, older) == (is_released or before.replaces(newer, older))
   }
 
-  has_records and @has_dropped_trial(before, name) and every other: Name {
+  has_same_reasons = every older: Size {
+    if every record in before.trial_records {
+      before.id_of(name) != record.newer or record.older != older
+    } {
+      supersedence.last_replacer(@supersedence.records, older)
+        == supersedence.last_replacer(before.supersedence.records, older)
+    }
+  }
+
+  has_records and has_same_reasons and @has_dropped_trial(before, name) and every other: Name {
     @status_of(other) == if other == name { :approved } else { before.status_of(other) }
   }
 }
@@ -190,7 +204,7 @@ pub fn Catalog.start_or_widen_trial(edit self, name: Name, group: Name, olders: 
   }
 
   claim if (old self).has_in_trial(name, group, olders) { identical(self, old self) }
-  claim every id, patch in old @patches { @id_of(patch.name) == id }
+  claim @has_kept_order(old self)
   claim @patches.size <= max(old @patches.size, max_patches)
   claim @trials.size <= max(old @trials.size, max_trials)
 

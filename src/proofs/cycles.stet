@@ -239,3 +239,17 @@ pub proof fn cycle_passes_through(graph: Supersedence, added: [Record]) {
     new_cycle_has_new_record(graph.records, records)
   }
 }
+
+// The order of records makes no difference to paths or chains, and nor do repeats.
+pub proof fn same_records_agree(first: [Record], second: [Record]) {
+  require are_among(first, second), are_among(second, first)
+  claim every a: Size, b: Size { supersedes(first, a, b) == supersedes(second, a, b) } by {
+    superseding_leads_on(first, second, a, a, b)
+    superseding_leads_on(second, first, a, a, b)
+  }
+
+  claim every a: Size, b: Size { are_connected(first, a, b) == are_connected(second, a, b) } by {
+    if are_connected(first, a, b) { chain_is_shared(first, second, a, a, b) }
+    if are_connected(second, a, b) { chain_is_shared(second, first, a, a, b) }
+  }
+}

@@ -80,3 +80,29 @@ pub proof fn last_replacer_supersedes(records: [Record], older: Int) {
     record_supersedes(records, record)
   }
 }
+
+pub proof fn last_replacer_of_both(first: [Record], second: [Record], older: Int) {
+  claim last_replacer(first + second, older)
+    == (last_replacer(second, older) else last_replacer(first, older))
+  decreases second.size
+
+  if second.size > 0 {
+    last_replacer_of_both(first, second[..second.size - 1], older)
+    prove (first + second)[..first.size + second.size - 1] == first + second[..second.size - 1]
+  }
+}
+
+pub proof fn last_replacer_of_some(records: [Record], is_kept: fn(Record) -> Bool, older: Int) {
+  claim if every record in records { record.older != older or is_kept(record) } {
+    last_replacer(records.filter(is_kept), older) == last_replacer(records, older)
+  }
+
+  decreases records.size
+
+  if records.last() is some(last) {
+    rest = records[..records.size - 1]
+    last_replacer_of_some(rest, is_kept, older)
+    prove records.filter(is_kept) == rest.filter(is_kept) + [last].filter(is_kept)
+    last_replacer_of_both(rest.filter(is_kept), [last].filter(is_kept), older)
+  }
+}
