@@ -151,6 +151,7 @@ fn choose_ids(can_offer: [Bool], chain_of: [Size]) -> List<Size> {
       picked < id and choice_for_chain[chain_of[picked]] == picked
     }
 
+    // The answer stays in the order of the ids.
     invariant every late in 0..chosen.size {
       every early in 0..late { chosen[early] < chosen[late] }
     }

@@ -14,6 +14,7 @@ pub fn Supersedence.find_superseded(self, counts: [Bool]) -> List<Bool> {
 
   var found = List.filled(counts.size, false)
   for at, record in @records {
+    // The records' order means that no later one can change what an earlier one passed down.
     invariant is_complete(@records[..at], counts, found)
     invariant every id, is_found in found {
       if is_found { is_superseded(@records, counts, id) }
@@ -39,10 +40,6 @@ pub fn search_superseded(records: [Record], counts: [Bool]) -> List<Bool> {
   downward = Graph.from_edges(counts.size, edges) else panic("the limits are far below a Graph's")
   replaced: List<Int> = records.filter(record => counts[record.newer]).map(record => record.older)
   reached = downward.reachable(replaced)
-  prove every record in records { edges.has((record.newer, record.older)) }
-  prove every record in records {
-    if counts[record.newer] { replaced.has(record.older) }
-  }
 
   prove every record in records {
     if counts[record.newer] or is_listed(reached, record.newer) { is_listed(reached, record.older) }
@@ -108,12 +105,7 @@ pub fn find_last_replacers(records: [Record], patch_count: Size) -> List<Size?> 
   claim every older, newer in result { newer == last_replacer(records, older) }
 
   var found = List<Size?>.filled(patch_count, none)
-  for at, record in records {
-    invariant every older, newer in found { newer == last_replacer(records[..at], older) }
-
-    found[record.older] = record.newer
-  }
-
+  for record in records { found[record.older] = record.newer }
   found
 }
 

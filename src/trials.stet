@@ -383,6 +383,8 @@ fn Catalog.closes_cycle_through_trials(self, newer: Name, older: Name) -> Bool {
     older_id,
     newer_id,
   )
+
+  // A path that the ordinary records lack has to reach a trial by them first.
   proof supersedence.new_path_has_new_record(
     @supersedence.records,
     @all_records(),

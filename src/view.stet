@@ -45,7 +45,6 @@ pub fn View.of(catalog: Catalog, group: Name?) -> View {
 
   // The ordinary records are kept in order and with their chains, so they need no search.
   if tried_records.is_empty() {
-    prove applying == ordinary.records
     proof supersedence.labels_are_chains(ordinary)
     return View {
       is_tried,

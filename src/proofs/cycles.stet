@@ -117,6 +117,7 @@ proof fn record_keeps_first_new(records: [Record], more: [Record], newer: Int, r
   require newer == record.newer or is_old_or_has_new(records, more, newer, record.newer)
   claim is_old_or_has_new(records, more, newer, record.older)
 
+  // The path has a new record already, or it's still all old, or this is its first new one.
   if not leads_to(records, newer, record.newer) {
     prove every first in more {
       if is_first_new(records, more, newer, record.newer, first) {
@@ -232,7 +233,6 @@ pub proof fn cycle_passes_through(graph: Supersedence, added: [Record]) {
   if every record in added { not supersedes(records, record.newer, record.newer) } {
     prove every id: Size { not supersedes(graph.records, id, id) } by { has_no_cycle(graph, id) }
     prove every record in added { not leads_to(records, record.older, record.newer) } by {
-      record_supersedes(records, record)
       superseding_leads_on(records, records, record.newer, record.older, record.newer)
     }
 
@@ -243,6 +243,8 @@ pub proof fn cycle_passes_through(graph: Supersedence, added: [Record]) {
 // The order of records makes no difference to paths or chains, and nor do repeats.
 pub proof fn same_records_agree(first: [Record], second: [Record]) {
   require are_among(first, second), are_among(second, first)
+
+  // Each list has the other's paths and walks.
   claim every a: Size, b: Size { supersedes(first, a, b) == supersedes(second, a, b) } by {
     superseding_leads_on(first, second, a, a, b)
     superseding_leads_on(second, first, a, a, b)

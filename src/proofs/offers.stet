@@ -124,12 +124,10 @@ proof fn same_answer_is_given(
   }
 
   prove every id in now_ids { then_ids.has(id) }
-  prove every id in then_ids { now_ids.has(id) }
   same_members_sorted(now_ids, then_ids, (a, b) => a < b)
   prove every at, offer in now {
     offer.name == then[at].name and offer.reason == then[at].reason
   } by {
-    prove now_ids[at] == then_ids[at]
     same_reason_is_given(after, before, group, installed, offer, then[at])
   }
 }

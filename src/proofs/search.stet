@@ -46,7 +46,6 @@ proof fn reached_is_superseded(records: [Record], counts: [Bool], reached: [u32]
     reached_is_superseded(records, counts, reached, early)
   }
 
-  prove is_led_to(records, counts, reached, at)
   prove every record in records {
     if record.newer < counts.size
         and (counts[record.newer] or is_superseded(records, counts, record.newer)) {
@@ -88,7 +87,6 @@ pub proof fn last_replacer_of_both(first: [Record], second: [Record], older: Int
 
   if second.size > 0 {
     last_replacer_of_both(first, second[..second.size - 1], older)
-    prove (first + second)[..first.size + second.size - 1] == first + second[..second.size - 1]
   }
 }
 
@@ -102,7 +100,5 @@ pub proof fn last_replacer_of_some(records: [Record], is_kept: fn(Record) -> Boo
   if records.last() is some(last) {
     rest = records[..records.size - 1]
     last_replacer_of_some(rest, is_kept, older)
-    prove records.filter(is_kept) == rest.filter(is_kept) + [last].filter(is_kept)
-    last_replacer_of_both(rest.filter(is_kept), [last].filter(is_kept), older)
   }
 }

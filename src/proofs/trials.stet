@@ -49,7 +49,6 @@ pub proof fn widening_leaves_alone(
   }
 
   new = after.trial_records[before.trial_records.size..]
-  prove after.trial_records == before.trial_records + new
   filter_none(new, record => after.is_tried_in(group, record.newer))
   filter_same(
     before.trial_records,
@@ -71,7 +70,6 @@ proof fn dropping_filters_records(after: Catalog, before: Catalog, name: Name, g
   claim after.records_for(group)
     == after.supersedence.records + tried.filter(record => record.newer != id)
 
-  prove after.trial_records == before.trial_records.filter(record => record.newer != id)
   filter_same(
     after.trial_records,
     record => after.is_tried_in(group, record.newer),
@@ -91,14 +89,9 @@ pub proof fn ending_leaves_alone(after: Catalog, before: Catalog, name: Name, gr
     after.is_tried_in(group, id) == before.is_tried_in(group, id)
   }
 
-  prove every id: Size {
-    after.is_tried_in(group, id) == before.is_tried_in(group, id)
-  }
-
   dropping_filters_records(after, before, name, group)
   tried = before.trial_records.filter(record => before.is_tried_in(group, record.newer))
   filter_all(tried, record => record.newer != before.rank(name))
-  prove after.records_for(group) == before.records_for(group)
 }
 
 proof fn release_moves_records(after: Catalog, before: Catalog, name: Name, record: Record) {
@@ -114,8 +107,6 @@ proof fn release_moves_records(after: Catalog, before: Catalog, name: Name, reco
   if record.newer < before.patches.size and record.older < before.patches.size {
     (newer, older) = (before.patches[record.newer].name, before.patches[record.older].name)
     prove after.replaces(newer, older) == after.supersedence.records.has(record)
-    prove before.replaces(newer, older) == before.supersedence.records.has(record)
-    prove before.replaces_on_trial(newer, older) == before.trial_records.has(record)
   }
 }
 
@@ -128,7 +119,6 @@ pub proof fn release_leaves_alone(after: Catalog, before: Catalog, name: Name, g
   tried = before.trial_records.filter(record => before.is_tried_in(group, record.newer))
   left = tried.filter(record => record.newer != id)
   dropping_filters_records(after, before, name, group)
-  prove after.records_for(group) == after.supersedence.records + left
   prove every record: Record {
     after.records_for(group).has(record) == before.records_for(group).has(record)
   } by {
