@@ -69,6 +69,14 @@ pub fn choose(catalog: Catalog, group: Name?, installed: Set<Name>) -> List<Offe
     }
   }
 
+  // No revoked patch gets out, and an unapproved one reaches only a group that its trial names.
+  claim every offer in result {
+    catalog.status_of(offer.name) == :approved
+      or (catalog.status_of(offer.name) == :pending
+        and group is some(name)
+        and catalog.groups_of(offer.name).has(name))
+  }
+
   // Nothing is left open, not even which of several true reasons is given.
   claim is_answer(catalog, group, installed, result)
 
