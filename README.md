@@ -1,12 +1,12 @@
 # Patch supersedence approval server
-A TCP server that tells hosts which patches to install. Administrators approve patches, revoke them, and record which replace which. For each chain of replacements, a host is offered the newest approved patch that's still in force, and is told why. Changes are kept across restarts.
+A TCP server that tells hosts which patches to install. Administrators approve patches, revoke them, and record which replace which. For each chain of replacements, a host is offered the newest approved patch that's still in force, and is told why. A patch can be tried on some groups of hosts before the rest. Changes are kept across restarts.
 
 ## Running it
     stet build
     export ADMIN_TOKENS=ann:$(od -An -N16 -tx1 /dev/urandom | tr -d ' ')
     tmp/main --listen 127.0.0.1:7000 --data data &
 
-`ADMIN_TOKENS` holds comma-separated `name:token` pairs. There's no TLS, so use a network that you trust, or a tunnel. Stop the server with SIGTERM before you upgrade it, since a new build won't replay the saved changes that a crash of the old one left, unless you set `DATA_NEW_RULES=1`.
+`ADMIN_TOKENS` holds comma-separated `name:token` pairs. There's no TLS, so use a network that you trust, or a tunnel. Stop the server with SIGTERM before you upgrade it, since a new build won't replay the saved changes that a crash of the old one left, unless you set `DATA_NEW_RULES=1`. A build from before trials can't open data that this one has saved.
 
 Then, in bash:
 
@@ -21,73 +21,89 @@ The first `ASK` gets `INSTALL ssl-2 newest`, and the second gets `INSTALL ssl-1 
 Hosts can take every place on the `--listen` address, and a console then gets `ERR try_later`. So add `--admin-listen HOST:PORT`, a second address to keep for consoles, and keep hosts away from it. It has 64 places of its own, which come out of the first address's. That may be fewer if the server has under 256 file descriptors, and one public IP address may get only half. Both addresses speak the same protocol, with the same sign-in. The server prints `listening on HOST:PORT` and `listening for consoles on HOST:PORT`, and exits with status 1 if it can't listen on one of them.
 
 ### Who made a change
-The log goes to standard error. It says `admin NAME asked for the change …` before each change is tried, and `admin NAME made the change …` once it's saved. A change that was refused has only the first line, and so may one that was saved just before a kill, so check with `SHOW`. If the first line can't be written, or a pipe's reader hasn't caught up in 5 s, the change gets `ERR try_later`, even if it's a revocation. Hosts still get answers. The server doesn't sync the log, so a power failure can still lose its last lines.
+The log goes to standard error. It says `admin NAME asked for the change …` before each change is tried, and `admin NAME made the change …` once it's saved. A change that was refused has only the first line, and so may one that was saved just before a kill, so check with `SHOW` or `TRIALS`. If the first line can't be written, or a pipe's reader hasn't caught up in 5 s, the change gets `ERR try_later`, even if it's a revocation. Hosts still get answers. The server doesn't sync the log, so a power failure can still lose its last lines.
 
 ## The protocol
 A request is one line of words, and replies come in the order of the requests, each as soon as it's ready. A client may send 12 MB of requests before it reads a reply. If it hangs up without reading, the rest of its requests may not be run.
 
-A patch's name is 1 to 128 ASCII letters, digits and `._-+:~^@`, begins with a letter or a digit, and is case-sensitive.
+The name of a patch or a group is 1 to 128 ASCII letters, digits and `._-+:~^@`, begins with a letter or a digit, and is case-sensitive.
 
-A host sends `ASK`, followed by the names of the patches that it has. It gets `OK n` and then n lines, at most one for each chain. After it installs them, it should ask again, until it gets `OK 0`.
+A host sends `ASK`, followed by the names of the patches that it has. It gets `OK n` and then n lines, at most one for each chain. After it installs them, it should ask again, until it gets `OK 0`. A host that's in a group sends `ASKAS group` in place of `ASK`. A group needs no setting up, and no sign-in.
 
 | Line | Why the patch was chosen |
 |-|-|
 | `INSTALL name newest` | Nothing supersedes it. |
 | `INSTALL name fallback other` | Every patch that supersedes it has been revoked, and `other` is one of them. |
 
+The line ends with the word `trial` if the patch is on trial.
+
 An admin console sends `AUTH token` first, where the token is the rest of the line. A change gets `OK` once it's on disk.
 
 | Request | What it does | Refusals |
 |-|-|-|
-| `APPROVE name` | Lets the patch be offered. | `revoked`, `too_many_patches` |
-| `REVOKE name` | Withdraws the patch, whether or not it was approved. | `unknown_patch` |
-| `REINSTATE name` | Approves a revoked patch. | `unknown_patch`, `not_revoked` |
+| `APPROVE name` | Lets the patch be offered. | `revoked`, `on_trial`, `too_many_patches` |
+| `REVOKE name` | Withdraws the patch everywhere, whether or not it was approved. Any trial of it is kept. | `unknown_patch` |
+| `REINSTATE name` | Approves a revoked patch. If it has a trial, this only resumes that. | `unknown_patch`, `not_revoked` |
 | `SUPERSEDE newer older` | Records that `newer` replaces `older`. From then on `older` isn't offered unless `newer` is revoked, even while `newer` awaits approval. | `cycle`, `too_many_patches`, `too_many_records` |
 | `UNSUPERSEDE newer older` | Removes the one record that `SUPERSEDE newer older` made. Both patches stay as they are, and answers then go by the records that are left. | `unknown_patch`, `no_such_record` |
-| `SHOW name` | Replies `OK pending`, `OK approved` or `OK revoked`, followed by `superseded other` if `other` supersedes it and isn't revoked. | `unknown_patch` |
+| `SHOW name` | Replies `OK pending`, `OK trial`, `OK approved` or `OK revoked`, followed by `superseded other` if `other` supersedes it by ordinary records and isn't revoked. | `unknown_patch` |
+| `TRIAL name group older…` | Starts a trial of the patch, or adds to the one that it has: the group, and a record that it replaces each of 0 to 100 older patches. What the trial already has is ignored. A new `name` becomes known, as pending. | In order: `revoked`, `already_approved`, `unknown_patch`, `too_many_patches`, `too_many_trials`, `too_many_groups`, `too_many_records`, `cycle` |
+| `RELEASE name` | Approves the patch for everyone, makes its trial's records ordinary, and ends the trial. | `no_trial`, `revoked` |
+| `ENDTRIAL name` | Drops the trial and its records. The patch stays pending or revoked. | `no_trial` |
+| `TRIALS` | Replies `OK n`, and `TRIAL name state groups olders` for each trial, in the order in which the server heard of the patches. The state is `running` or `revoked`. Each list has commas between its names, in the order added, and is `-` if it's empty. | |
 
 A refusal is `ERR` and its word, and changes nothing. These can also come:
 - `ERR bad_request`, `bad_name`, `too_long`, `bad_token` and `not_admin` close the connection.
 - `ERR try_later` means that nothing was done, because the server, its disk or its log is full or failing. It may close the connection too.
-- After `ERR maybe_saved`, or no reply, a change may or may not have been made. Send it again, or check with `SHOW`. A removal that had been made then gets `no_such_record`.
+- After `ERR maybe_saved`, or no reply, a change may or may not have been made. Send it again, or check with `SHOW` or `TRIALS`. A removal that had been made then gets `no_such_record`, and a `RELEASE` or an `ENDTRIAL` gets `no_trial`.
 
-The server holds up to 50,000 patches and 100,000 records, and an `ASK` may name 100,000 patches.
+The server holds up to 50,000 patches, 100,000 records, and 1,000 trials of 16 groups each. An `ASK` or an `ASKAS` may name 100,000 patches.
+
+### Trials
+For a host in one of a trial's groups, the patch counts as approved unless it's revoked, and all of the trial's records count as ordinary ones, which are those that `SUPERSEDE` makes. For every other host, the patch isn't approved, and the trial's records neither hold patches back nor join chains. After `APPROVE ssl-1` and `TRIAL ssl-2 canary ssl-1`, `ASKAS canary` gets `INSTALL ssl-2 newest trial`, and `ASK` still gets `INSTALL ssl-1 newest`.
+
+A cycle is refused among the ordinary records and all trials' records together, whatever their groups, and they all count toward the limit. A pair that's both ordinary and a trial's counts twice, until the trial ends. `UNSUPERSEDE` removes only an ordinary record.
 
 ## What's proved
-Of the answers that the engine finds (`look_up`), for every catalog:
+Of the answers that the engine finds (`look_up`), for every catalog, and for a host in any group or in none, by the approvals and records that apply to it:
 - Each patch that's offered is approved, isn't revoked, and isn't one that the host has. Every patch that supersedes it, directly or through others, has been revoked.
-- The reason that's given for each is true.
+- A patch that isn't approved for everyone is offered only to a group that its trial names.
+- The reason that's given for each is true, and it's marked `trial` just when it's on trial.
 - An answer never has two patches from one chain, and has one from each chain that has such a patch to offer. A chain is exactly the patches that records connect, in either direction.
 - Where a chain has several such patches, the one that the server heard of last is offered. An answer is in the order in which the server heard of its patches.
-- `SHOW` finds a patch's true status. It names a patch that supersedes it and isn't revoked, just when there is one.
+- `SHOW` finds a patch's true status, and whether it's on trial. It names a patch that supersedes it by ordinary records and isn't revoked, just when there is one.
+- `TRIALS` finds each trial once, in the order in which the server heard of the patches, with its true state, groups and older patches.
 
 Of the changes that the engine makes (`execute`):
-- Each is accepted unless one of its refusals in the table above applies, right up to the limits, and then it gets that refusal. A known patch is always accepted for revoking.
-- No patch ever supersedes itself, and no change takes the catalog past its limits.
-- A refused change leaves the catalog as it was, and so does a repeated approval, revocation or record.
-- Approving, revoking or reinstating a patch sets its status, and changes no other status or record. A record adds just itself, and any patch that's new as pending.
-- Removing a record takes out just that one and frees its place, and leaves every patch's status and order alone. No other command loses a record.
-- A revoked patch stays revoked until it's reinstated, and a patch becomes approved only by a command that approves or reinstates it.
+- Each is accepted unless one of its refusals in the table above applies, right up to the limits, and then it gets that refusal. A known patch is always accepted for revoking, and a running trial for release.
+- No patch ever supersedes itself, even by all the records together, and no change takes the catalog past its limits.
+- A refused change leaves the catalog as it was, and so does a repeated approval, revocation, record or `TRIAL`.
+- Approving, revoking or reinstating a patch sets its status, and changes no other status, record or trial. A record adds just itself, and any patch that's new as pending.
+- Removing a record takes out just that one and frees its place, and leaves every patch's status and order alone. No other command loses an ordinary record.
+- `TRIAL` adds just its group, its records and any new patch as pending. `ENDTRIAL` drops just that trial and its records. `RELEASE` does too, and approves the patch and makes those records ordinary.
+- Starting, widening or dropping a trial changes no answer for a host outside its groups. A release changes no answer in its groups, except to drop the word `trial`. Both hold line for line, down to which revoked patch a fallback names.
+- A revoked patch stays revoked until it's reinstated, and a patch becomes approved only by a command that approves, reinstates or releases it. Only a release approves one that's on trial.
 
 Of a connection:
-- It gets no change or `SHOW` to the engine until the library has accepted a token on it.
+- It gets no change, `SHOW` or `TRIALS` to the engine until the library has accepted a token on it.
 - No change goes to the engine until `audit.log_request` has been given it and its author, and has reported their line as written. That the line was written is only tested.
 - The reply that's made for a change is `OK` just when server/state_machine reports that change as accepted.
 
 Of a restart:
-- The records and chains in a snapshot are checked as they're loaded, so the rules above hold of whatever is loaded. That check never turns away records and chains that the server saved.
+- The patches, records, chains and trials in a snapshot are checked as they're loaded, so the rules above hold of whatever is loaded. That check never turns away what the server saved.
 
 The proofs are about calls that end, and don't rule out a panic or running out of memory. They rely on Stet's libraries.
 
 ## What's only tested
 - Reading requests, writing replies, and passing both between a connection and the engine. Replies are compared with a plain model of the spec, which has every request but `AUTH`.
+- That the records of one `TRIAL` are kept in the order of its names.
 - Which tokens are accepted, who the log says made a change, also after a crash or with a log that stalls or fails (test/authors.stet), and that the server needs `ADMIN_TOKENS`. No token shows in a reply, the log or the data, for a few right and mistyped lines.
-- That replies to several hosts and consoles at once match some serial order, in one fixed race and in generated ones.
+- That replies to several hosts and consoles at once match some serial order, in two fixed races and in generated ones.
 - That no confirmed change is lost in a crash, a power failure or a disk fault, and whether a failed change gets `try_later` or `maybe_saved`.
 - That a batch of requests gets each reply on time, the two connection timeouts, and shutting down.
 - That 16 consoles can sign in and revoke on the second address while clients fill and flood the first (test/crowd.stet), and that a revocation goes ahead of waiting hosts.
-- That a snapshot from before `UNSUPERSEDE` still opens.
-- The limits' values, and that the built server works and restarts at them (test/largest.stet).
+- That a snapshot from before `UNSUPERSEDE` and trials still opens.
+- The limits' values, and that the built server works and restarts at them (test/largest.stet and test/largest_trials.stet).
 
 No test runs the server short of memory, or has so many wrong tokens that sign-in is throttled.
 
@@ -95,5 +111,7 @@ No test runs the server short of memory, or has so many wrong tokens that sign-i
 - **main**, **talk**, **admin** and **protocol** start the server and handle its connections.
 - **audit** logs who asked for a change, before it's made.
 - **engine** runs one change or question at a time, and saves the changes.
-- **catalog** and **patch** have the patches and the rules for changing them, **supersedence** has the records and chains, and **offers** chooses an answer.
-- src/proofs/ has the lemmas about paths and chains.
+- **catalog** and **patch** have the patches and the rules for changing them, with **trials** for trials and **snapshot** for what's loaded.
+- **supersedence** has the ordinary records and their chains, and **search** follows any list of records.
+- **view** works out what applies to a host's group, and **offers** chooses an answer.
+- src/proofs/ has the lemmas about paths, cycles and chains, and about which answers a trial leaves alone.
