@@ -1,7 +1,8 @@
 # Notes
 
 ## Open questions
-- **Should `REINSTATE` approve a patch for everyone after its revoked trial was ended?** It does, as for any revoked patch that has no trial. So `REVOKE`, `ENDTRIAL` and `REINSTATE` send a patch that failed its trial to the whole fleet, without its records, and there's no other way to try it again under the same name. To try it again, keep the trial. The alternative is for `REINSTATE` to leave such a patch pending.
+- **Should `FORGET` keep a chain together when it takes a patch out of the middle?** It does. If `c` replaces `b` and `b` replaces `a`, just dropping `b`'s records would tell hosts that have `c` to install `a`, against rules 2 and 3. So `FORGET b` records that `c` replaces `a`. That record counts toward the limit, so a `FORGET` that would add more records than it frees can get `too_many_records`, which the ticket doesn't list. The alternatives are to refuse every such `FORGET`, or to let the chain split.
+- **Should `FORGET` refuse the newest patch of a chain until it's revoked?** It doesn't, so that a mistyped replacement is easy to undo. Nothing then supersedes the patches that it replaced, and they're offered again, even to hosts that have the forgotten one. So to retire a whole package, forget its oldest patch first.
 
 ## What must always hold
 Rules 1 to 4 hold for each host by the approvals and records that apply to it: the ordinary ones, and those of the trials that have its group.
@@ -18,18 +19,22 @@ Rules 1 to 4 hold for each host by the approvals and records that apply to it: t
 10. No change survives a kill without its author's name in the log. No line says that a change was made before that's known.
 11. Starting, widening or dropping a trial changes no answer for a host outside its groups.
 12. A release changes no answer in the trial's groups, except to drop the word `trial`. No limit or cycle can stop it.
+13. A forgotten patch is in no answer, even after a crash, until the server hears of it again.
+14. Forgetting a patch changes no other patch's status, and leaves the others in the same order. It doesn't change which of them supersede which, for any host.
+15. Revoking and reinstating a patch that isn't approved doesn't approve it, unless a build from before `FORGET` revoked it.
 
 ## Other rules
 - A replacement that awaits approval holds back the older patch, so its chain may offer nothing until it's approved or revoked.
 - Chains may fork and merge. A chain is all the patches that records connect, in either direction, so it can have several in force. An answer holds one of them, and the host gets the next when it has installed that one and asks again.
-- Only `REINSTATE` undoes a revocation, so an approval that's late or sent twice can't bring a bad patch back.
+- Only `REINSTATE` undoes a revocation, so an approval that's late or sent twice can't bring a bad patch back. That lasts until the patch is forgotten, and an `APPROVE` of its name then approves a new patch.
+- A patch that a build from before `FORGET` revoked is approved when it's reinstated, unless it has a trial then. Revoking it again makes no difference to that.
 - Anyone who can reach the server may ask what to install, as a host of any group. Everything else needs an administrator's token.
 - An `ASK` or `ASKAS` with an ill-formed name is refused whole, since a wrong list of what a host has would give a wrong answer.
 - When a chain has several patches for a host, the one that the server heard of last goes first. An answer lists its patches in the order in which the server heard of them.
 - The server hears of a patch from `APPROVE`, `TRIAL` or `SUPERSEDE`, which takes the older name first. A well-formed name in an `ASK` that it hasn't heard of is ignored.
 - A host that has a revoked patch is offered the fallback, and isn't told to remove anything.
 - Repeating an approval, a revocation or a record gets `OK`, and changes nothing.
-- Patches are never removed. `UNSUPERSEDE` removes just the one record that it names, and both patches keep their statuses and their places in the order. The record no longer counts toward the limit, and can be made again.
+- Only `FORGET` removes a patch. `UNSUPERSEDE` removes just the one record that it names, and both patches keep their statuses and their places in the order. The record no longer counts toward the limit, and can be made again.
 - Repeating a removal gets `no_such_record`, as does a record that's the other way round or only implied. An unknown name gets `unknown_patch` first.
 - With `--admin-listen`, the server works on 32 `ASK`s and `ASKAS`es at a time, and a change, a `SHOW` or a `TRIALS` goes ahead of the rest.
 - When memory is short, a host's connection may be reset with no reply, and it should ask again. A few hundred clients that don't read large answers can cause that, until they're dropped some seconds later.
@@ -45,4 +50,7 @@ Rules 1 to 4 hold for each host by the approvals and records that apply to it: t
 - If a revoked trial and an ordinary record both replace a patch, the trial's groups are told of the trial's patch as the reason for falling back. Among several such trials, it's the one whose record was added last.
 - A host that has a patch from a dropped trial is offered what it replaced, as any other host is, and isn't told to remove anything.
 - Repeating a `RELEASE` or an `ENDTRIAL` gets `no_trial`.
-- When memory is short, a `TRIAL` may get `try_later`, but a `RELEASE` or an `ENDTRIAL` goes ahead as a revocation does.
+- When memory is short, a `TRIAL` may get `try_later`, but a `RELEASE`, an `ENDTRIAL` or a `FORGET` goes ahead as a revocation does.
+- A patch whose trial is revoked still has that trial, so `FORGET` gets `on_trial` until an `ENDTRIAL`. A trial that loses its last record to a `FORGET` goes on.
+- The records that a `FORGET` adds are like any others. A fallback may name their newer patch, `UNSUPERSEDE` removes an ordinary one, and a trial's go last in its list. A pair that's recorded already isn't added again, but one that's only implied is.
+- Patches that only a forgotten one connected, such as two that it replaced, are in separate chains afterward.
