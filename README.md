@@ -43,7 +43,7 @@ An admin console sends `AUTH token` first, where the token is the rest of the li
 |-|-|-|
 | `APPROVE name` | Lets the patch be offered. | `revoked`, `on_trial`, `too_many_patches` |
 | `REVOKE name` | Withdraws the patch everywhere, whether or not it was approved. Any trial of it is kept. | `unknown_patch` |
-| `REINSTATE name` | Approves a revoked patch. If it has a trial, this only resumes that. | `unknown_patch`, `not_revoked` |
+| `REINSTATE name` | Gives back what was revoked. A patch that was approved for everyone is approved again. Any other becomes pending, and resumes its trial if it still has one. | `unknown_patch`, `not_revoked` |
 | `SUPERSEDE newer older` | Records that `newer` replaces `older`. From then on `older` isn't offered unless `newer` is revoked, even while `newer` awaits approval. | `cycle`, `too_many_patches`, `too_many_records` |
 | `UNSUPERSEDE newer older` | Removes the one record that `SUPERSEDE newer older` made. Both patches stay as they are, and answers then go by the records that are left. | `unknown_patch`, `no_such_record` |
 | `SHOW name` | Replies `OK pending`, `OK trial`, `OK approved` or `OK revoked`, followed by `superseded other` if `other` supersedes it by ordinary records and isn't revoked. | `unknown_patch` |

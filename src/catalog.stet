@@ -61,6 +61,10 @@ pub fn Catalog.id_of(self, name: Name) -> Size? {
 
 pub spec fn Catalog.status_of(self, name: Name) -> Status? { @patches[try @id_of(name)].status }
 
+pub spec fn Catalog.is_revoked_unapproved(self, name: Name) -> Bool {
+  @id_of(name) is some(id) and @patches[id].is_revoked_unapproved
+}
+
 // How many patches the server had heard of before this one.
 pub spec fn Catalog.rank(self, name: Name) -> Int { @id_of(name) else @patches.size }
 
@@ -100,7 +104,8 @@ pub spec fn Catalog.has_only_set(self, before: Catalog, name: Name, status: Stat
 
 // A patch on trial goes back to pending, so only its trial's groups get it.
 pub spec fn Catalog.has_only_reinstated(self, before: Catalog, name: Name) -> Bool {
-  @has_only_set(before, name, if before.is_on_trial(name) { :pending } else { :approved })
+  is_pending = before.is_on_trial(name) or before.is_revoked_unapproved(name)
+  @has_only_set(before, name, if is_pending { :pending } else { :approved })
 }
 
 // Whether the record is there now, with any new patch pending, and all else is as it was `before`.
@@ -183,17 +188,22 @@ pub fn Catalog.revoke(edit self, name: Name) fails Refusal {
   claim if fails { identical(self, old self) } else { @has_only_set(old self, name, :revoked) }
 
   id = @id_of(name) else fail Refusal.unknown_patch
-  @patches[id].status = :revoked
+  edit patch = @patches[id]
+  if patch.status is :revoked { return }
+  patch.is_revoked_unapproved = patch.status is :pending
+  patch.status = :revoked
 }
 
-// Approves a patch that was revoked, or resumes its trial if it has one.
+// Gives a patch back the status that it had when it was revoked. That resumes any trial of it.
 pub fn Catalog.reinstate(edit self, name: Name) fails Refusal {
   claim succeeds == ((old self).status_of(name) == :revoked)
   claim if fails { identical(self, old self) } else { @has_only_reinstated(old self, name) }
 
   id = @id_of(name) else fail Refusal.unknown_patch
-  if @patches[id].status is not :revoked { fail Refusal.not_revoked }
-  @patches[id].status = if @trials.has(id) { :pending } else { :approved }
+  edit patch = @patches[id]
+  if patch.status is not :revoked { fail Refusal.not_revoked }
+  patch.status = if patch.is_revoked_unapproved or @trials.has(id) { :pending } else { :approved }
+  patch.is_revoked_unapproved = false
 }
 
 // Records that `newer` replaces `older`. A patch that's new to the catalog is added as pending.

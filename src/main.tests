@@ -347,22 +347,29 @@ const earlier_snapshot: Text =
     + "Mjc1NjY1OTkgMCBTg6ZFv46kqGZBYQBBYgFBYwJiogIdDjDxAAIBAEMBAQGjAt8wpM1BYcB0oEFiwHSgQWPAErIK"
     + "CjIxODQyMTM0OTYgMSAK"
 
-test "data that an earlier server saved still opens, and its records can be removed" {
-  snapshot = codec.from_base64(earlier_snapshot) else panic("that isn't base64")
+// As `with_server`, but it starts on a data file that's given in base64.
+fn with_saved_data(encoded: Str, scenario: fn()) {
+  saved = codec.from_base64(encoded) else panic("that isn't base64")
   scenarios.run(
     main,
     settings: ["--listen", "127.0.0.1:8090", "ADMIN_TOKENS=ann:{token}"],
     files: [
       ("data/state_machine.0", "\n{"-".repeat(62)}\n".bytes),
-      ("data/state_machine.1", snapshot[..]),
+      ("data/state_machine.1", saved[..]),
     ],
     () => {
-      expect send("host", "ASK") == "OK 1\nINSTALL a fallback c"
       sign_in("admin")
-      make_changes(["UNSUPERSEDE a b"])
-      expect send("host", "ASK") == "OK 2\nINSTALL a fallback c\nINSTALL b newest"
+      scenario()
     },
   )
+}
+
+test "data that an earlier server saved still opens, and its records can be removed" {
+  with_saved_data(earlier_snapshot, () => {
+    expect send("host", "ASK") == "OK 1\nINSTALL a fallback c"
+    make_changes(["UNSUPERSEDE a b"])
+    expect send("host", "ASK") == "OK 2\nINSTALL a fallback c\nINSTALL b newest"
+  })
 }
 
 test "each data folder has a catalog of its own" {
@@ -659,6 +666,70 @@ test "the log has the whole of the longest TRIAL" {
     make_changes(["TRIAL b canary {olders.join(" ")}"])
     expect since.log_lines()
       == ["admin ann asked for the change {change}", "admin ann made the change {change}"]
+  })
+}
+
+// ## Reinstating
+
+test "a patch whose revoked trial was ended is reinstated as pending, and can be tried again" {
+  with_server(() => {
+    make_changes(["APPROVE a", "TRIAL b canary a", "REVOKE b", "ENDTRIAL b", "REINSTATE b"])
+    expect_replies("admin", [
+      ("SHOW b", "OK pending"),
+      ("ASK", "OK 1\nINSTALL a newest"),
+      ("TRIAL b canary a", "OK"),
+      ("ASKAS canary", "OK 1\nINSTALL b newest trial"),
+    ])
+  })
+}
+
+test "reinstating gives back only what was revoked, also after a repeat and a restart" {
+  is_killed = each(true, false)
+  with_server(() => {
+    make_changes(["APPROVE a", "SUPERSEDE b a", "REVOKE a", "REVOKE a", "REVOKE b", "REVOKE b"])
+    if is_killed { kill() }
+    start([])
+    sign_in("second")
+    expect_replies("second", [
+      ("REINSTATE a", "OK"),
+      ("REINSTATE b", "OK"),
+      ("SHOW a", "OK approved superseded b"),
+      ("SHOW b", "OK pending"),
+      ("ASK", "OK 0"),
+    ])
+  })
+}
+
+test "it's the latest revocation that a reinstatement undoes" {
+  with_server(() => {
+    make_changes(["SUPERSEDE b a", "REVOKE b", "REINSTATE b"])
+    make_changes(["APPROVE b", "REVOKE b", "REINSTATE b"])
+    expect send("admin", "SHOW b") == "OK approved"
+  })
+}
+
+// What the server left at a clean stop before it had FORGET. `a` was approved, `b` and `c` were
+// pending, and `d` and `e` were on trial. All five were revoked, and then `c` was reinstated.
+const snapshot_before_forget: Text =
+  "CgoKCgoKCgoKCgoKCgoKCgoKCgoKCgoKCgoKCgoKCgoKCgoKCgoKCgoKCgoKCjM5Nzk4ODA4NTIgIzIgMTkxCgox"
+    + "NTA1MzUwMjY1IDAgU4U9FaZFv46kqMrwZANhQ3dlYgRhQ3dlYmpBYQBBYgFBYwJBZANBZQRiogIdDjDxAAEAAkUA"
+    + "AAADBKUC3zCkzUFhwBKyQWLAErJBY8B0oEFkwBKyQWXAErKhAh0OMPEAAwoKMjE4NDIxMzQ5NiAxIAo="
+
+test "a patch that an earlier server revoked is reinstated as that server would have" {
+  with_saved_data(snapshot_before_forget, () => {
+    make_changes(["REVOKE b", "ENDTRIAL e"])
+    for name in ["a", "b", "d", "e"] { make_changes(["REINSTATE {name}"]) }
+    expect_replies("admin", [
+      ("SHOW a", "OK approved superseded c"),
+      ("SHOW b", "OK approved"),
+      ("SHOW c", "OK approved"),
+      ("SHOW d", "OK trial"),
+      ("SHOW e", "OK approved"),
+    ])
+
+    // A new revocation goes by the new rule.
+    make_changes(["REVOKE d", "ENDTRIAL d", "REINSTATE d"])
+    expect send("admin", "SHOW d") == "OK pending"
   })
 }
 

@@ -42,8 +42,8 @@ fn words(labels: [Label]) -> Text { labels.map(label => label.name).join(" ") }
 pub data Trial { groups: List<Group> = [], olders: List<Label> = [] }
 
 pub data Model {
-  known: List<Label> = [],  // in the order in which they were first named
-  approved: Set<Label> = Set(),
+  known: List<Label> = [],       // in the order in which they were first named
+  approved: Set<Label> = Set(),  // A patch stays here while it's revoked.
   revoked: Set<Label> = Set(),
   records: Set<(Label, Label)> = Set(),  // the newer patch, and then the older
   trials: Map<Label, Trial> = Map(),
@@ -66,7 +66,6 @@ pub fn Model.accepts(edit self, step: Step, reply: Str) -> Bool {
       if not @known.has(label) { return reply == "ERR unknown_patch" }
       if not @revoked.has(label) { return reply == "ERR not_revoked" }
       @revoked.swap_remove(label)
-      if not @trials.has(label) { @approved.add(label) }
     }
     :supersede(newer, older) => {
       if @would_form_cycle(newer, older) { return reply == "ERR cycle" }

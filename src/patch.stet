@@ -15,7 +15,13 @@ pub type Name = Text where it.size <= max_name_size and is_name(it)
 
 pub type Status = pending | approved | revoked
 
-pub data Patch { name: Name, status: Status }
+pub data Patch {
+  name: Name,
+  status: Status,
+  // It's revoked, and wasn't approved at the time. Builds from before FORGET didn't record this.
+  is_revoked_unapproved: Bool = false,
+}
+
 pub Patch is Bytes
 
 expect ["KB5034441", "openssl-1:3.0.7-27.el9_4.x86_64", "7zip", "a".repeat(128)].all(
