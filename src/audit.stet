@@ -3,6 +3,7 @@ import runtime
 import tasks
 import ./admin { Admin }
 import ./engine { Command }
+import ./patch { Name }
 
 // How long a change waits for a log whose reader is behind.
 const max_log_wait = 5s
@@ -15,9 +16,16 @@ pub fn log_request(author: Admin, command: Command) -> Bool {
   wait_for_log() and runtime.read(:log_lost) == lost_before
 }
 
-// The log cuts any one value at 1,000 bytes, which would lose most of a long TRIAL's patches.
 pub fn describe(command: Command) -> LogLine {
-  :trial(name, group, olders) = command else return "{command}"
+  match command {
+    :revoke_v2(name) => "revoke({quoted_line(name)})"
+    :trial(name, group, olders) => describe_trial(name, group, olders)
+    else => "{command}"
+  }
+}
+
+// The log cuts any one value at 1,000 bytes, which would lose most of a long TRIAL's patches.
+fn describe_trial(name: Name, group: Name, olders: [Name]) -> LogLine {
   var line: LogLine = "trial({quoted_line(name)}, {quoted_line(group)}, ["
   for at, older in olders {
     if at > 0 { line.add(", ") }

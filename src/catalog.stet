@@ -194,6 +194,12 @@ pub fn Catalog.revoke(edit self, name: Name) fails Refusal {
   patch.status = :revoked
 }
 
+// Revokes as a build from before FORGET did, with no note of whether the patch was approved.
+pub fn Catalog.revoke_v1(edit self, name: Name) fails Refusal {
+  id = @id_of(name) else fail Refusal.unknown_patch
+  @patches[id].status = :revoked
+}
+
 // Gives a patch back the status that it had when it was revoked. That resumes any trial of it.
 pub fn Catalog.reinstate(edit self, name: Name) fails Refusal {
   claim succeeds == ((old self).status_of(name) == :revoked)

@@ -12,15 +12,17 @@ import ./patch { Name }
 // These are what the log holds.
 pub type Command =
   | approve(Name)
-  | revoke(Name)
+  // Only a build from before FORGET logs this, and it runs again by that one's rule.
+  | revoke_v1(Name)
   | reinstate(Name)
   | supersede(newer: Name, older: Name)
   | unsupersede(newer: Name, older: Name)
   | trial(name: Name, group: Name, olders: List<Name>)
   | end_trial(Name)
   | release(Name)
+  | revoke_v2(Name)
 
-pub Command is Bytes
+pub Command is Bytes { revoke_v1 as "revoke" }
 
 pub type Query = ask(group: Name?, installed: Set<Name>) | show(Name) | trials
 pub type QueryResult = offers(List<Offer>) | standing(Standing?) | trials(List<Trial>)
@@ -36,7 +38,11 @@ spec fn refusal_for(state: Catalog, command: Command) -> Refusal? {
       none if state.patches.size >= max_patches => :too_many_patches
       else => none
     }
-    :revoke(name) => if state.status_of(name) is none { :unknown_patch } else { none }
+    :revoke_v1(name) | :revoke_v2(name) => if state.status_of(name) is none {
+      :unknown_patch
+    } else {
+      none
+    }
     :reinstate(name) => match state.status_of(name) {
       some(:revoked) => none
       some(_) => :not_revoked
@@ -67,7 +73,7 @@ spec fn has_carried_out(after: Catalog, before: Catalog, command: Command) -> Bo
   match command {
     :approve(name) => after.has_only_set(before, name, :approved)
     :reinstate(name) => after.has_only_reinstated(before, name)
-    :revoke(name) => after.has_only_set(before, name, :revoked)
+    :revoke_v1(name) | :revoke_v2(name) => after.has_only_set(before, name, :revoked)
     :supersede(newer, older) => after.has_only_recorded(before, newer, older)
     :unsupersede(newer, older) => after.has_only_removed(before, newer, older)
     :trial(name, group, olders) => after.has_only_widened(before, name, group, olders)
@@ -80,7 +86,7 @@ spec fn has_carried_out(after: Catalog, before: Catalog, command: Command) -> Bo
 spec fn is_repeat(state: Catalog, command: Command) -> Bool {
   match command {
     :approve(name) => state.status_of(name) == :approved
-    :revoke(name) => state.status_of(name) == :revoked
+    :revoke_v1(name) | :revoke_v2(name) => state.status_of(name) == :revoked
     // These are refused the second time.
     :reinstate(_) | :unsupersede(_, _) | :end_trial(_) | :release(_) => false
     :supersede(newer, older) => state.replaces(newer, older)
@@ -149,7 +155,8 @@ pub fn execute(edit catalog: Catalog, command: Command) fails Refusal {
 
   match command {
     :approve(name) => catalog.approve(name)
-    :revoke(name) => catalog.revoke(name)
+    :revoke_v1(name) => catalog.revoke_v1(name)
+    :revoke_v2(name) => catalog.revoke(name)
     :reinstate(name) => catalog.reinstate(name)
     :supersede(newer, older) => catalog.supersede(newer, older)
     :unsupersede(newer, older) => catalog.unsupersede(newer, older)
@@ -230,11 +237,14 @@ pub fn look_up(catalog: Catalog, query: Query) -> QueryResult {
 // When memory is short, only these are refused, so a bad patch can still be revoked.
 table may_grow(command: Command) -> Bool {
   :approve(_) or :supersede(_, _) or :trial(_, _, _) => true
-  :revoke(_) or :reinstate(_) or :unsupersede(_, _)  => false
+  :revoke_v1(_) or :revoke_v2(_)                     => false
+  :reinstate(_) or :unsupersede(_, _)                => false
   :end_trial(_) or :release(_)                       => false
 }
 
-claim every name: Name { not may_grow(:revoke(name)) and not may_grow(:release(name)) }
+claim every name: Name {
+  not may_grow(:revoke_v2(name)) and not may_grow(:release(name))
+}
 
 // Loads the catalog from `folder`, and takes calls for as long as `serve` runs.
 pub fn run(folder: Path, serve: concurrent fn() fails error.Error) {

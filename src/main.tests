@@ -347,15 +347,16 @@ const earlier_snapshot: Text =
     + "Mjc1NjY1OTkgMCBTg6ZFv46kqGZBYQBBYgFBYwJiogIdDjDxAAIBAEMBAQGjAt8wpM1BYcB0oEFiwHSgQWPAErIK"
     + "CjIxODQyMTM0OTYgMSAK"
 
-// As `with_server`, but it starts on a data file that's given in base64.
-fn with_saved_data(encoded: Str, scenario: fn()) {
+// As `with_server`, but it starts on earlier data. One of the two files is in use at a time, and
+// `encoded` is that one in base64.
+fn with_saved_data(file_number: Int, encoded: Str, scenario: fn()) {
   saved = codec.from_base64(encoded) else panic("that isn't base64")
   scenarios.run(
     main,
-    settings: ["--listen", "127.0.0.1:8090", "ADMIN_TOKENS=ann:{token}"],
+    settings: ["--listen", "127.0.0.1:8090", "ADMIN_TOKENS=ann:{token}", "DATA_NEW_RULES=1"],
     files: [
-      ("data/state_machine.0", "\n{"-".repeat(62)}\n".bytes),
-      ("data/state_machine.1", saved[..]),
+      ("data/state_machine.{1 - file_number}", "\n{"-".repeat(62)}\n".bytes),
+      ("data/state_machine.{file_number}", saved[..]),
     ],
     () => {
       sign_in("admin")
@@ -365,7 +366,7 @@ fn with_saved_data(encoded: Str, scenario: fn()) {
 }
 
 test "data that an earlier server saved still opens, and its records can be removed" {
-  with_saved_data(earlier_snapshot, () => {
+  with_saved_data(1, earlier_snapshot, () => {
     expect send("host", "ASK") == "OK 1\nINSTALL a fallback c"
     make_changes(["UNSUPERSEDE a b"])
     expect send("host", "ASK") == "OK 2\nINSTALL a fallback c\nINSTALL b newest"
@@ -715,8 +716,18 @@ const snapshot_before_forget: Text =
     + "NTA1MzUwMjY1IDAgU4U9FaZFv46kqMrwZANhQ3dlYgRhQ3dlYmpBYQBBYgFBYwJBZANBZQRiogIdDjDxAAEAAkUA"
     + "AAADBKUC3zCkzUFhwBKyQWLAErJBY8B0oEFkwBKyQWXAErKhAh0OMPEAAwoKMjE4NDIxMzQ5NiAxIAo="
 
+// What it left at a kill after the same changes, which a start has to run again.
+const log_before_forget: Text =
+  "CjIxODQyMTM0OTYgMSAKCjkwODQ0Nzk1NSAxNSBThT0VpkW/jqSoyvBgYGJgQGBgCgoxMjg5MzU3NzQ0IDQ5IFRi"
+    + "dWlsZIAZyiZG6tDvCgozMTU2MzQ2NjQzIDQ5IEPBKvRBYQoKMTY4MjQ2NzQ1MCAxMDEgQ8LHIkFiQWEKCjI0NDA5"
+    + "NDk0ODYgMTI2IEPCxyJBY0FhCgozMDI2NTA2NzQ4IDE1MSBDw6REQWRDd2ViYUFhCgoxNDU5MDIyMjg2IDE4MSBD"
+    + "w6REQWVDd2ViYAoKMTQzOTI3MzgxNSAyMDkgQ8E1lkFhCgozMzI2NzM0MTM3IDIzMiBDwTWWQWIKCjQyNDcwODk1"
+    + "MTYgMjU1IEPBNZZBYwoKMzY2NTE3MTk0MyAyNzggQ8Hb00FjCgozOTE0NzI1NDI4IDMwMSBDwTWWQWQKCjI2NjAx"
+    + "MzAzMzIgMzI0IEPBNZZBZQo="
+
 test "a patch that an earlier server revoked is reinstated as that server would have" {
-  with_saved_data(snapshot_before_forget, () => {
+  (file_number, encoded) = each((1, snapshot_before_forget), (0, log_before_forget))
+  with_saved_data(file_number, encoded, () => {
     make_changes(["REVOKE b", "ENDTRIAL e"])
     for name in ["a", "b", "d", "e"] { make_changes(["REINSTATE {name}"]) }
     expect_replies("admin", [
