@@ -46,6 +46,7 @@ An admin console sends `AUTH token` first, where the token is the rest of the li
 | `REINSTATE name` | Gives back what was revoked. A patch that was approved for everyone is approved again. Any other becomes pending, and resumes its trial if it still has one. | `unknown_patch`, `not_revoked` |
 | `SUPERSEDE newer older` | Records that `newer` replaces `older`. From then on `older` isn't offered unless `newer` is revoked, even while `newer` awaits approval. | `cycle`, `too_many_patches`, `too_many_records` |
 | `UNSUPERSEDE newer older` | Removes the one record that `SUPERSEDE newer older` made. Both patches stay as they are, and answers then go by the records that are left. | `unknown_patch`, `no_such_record` |
+| `FORGET name` | Removes the patch and every record that names it, ordinary or a trial's, and frees their places. The name is then unknown, and is a new patch, last in the order, if the server hears of it again. | In order: `unknown_patch`, `on_trial` |
 | `SHOW name` | Replies `OK pending`, `OK trial`, `OK approved` or `OK revoked`, followed by `superseded other` if `other` supersedes it by ordinary records and isn't revoked. | `unknown_patch` |
 | `TRIAL name group older…` | Starts a trial of the patch, or adds to the one that it has: the group, and a record that it replaces each of 0 to 100 older patches. What the trial already has is ignored. A new `name` becomes known, as pending. | In order: `revoked`, `already_approved`, `unknown_patch`, `too_many_patches`, `too_many_trials`, `too_many_groups`, `too_many_records`, `cycle` |
 | `RELEASE name` | Approves the patch for everyone, makes its trial's records ordinary, and ends the trial. | `no_trial`, `revoked` |
@@ -55,7 +56,7 @@ An admin console sends `AUTH token` first, where the token is the rest of the li
 A refusal is `ERR` and its word, and changes nothing. These can also come:
 - `ERR bad_request`, `bad_name`, `too_long`, `bad_token` and `not_admin` close the connection.
 - `ERR try_later` means that nothing was done, because the server, its disk or its log is full or failing. It may close the connection too.
-- After `ERR maybe_saved`, or no reply, a change may or may not have been made. Send it again, or check with `SHOW` or `TRIALS`. A removal that had been made then gets `no_such_record`, and a `RELEASE` or an `ENDTRIAL` gets `no_trial`.
+- After `ERR maybe_saved`, or no reply, a change may or may not have been made. Send it again, or check with `SHOW` or `TRIALS`. A removal that had been made then gets `no_such_record`, a `FORGET` gets `unknown_patch`, and a `RELEASE` or an `ENDTRIAL` gets `no_trial`.
 
 The server holds up to 50,000 patches, 100,000 records, and 1,000 trials of 16 groups each. An `ASK` or an `ASKAS` may name 100,000 patches.
 

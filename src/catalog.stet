@@ -1,5 +1,5 @@
 // All that the server knows and saves, and the rules for changing it.
-part snapshot, trials, proofs/trials
+part forgetting, snapshot, trials, proofs/trials
 
 import bytes { Bytes }
 import ./patch { Name, Patch, Status }
@@ -10,14 +10,14 @@ pub const max_records = 100_000  // ordinary ones and trials' together
 
 // Why a change wasn't made. The client gets "ERR" and the case's name.
 pub type Refusal =
-  | unknown_patch     // No approval, record or trial has named the patch.
+  | unknown_patch     // No approval, record or trial has named the patch, or it was forgotten.
   | revoked           // A revoked patch has to be reinstated, and can't just be approved.
   | not_revoked       // Only a revoked patch can be reinstated.
   | cycle             // The record would make a patch supersede itself.
   | too_many_patches  // The catalog has no room for another patch.
   | too_many_records  // It has no room for another supersedence record.
   | no_such_record    // That very record isn't there, though others may imply it.
-  | on_trial          // A patch on trial has to be released, and can't just be approved.
+  | on_trial          // A patch that has a trial can't just be approved or forgotten.
   | already_approved  // Every host may have the patch, so there's nothing to try.
   | too_many_trials   // There's no room for another trial until one ends.
   | too_many_groups   // The trial has no room for another group.

@@ -51,3 +51,13 @@ test "a pair that's both ordinary and a trial's counts twice, until the trial en
   if each(true, false) { state.release("b") } else { state.end_trial("b") }
   expect state.record_count() == 1 and state.standing_of("a")?.blocker == "b"
 }
+
+test "a forgotten patch leaves room for just one more" {
+  var state = Catalog.new()
+  for number in 0..50_000 { state.approve("p{number}") }
+
+  expect state.approve("new-1") fails :too_many_patches
+  state.forget("p0")
+  state.approve("new-1")
+  expect state.approve("new-2") fails :too_many_patches
+}

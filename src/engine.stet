@@ -21,6 +21,7 @@ pub type Command =
   | end_trial(Name)
   | release(Name)
   | revoke_v2(Name)
+  | forget(Name)
 
 pub Command is Bytes { revoke_v1 as "revoke" }
 
@@ -65,6 +66,7 @@ spec fn refusal_for(state: Catalog, command: Command) -> Refusal? {
       if not state.is_on_trial(name) { return :no_trial }
       if state.status_of(name) == :revoked { :revoked } else { none }
     }
+    :forget(name) => state.refusal_for_forgetting(name)
   }
 }
 
@@ -79,6 +81,7 @@ spec fn has_carried_out(after: Catalog, before: Catalog, command: Command) -> Bo
     :trial(name, group, olders) => after.has_only_widened(before, name, group, olders)
     :end_trial(name) => after.has_only_ended(before, name)
     :release(name) => after.has_only_released(before, name)
+    :forget(name) => after.has_only_forgotten(before, name)
   }
 }
 
@@ -88,7 +91,7 @@ spec fn is_repeat(state: Catalog, command: Command) -> Bool {
     :approve(name) => state.status_of(name) == :approved
     :revoke_v1(name) | :revoke_v2(name) => state.status_of(name) == :revoked
     // These are refused the second time.
-    :reinstate(_) | :unsupersede(_, _) | :end_trial(_) | :release(_) => false
+    :reinstate(_) | :unsupersede(_, _) | :end_trial(_) | :release(_) | :forget(_) => false
     :supersede(newer, older) => state.replaces(newer, older)
     :trial(name, group, olders) =>
       state.status_of(name) != :revoked and state.has_in_trial(name, group, olders)
@@ -163,6 +166,7 @@ pub fn execute(edit catalog: Catalog, command: Command) fails Refusal {
     :trial(name, group, olders) => catalog.start_or_widen_trial(name, group, olders)
     :end_trial(name) => catalog.end_trial(name)
     :release(name) => catalog.release(name)
+    :forget(name) => catalog.forget(name)
   }
 }
 
@@ -239,7 +243,7 @@ table may_grow(command: Command) -> Bool {
   :approve(_) or :supersede(_, _) or :trial(_, _, _) => true
   :revoke_v1(_) or :revoke_v2(_)                     => false
   :reinstate(_) or :unsupersede(_, _)                => false
-  :end_trial(_) or :release(_)                       => false
+  :end_trial(_) or :release(_) or :forget(_)         => false
 }
 
 claim every name: Name {

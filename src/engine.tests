@@ -95,6 +95,17 @@ test "tangled trials are released as the model's are" (tangle: Tangle, installed
   expect_agreement(steps, [installed])
 }
 
+test "tangled patches are forgotten as the model's are" (
+  tangle: Tangle,
+  forgotten: [Label; 4],
+  installed: Label,
+) {
+  steps = tangle.steps()
+    + forgotten.flat_map(label => [Step.forget(label), Step.end_trial(label), Step.forget(label)])
+    + tangle.steps()
+  expect_agreement(steps, [installed])
+}
+
 fn state_after(steps: [Step]) -> Catalog {
   var state = Catalog.new()
   for step in steps { _ = reply_to(edit state, step.request()) }

@@ -161,6 +161,7 @@ test "a connection that hasn't signed in can only ask what to install" {
     "TRIAL c canary a",
     "ENDTRIAL a",
     "RELEASE a",
+    "FORGET a",
     "SHOW a",
     "SHOW c",
     "TRIALS",
@@ -305,6 +306,9 @@ test "a bad line closes the connection, and the lines after it aren't run" {
     ("TRIAL a b,c", "bad_name"),
     ("TRIAL a canary -b", "bad_name"),
     ("TRIALS a", "bad_request"),
+    ("FORGET", "bad_request"),
+    ("FORGET a b", "bad_request"),
+    ("FORGET a/b", "bad_name"),
   )
   with_server(() => {
     reply = write_bytes("admin", "{line}\nAPPROVE a\n", 1s)
@@ -741,6 +745,91 @@ test "a patch that an earlier server revoked is reinstated as that server would 
     // A new revocation goes by the new rule.
     make_changes(["REVOKE d", "ENDTRIAL d", "REINSTATE d"])
     expect send("admin", "SHOW d") == "OK pending"
+  })
+}
+
+// ## Forgetting
+
+fn expect_typo_forgotten(connection: Str) {
+  expect_replies(connection, [
+    ("ASK", "OK 1\nINSTALL ssl-1 newest"),
+    ("ASK sll-1", "OK 1\nINSTALL ssl-1 newest"),
+    ("SHOW sll-1", "ERR unknown_patch"),
+    ("REVOKE sll-1", "ERR unknown_patch"),
+    ("FORGET sll-1", "ERR unknown_patch"),
+  ])
+}
+
+test "a forgotten patch is unknown, also after a restart, and the log says who forgot it" {
+  with_server(() => {
+    make_changes(["APPROVE sll-1", "APPROVE ssl-1"])
+    since = checkpoint()
+    make_changes(["FORGET sll-1"])
+    expect since.log_lines() == [
+      `admin ann asked for the change forget("sll-1")`,
+      `admin ann made the change forget("sll-1")`,
+    ]
+    expect_typo_forgotten("admin")
+
+    kill()
+    start([])
+    sign_in("second")
+    expect_typo_forgotten("second")
+    send_sigterm()
+    start([])
+    sign_in("third")
+    expect_typo_forgotten("third")
+  })
+}
+
+test "a chain whose oldest patch is forgotten doesn't fall back to it" {
+  with_server(() => {
+    make_changes(["APPROVE a", "APPROVE b", "APPROVE c", "SUPERSEDE b a", "SUPERSEDE c b"])
+    expect_replies("admin", [
+      ("FORGET a", "OK"),
+      ("ASK", "OK 1\nINSTALL c newest"),
+      ("SHOW b", "OK approved superseded c"),
+      ("UNSUPERSEDE b a", "ERR unknown_patch"),
+      ("REVOKE c", "OK"),
+      ("ASK", "OK 1\nINSTALL b fallback c"),
+      ("REVOKE b", "OK"),
+      ("ASK", "OK 0"),
+    ])
+  })
+}
+
+test "forgetting a mistyped replacement lets out the patch that it held back" {
+  with_server(() => {
+    make_changes(["APPROVE ssl-1", "SUPERSEDE sll-2 ssl-1", "FORGET sll-2"])
+    expect send("host", "ASK") == "OK 1\nINSTALL ssl-1 newest"
+  })
+}
+
+test "a forgotten name comes back as a new patch, last in the order" {
+  with_server(() => {
+    make_changes(["APPROVE x", "APPROVE y", "APPROVE z"])
+    if each(false, true) { make_changes(["SUPERSEDE x y", "REVOKE x"]) }
+    make_changes(["FORGET x"])
+    expect send("host", "ASK") == "OK 2\nINSTALL y newest\nINSTALL z newest"
+    make_changes(["APPROVE x"])
+    expect send("host", "ASK") == "OK 3\nINSTALL y newest\nINSTALL z newest\nINSTALL x newest"
+  })
+}
+
+test "a patch that has a trial can't be forgotten, but one that a trial replaces can" {
+  with_server(() => {
+    make_changes(["APPROVE x", "APPROVE y", "TRIAL roll canary x y"])
+    expect_replies("admin", [
+      ("FORGET roll", "ERR on_trial"),
+      ("FORGET x", "OK"),
+      ("TRIALS", "OK 1\nTRIAL roll running canary y"),
+      ("ASKAS canary", "OK 1\nINSTALL roll newest trial"),
+      ("ASK", "OK 1\nINSTALL y newest"),
+      ("REVOKE roll", "OK"),
+      ("FORGET roll", "ERR on_trial"),
+      ("ENDTRIAL roll", "OK"),
+      ("FORGET roll", "OK"),
+    ])
   })
 }
 

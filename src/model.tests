@@ -15,6 +15,7 @@ pub type Step =
   | trial(label: Label, group: Group, olders: List<Label>)
   | end_trial(Label)
   | release(Label)
+  | forget(Label)
   | ask(installed: List<Label>)
   | ask_as(group: Group, installed: List<Label>)
   | show(Label)
@@ -30,6 +31,7 @@ pub fn Step.request(self) -> Text {
     :trial(label, group, olders) => "TRIAL {label.name} {group.name} {words(olders)}"
     :end_trial(label) => "ENDTRIAL {label.name}"
     :release(label) => "RELEASE {label.name}"
+    :forget(label) => "FORGET {label.name}"
     :ask(installed) => "ASK {words(installed)}"
     :ask_as(group, installed) => "ASKAS {group.name} {words(installed)}"
     :show(label) => "SHOW {label.name}"
@@ -96,6 +98,11 @@ pub fn Model.accepts(edit self, step: Step, reply: Str) -> Bool {
       @make_ordinary(label, trial)
       @trials.swap_remove(label)
     }
+    :forget(label) => {
+      if not @known.has(label) { return reply == "ERR unknown_patch" }
+      if @trials.has(label) { return reply == "ERR on_trial" }
+      @forget(label)
+    }
     :trials => return reply == @listing()
     :ask(installed) => return @is_right_answer(installed, reply.lines())
     :ask_as(group, installed) => {
@@ -110,6 +117,14 @@ pub fn Model.accepts(edit self, step: Step, reply: Str) -> Bool {
   }
 
   reply == "OK"
+}
+
+fn Model.forget(edit self, label: Label) {
+  @known.retain(other => other != label)
+  @approved.swap_remove(label)
+  @revoked.swap_remove(label)
+  @records.retain(((newer, older)) => newer != label and older != label)
+  for _, edit trial in @trials { trial.olders.retain(older => older != label) }
 }
 
 fn Model.would_form_cycle(self, newer: Label, older: Label) -> Bool {

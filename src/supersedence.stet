@@ -1,6 +1,6 @@
 // Which patches replace which, and the chains that this ties them into. A patch is an id here, and
 // ids count up from 0.
-part search, proofs/chains, proofs/cycles, proofs/search, proofs/supersedence
+part removal, search, proofs/chains, proofs/cycles, proofs/search, proofs/supersedence
 
 import graph { Graph, UnionFind }
 
