@@ -52,5 +52,5 @@ Rules 1 to 4 hold for each host by the approvals and records that apply to it: t
 - Repeating a `RELEASE` or an `ENDTRIAL` gets `no_trial`.
 - When memory is short, a `TRIAL` may get `try_later`, but a `RELEASE`, an `ENDTRIAL` or a `FORGET` goes ahead as a revocation does.
 - A patch whose trial is revoked still has that trial, so `FORGET` gets `on_trial` until an `ENDTRIAL`. A trial that loses its last record to a `FORGET` goes on.
-- The records that a `FORGET` adds are like any others. A fallback may name their newer patch, `UNSUPERSEDE` removes an ordinary one, and a trial's go last in its list. A pair that's recorded already isn't added again, but one that's only implied is.
+- The records that a `FORGET` adds are like any others. A fallback may name their newer patch, `UNSUPERSEDE` removes an ordinary one, and a trial's go last in its list, in the order in which the server heard of the older patches. A pair that's recorded already isn't added again, but one that's only implied is.
 - Patches that only a forgotten one connected, such as two that it replaced, are in separate chains afterward.

@@ -46,7 +46,7 @@ An admin console sends `AUTH token` first, where the token is the rest of the li
 | `REINSTATE name` | Gives back what was revoked. A patch that was approved for everyone is approved again. Any other becomes pending, and resumes its trial if it still has one. | `unknown_patch`, `not_revoked` |
 | `SUPERSEDE newer older` | Records that `newer` replaces `older`. From then on `older` isn't offered unless `newer` is revoked, even while `newer` awaits approval. | `cycle`, `too_many_patches`, `too_many_records` |
 | `UNSUPERSEDE newer older` | Removes the one record that `SUPERSEDE newer older` made. Both patches stay as they are, and answers then go by the records that are left. | `unknown_patch`, `no_such_record` |
-| `FORGET name` | Removes the patch and every record that names it, ordinary or a trial's, and frees their places. The name is then unknown, and is a new patch, last in the order, if the server hears of it again. | In order: `unknown_patch`, `on_trial` |
+| `FORGET name` | Removes the patch and every record that names it, ordinary or a trial's, and frees their places. The name is then unknown, and is a new patch, last in the order, if the server hears of it again. See Forgetting, below. | In order: `unknown_patch`, `on_trial`, `too_many_records` |
 | `SHOW name` | Replies `OK pending`, `OK trial`, `OK approved` or `OK revoked`, followed by `superseded other` if `other` supersedes it by ordinary records and isn't revoked. | `unknown_patch` |
 | `TRIAL name group older…` | Starts a trial of the patch, or adds to the one that it has: the group, and a record that it replaces each of 0 to 100 older patches. What the trial already has is ignored. A new `name` becomes known, as pending. | In order: `revoked`, `already_approved`, `unknown_patch`, `too_many_patches`, `too_many_trials`, `too_many_groups`, `too_many_records`, `cycle` |
 | `RELEASE name` | Approves the patch for everyone, makes its trial's records ordinary, and ends the trial. | `no_trial`, `revoked` |
@@ -64,6 +64,11 @@ The server holds up to 50,000 patches, 100,000 records, and 1,000 trials of 16 g
 For a host in one of a trial's groups, the patch counts as approved unless it's revoked, and all of the trial's records count as ordinary ones, which are those that `SUPERSEDE` makes. For every other host, the patch isn't approved, and the trial's records neither hold patches back nor join chains. After `APPROVE ssl-1` and `TRIAL ssl-2 canary ssl-1`, `ASKAS canary` gets `INSTALL ssl-2 newest trial`, and `ASK` still gets `INSTALL ssl-1 newest`.
 
 A cycle is refused among the ordinary records and all trials' records together, whatever their groups, and they all count toward the limit. A pair that's both ordinary and a trial's counts twice, until the trial ends. `UNSUPERSEDE` removes only an ordinary record.
+
+### Forgetting
+Each patch that replaced the forgotten one gets a record for each patch that the forgotten one replaced, unless it has that record already. So after `SUPERSEDE b a`, `SUPERSEDE c b` and `FORGET b`, `c` replaces `a`, and a host that has `c` still isn't offered `a`. Where a trial's record led to the forgotten patch, the new records are that trial's. They count toward the limit, so `too_many_records` can come if several patches replaced it and it replaced several. Forget the older ones first.
+
+A forgotten patch itself holds nothing back. If it was the newest of its chain, what it replaced is offered again, so retire a package from its oldest patch up. A revocation is forgotten with its patch, so a later `APPROVE` of that name is accepted.
 
 ## What's proved
 Of the answers that the engine finds (`look_up`), for every catalog, and for a host in any group or in none, by the approvals and records that apply to it:

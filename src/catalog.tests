@@ -61,3 +61,31 @@ test "a forgotten patch leaves room for just one more" {
   state.approve("new-1")
   expect state.approve("new-2") fails :too_many_patches
 }
+
+// `newer_count` patches replace "middle", which replaces `older_count` others.
+fn hourglass(newer_count: Int, older_count: Int) -> Catalog {
+  var state = Catalog.new()
+  for number in 0..newer_count { state.supersede("new{number}", "middle") }
+  for number in 0..older_count { state.supersede("middle", "old{number}") }
+  state
+}
+
+test "a FORGET may add records right up to the limit, and is refused whole beyond it" {
+  var state = hourglass(199, 500)
+  state.start_or_widen_trial("tried", "canary", ["middle"])
+  state.supersede("new0", "old0")  // This one isn't added again.
+  state.supersede("y", "x")
+
+  before = copy state
+  expect state.forget("middle") fails :too_many_records
+  expect state == before
+
+  state.forget("x")
+  state.forget("middle")
+  expect state.record_count() == 100_000 and state.trial_records.size == 500
+}
+
+test "a FORGET that would add millions of records is refused" {
+  var state = hourglass(2_000, 2_000)
+  expect state.forget("middle") fails :too_many_records
+}

@@ -1,6 +1,7 @@
 import bytes
 import ./model { Group, Label, Model, Step }
 import ./protocol
+import ./view { View }
 
 fn reply_to(edit state: Catalog, request: Str) -> Text {
   parsed = protocol.parse(request) catch e { return "ERR {e.name}" }
@@ -130,6 +131,28 @@ test "starting, widening or dropping a trial changes no answer outside its group
   if not tangle.trials.any(((tried, group, _)) => tried == label and group is :web) {
     expect answers_to(after, "ASKAS web") == answers_to(before, "ASKAS web")
   }
+}
+
+// This asks nothing of how the records change, so it doesn't share a mistake with the model.
+test "forgetting a patch lets out no other that a third one was holding back" (
+  tangle: Tangle,
+  label: Label,
+) {
+  var state = state_after(tangle.steps() + [:revoke(label), :end_trial(label)])
+  before = held_back_in_each_group(state)
+  _ = reply_to(edit state, "FORGET {label.name}")
+  expect held_back_in_each_group(state)
+    == before.map(names => names.filter(name => name != label.name))
+}
+
+fn held_back_in_each_group(state: Catalog) -> List<List<Name>> {
+  groups: List<Name?> = [none, "canary", "web"]
+  groups.map(group => {
+    is_held_back = View.of(state, group).is_held_back
+    state.patches
+      .filter(patch => state.id_of(patch.name) is some(id) and is_held_back[id])
+      .map(patch => copy patch.name)
+  })
 }
 
 test "a release changes no answer in the trial's groups, except to drop a word" (tangle: Tangle) {

@@ -12,10 +12,34 @@ pub spec fn Catalog.has_only_forgotten(self, before: Catalog, name: Name) -> Boo
   @patches == before.patches.filter(patch => patch.name != name)
 }
 
+// Each patch that replaced this one takes over what it replaced. Otherwise forgetting the middle of
+// a chain would let out its oldest patch, even to hosts that have the newest.
 pub fn Catalog.forget(edit self, name: Name) fails Refusal {
   id = @id_of(name) else fail Refusal.unknown_patch
   if @trials.has(id) { fail Refusal.on_trial }
+
+  // The patch has no trial, so only ordinary records lead down from it.
+  olders = @find_replaced_by(id)
+  ordinary = supersedence.find_shortcuts(@supersedence.records, id, olders, max_records)
+    else fail Refusal.too_many_records
+  tried = supersedence.find_shortcuts(@trial_records, id, olders, max_records)
+    else fail Refusal.too_many_records
+  kept_count = @supersedence.records.count(record => not record.names(id))
+    + @trial_records.count(record => not record.names(id))
+  if kept_count + ordinary.size + tried.size > max_records { fail Refusal.too_many_records }
+
+  @add_shortcuts(ordinary, tried)
   @remove_patch(id)
+}
+
+// Returns them in the order in which the server heard of them.
+fn Catalog.find_replaced_by(self, id: Size) -> List<Size> {
+  @supersedence.records.filter(record => record.newer == id).map(record => record.older).sorted()
+}
+
+fn Catalog.add_shortcuts(edit self, ordinary: [Record], tried: [Record]) {
+  if not ordinary.is_empty() { @supersedence.add_records(ordinary) }
+  @trial_records.extend(tried)
 }
 
 fn Catalog.remove_patch(edit self, gone: Size) {

@@ -798,6 +798,38 @@ test "a chain whose oldest patch is forgotten doesn't fall back to it" {
   })
 }
 
+test "forgetting the middle of a chain doesn't bring back its start" {
+  with_server(() => {
+    make_changes(["APPROVE a", "APPROVE b", "APPROVE c", "SUPERSEDE b a", "SUPERSEDE c b"])
+    if each(false, true) { make_changes(["REVOKE b"]) }
+    expect_replies("admin", [
+      ("FORGET b", "OK"),
+      ("ASK", "OK 1\nINSTALL c newest"),
+      ("ASK c", "OK 0"),
+      ("SHOW a", "OK approved superseded c"),
+      ("SUPERSEDE a c", "ERR cycle"),
+      ("REVOKE c", "OK"),
+      ("ASK", "OK 1\nINSTALL a fallback c"),
+      ("UNSUPERSEDE c a", "OK"),
+      ("ASK", "OK 1\nINSTALL a newest"),
+    ])
+  })
+}
+
+test "a trial takes over what a forgotten patch replaced, in its groups alone" {
+  with_server(() => {
+    make_changes(["APPROVE x", "APPROVE y", "APPROVE z", "SUPERSEDE b z", "SUPERSEDE b y"])
+    make_changes(["SUPERSEDE b x", "TRIAL c canary b y", "FORGET b"])
+    expect_replies("admin", [
+      ("TRIALS", "OK 1\nTRIAL c running canary y,x,z"),
+      ("ASKAS canary c", "OK 0"),
+      ("ASK", "OK 3\nINSTALL x newest\nINSTALL y newest\nINSTALL z newest"),
+      ("RELEASE c", "OK"),
+      ("ASK", "OK 1\nINSTALL c newest"),
+    ])
+  })
+}
+
 test "forgetting a mistyped replacement lets out the patch that it held back" {
   with_server(() => {
     make_changes(["APPROVE ssl-1", "SUPERSEDE sll-2 ssl-1", "FORGET sll-2"])

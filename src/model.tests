@@ -120,6 +120,21 @@ pub fn Model.accepts(edit self, step: Step, reply: Str) -> Bool {
 }
 
 fn Model.forget(edit self, label: Label) {
+  for older in @known {
+    if not @records.has((label, older)) { continue }
+    for newer in @known {
+      if @records.has((newer, label)) { @records.add((newer, older)) }
+    }
+  }
+
+  for _, edit trial in @trials {
+    if trial.olders.has(label) {
+      for older in @known.filter(other => @records.has((label, other))) {
+        trial.olders.push_unique(older)
+      }
+    }
+  }
+
   @known.retain(other => other != label)
   @approved.swap_remove(label)
   @revoked.swap_remove(label)

@@ -16,6 +16,39 @@ pub fn without_patch(records: [Record], gone: Size) -> List<Record> {
   })
 }
 
+// The records that lead past `middle`, from each patch that replaces it to each of `olders`, apart
+// from those that `records` has already.
+pub spec fn shortcuts(records: [Record], middle: Size, olders: [Size]) -> [Record] {
+  records.filter(record => record.older == middle).flat_map(above => {
+    olders
+      .map(older => Record { newer: above.newer, older })
+      .filter(shortcut => not records.has(shortcut))
+  })
+}
+
+// Finds those, or gives up once there are more than `limit`, since there may be hundreds of
+// millions.
+pub fn find_shortcuts(
+  records: [Record],
+  middle: Size,
+  olders: [Size],
+  limit: Size,
+) -> List<Record>? {
+  replacements = records.filter(record => record.older == middle)
+  if replacements.is_empty() or olders.is_empty() { return [] }
+
+  recorded = Set.of(records)
+  var found = List<Record>()
+  for above in replacements {
+    found += olders
+      .map(older => Record { newer: above.newer, older })
+      .filter(shortcut => not recorded.has(shortcut))
+    if found.size > limit { return none }
+  }
+
+  found
+}
+
 // Removes the patch and its records. Its chain may come apart, so the chains are worked out again.
 pub fn Supersedence.remove_patch(edit self, gone: Size) {
   require gone < @patch_count()

@@ -309,7 +309,7 @@ pub fn Supersedence.add_record(edit self, record: Record) fails Cycle {
   }
 }
 
-// Adds one patch's records in a few passes, however many they are. Unlike `add_record`, this never
+// Adds records in a few passes, however many they are. Unlike `add_record`, this never
 // reorders the records that replace any one patch, so a fallback goes on naming the same reason.
 pub fn Supersedence.add_records(edit self, added: [Record]) {
   proved require every record in added {
