@@ -1015,6 +1015,15 @@ const trial_contest: List<List<Step>> = [
   [:ask_as(:web, []), :ask([]), :ask_as(:web, []), :ask([])],
 ]
 
+// Three consoles forget patches while others name them again, and while two hosts ask.
+const forgetting_contest: List<List<Step>> = [
+  [:supersede(:c, :b), :approve(:c), :forget(:b), :forget(:a)],
+  [:trial(:e, :canary, [:b, :d]), :revoke(:b), :reinstate(:b), :forget(:e)],
+  [:forget(:d), :approve(:d), :forget(:b), :show(:a)],
+  [:ask([]), :ask([:c]), :ask([]), :ask([])],
+  [:ask_as(:canary, []), :ask_as(:canary, [:e]), :ask_as(:canary, [])],
+]
+
 const opening: List<Step> = [:approve(:a), :supersede(:b, :a), :approve(:d)]
 
 // A lost change may not show in any answer to a host, but it does in one of these.
@@ -1032,8 +1041,8 @@ fn expect_serial_order(take calls: List<List<Call<Step, Text>>>) {
   expect concurrency_check.find_violation(Model {}, concurrency_check.merge(calls), fits) is none
 }
 
-test "answers during approvals, revocations and trials match some serial order" {
-  scripts = each(contest, trial_contest)
+test "answers during approvals, revocations, trials and forgetting match some serial order" {
+  scripts = each(contest, trial_contest, forgetting_contest)
   with_server(() => {
     opened = take_steps("admin", opening)
     set_disk_fault(:slow(200ms))  // so that requests arrive while a change is being saved
@@ -1093,6 +1102,11 @@ test "whatever fails, no trial or release is lost or left half made" {
   expect_nothing_lost(trial_contest)
 }
 
+test "whatever fails, no forgotten patch comes back or is left half forgotten" {
+  set_time_limit(120s)
+  expect_nothing_lost(forgetting_contest)
+}
+
 // A change, how the log writes it, and what a SHOW of `patch` gets just when it has been made.
 table Attempt | request: Str      | as_logged: Str             | patch: Str | if_made: Str {
   approve     | "APPROVE a"       | `approve("a")`             | "a"        | "OK approved"
@@ -1103,6 +1117,7 @@ table Attempt | request: Str      | as_logged: Str             | patch: Str | if
   trial       | "TRIAL h web f"   | `trial("h", "web", ["f"])` | "h"        | "OK trial"
   end_trial   | "ENDTRIAL i"      | `end_trial("i")`           | "i"        | "OK pending"
   release     | "RELEASE j"       | `release("j")`             | "j"        | "OK approved"
+  forget      | "FORGET k"        | `forget("k")`              | "k"        | "ERR unknown_patch"
 }
 
 const administrators: List<(Str, Str)> = [("ann", token), ("bo", bo_token)]
@@ -1113,7 +1128,7 @@ test "whatever fails, the log names the author of each change that's there, and 
   set_time_limit(120s)
   with_server(() => {
     make_changes(["APPROVE b", "APPROVE c", "REVOKE c", "SUPERSEDE g f"])
-    make_changes(["TRIAL i web", "TRIAL j web"])
+    make_changes(["TRIAL i web", "TRIAL j web", "APPROVE k"])
     since = checkpoint()
     _ = simulate(() => tasks.map(Attempt.all, attempt => tasks.uncanceled(forever, () => {
       lines = "AUTH {administrator_for(attempt).1}\n{attempt.request}\n"
