@@ -1,5 +1,5 @@
 // All that the server knows and saves, and the rules for changing it.
-part forgetting, snapshot, trials, proofs/trials
+part forgetting, snapshot, trials, proofs/forgetting, proofs/trials
 
 import bytes { Bytes }
 import ./patch { Name, Patch, Status }

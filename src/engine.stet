@@ -116,14 +116,16 @@ pub fn execute(edit catalog: Catalog, command: Command) fails Refusal {
 
   // A patch keeps its place in the order that answers follow. A new record's older patch goes
   // first.
-  claim catalog.has_kept_order(old catalog)
+  claim command is :forget(_) or catalog.has_kept_order(old catalog)
   claim if succeeds and command is :supersede(newer, _) and (old catalog).status_of(newer) is none {
     catalog.id_of(newer) == catalog.patches.size - 1
   }
 
   // A bad patch never comes back by accident, and none is let out unless it was named for that.
   claim every name: Name {
-    if (old catalog).status_of(name) == :revoked and command != :reinstate(name) {
+    if (old catalog).status_of(name) == :revoked
+        and command != :reinstate(name)
+        and command != :forget(name) {
       catalog.status_of(name) == :revoked
     }
   }
@@ -143,7 +145,10 @@ pub fn execute(edit catalog: Catalog, command: Command) fails Refusal {
 
   // A record is never lost by accident, which could let out a patch that it held back.
   claim every newer: Name, older: Name {
-    if (old catalog).replaces(newer, older) and command != :unsupersede(newer, older) {
+    is_forgotten = command == :forget(newer) or command == :forget(older)
+    if (old catalog).replaces(newer, older)
+        and command != :unsupersede(newer, older)
+        and not is_forgotten {
       catalog.replaces(newer, older)
     }
   }
@@ -152,8 +157,8 @@ pub fn execute(edit catalog: Catalog, command: Command) fails Refusal {
   claim catalog.patches.size <= max(old catalog.patches.size, max_patches)
   claim catalog.all_records().size <= max((old catalog).all_records().size, max_records)
   claim catalog.trials.size <= max(old catalog.trials.size, max_trials)
-  claim every id, groups in catalog.trials {
-    groups.size <= max((old catalog.trials).get(id)?.size else 0, max_groups)
+  claim every name: Name {
+    catalog.groups_of(name).size <= max((old catalog).groups_of(name).size, max_groups)
   }
 
   match command {

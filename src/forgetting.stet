@@ -3,18 +3,64 @@ part of catalog
 
 // The refusal that a FORGET has to get, or none if it has to be accepted.
 pub spec fn Catalog.refusal_for_forgetting(self, name: Name) -> Refusal? {
-  if @status_of(name) is none { return :unknown_patch }
-  if @is_on_trial(name) { :on_trial } else { none }
+  id = @id_of(name) else return :unknown_patch
+  if @is_on_trial(name) { return :on_trial }
+  if @count_records_after_forgetting(id) > max_records { :too_many_records } else { none }
 }
 
-// Whether the patch is gone, and the others are as they were `before`, in the same order.
+pub spec fn Catalog.count_records_after_forgetting(self, id: Size) -> Int {
+  olders = @find_replaced_by(id)
+  @all_records().count(record => record.newer != id and record.older != id)
+    + supersedence.shortcuts(@supersedence.records, id, olders).size
+    + supersedence.shortcuts(@trial_records, id, olders).size
+}
+
+// Whether the patch and its records are gone, with shortcuts in their place, and all else is as it
+// was `before`.
 pub spec fn Catalog.has_only_forgotten(self, before: Catalog, name: Name) -> Bool {
-  @patches == before.patches.filter(patch => patch.name != name)
+  id = before.id_of(name) else return false
+  has_records = every newer: Name, older: Name {
+    is_shortcut = before.replaces(newer, name) and before.replaces(name, older)
+    @replaces(newer, older)
+      == (newer != name and older != name and (is_shortcut or before.replaces(newer, older)))
+  }
+
+  has_trial_records = every newer: Name, older: Name {
+    is_shortcut = before.replaces_on_trial(newer, name) and before.replaces(name, older)
+    @replaces_on_trial(newer, older)
+      == (older != name and (is_shortcut or before.replaces_on_trial(newer, older)))
+  }
+
+  @has_other_patches_of(before, name)
+    and has_records
+    and has_trial_records
+    and @all_records().size == before.count_records_after_forgetting(id)
+}
+
+// Whether the patch is unknown, and the others have the order, statuses and groups that they had
+// `before`.
+pub spec fn Catalog.has_other_patches_of(self, before: Catalog, name: Name) -> Bool {
+  id = before.id_of(name) else return false
+  @patches == before.patches[..id] + before.patches[id + 1..]
+    and @trials.size == before.trials.size
+    and every other: Name {
+      @status_of(other) == (if other == name { none } else { before.status_of(other) })
+        and @is_on_trial(other) == before.is_on_trial(other)
+        and @groups_of(other) == before.groups_of(other)
+    }
 }
 
 // Each patch that replaced this one takes over what it replaced. Otherwise forgetting the middle of
 // a chain would let out its oldest patch, even to hosts that have the newest.
 pub fn Catalog.forget(edit self, name: Name) fails Refusal {
+  claim if (old self).refusal_for_forgetting(name) is some(due) {
+    fails refusal and refusal == due
+  } else {
+    succeeds
+  }
+
+  claim if fails { identical(self, old self) } else { @has_only_forgotten(old self, name) }
+
   id = @id_of(name) else fail Refusal.unknown_patch
   if @trials.has(id) { fail Refusal.on_trial }
 
@@ -28,28 +74,79 @@ pub fn Catalog.forget(edit self, name: Name) fails Refusal {
     + @trial_records.count(record => not record.names(id))
   if kept_count + ordinary.size + tried.size > max_records { fail Refusal.too_many_records }
 
-  @add_shortcuts(ordinary, tried)
+  prove @are_shortcuts(id, ordinary, tried) by { shortcuts_are_found(self, id, ordinary, tried) }
+  @add_shortcuts(id, ordinary, tried)
+  spec bridged = self
   @remove_patch(id)
+  proof removal_forgets(self, bridged, old self, name, ordinary, tried)
 }
 
 // Returns them in the order in which the server heard of them.
 fn Catalog.find_replaced_by(self, id: Size) -> List<Size> {
+  claim every older: Size {
+    result.has(older) == @supersedence.records.has(Record { newer: id, older })
+  }
+
   @supersedence.records.filter(record => record.newer == id).map(record => record.older).sorted()
 }
 
-fn Catalog.add_shortcuts(edit self, ordinary: [Record], tried: [Record]) {
+fn Catalog.add_shortcuts(edit self, middle: Size, ordinary: [Record], tried: [Record]) {
+  proved require every record in ordinary {
+    supersedence.is_shortcut(@supersedence.records, middle, record)
+  }
+
+  proved require every record in tried {
+    @trials.has(record.newer) and supersedence.is_shortcut(@all_records(), middle, record)
+  }
+
+  claim is_permutation(@supersedence.records, old @supersedence.records + ordinary)
+  claim @trial_records == old @trial_records + tried
+
+  prove every first in ordinary {
+    every second in ordinary {
+      not supersedence.leads_to(@supersedence.records, second.older, first.newer)
+    }
+  } by {
+    supersedence.shortcuts_are_apart(@supersedence, middle, first, second)
+  }
+
   if not ordinary.is_empty() { @supersedence.add_records(ordinary) }
   @trial_records.extend(tried)
+  proof supersedence.shortcuts_stay_acyclic(
+    (old self).all_records(),
+    @supersedence.records + @trial_records,
+    middle,
+  )
 }
 
 fn Catalog.remove_patch(edit self, gone: Size) {
+  proved require gone < @patches.size and not @trials.has(gone)
+  claim @is_without(old self, gone)
+
   patch = @patches.remove(gone)
   @ids.swap_remove(patch.name)
   for _, edit id in @ids { id = supersedence.renumber(id, gone) }
   @supersedence.remove_patch(gone)
   @trial_records = supersedence.without_patch(@trial_records, gone)
 
-  var trials = Map<Size, List<Name>>()
-  for id, groups in @trials { trials[supersedence.renumber(id, gone)] = groups }
-  @trials = trials
+  @trials = renumber_trials(@trials, gone)
+  proof supersedence.renumbered_stay_acyclic(
+    @supersedence.records + @trial_records,
+    (old self).all_records(),
+    gone,
+  )
+}
+
+fn renumber_trials(trials: Map<Size, List<Name>>, gone: Size) -> Map<Size, List<Name>> {
+  proved require not trials.has(gone)
+  claim result.size == trials.size
+  claim every id: Size {
+    id == gone or result.get(supersedence.renumber(id, gone)) == trials.get(id)
+  }
+
+  claim every id, _ in result {
+    any earlier in trials.keys() { id == supersedence.renumber(earlier, gone) }
+  }
+
+  Map.of(trials.keys(), id => (supersedence.renumber(id, gone), copy trials[id]))
 }

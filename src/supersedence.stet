@@ -1,6 +1,12 @@
 // Which patches replace which, and the chains that this ties them into. A patch is an id here, and
 // ids count up from 0.
-part removal, search, proofs/chains, proofs/cycles, proofs/search, proofs/supersedence
+part removal
+part search
+part proofs/chains
+part proofs/cycles
+part proofs/removal
+part proofs/search
+part proofs/supersedence
 
 import graph { Graph, UnionFind }
 

@@ -1,0 +1,208 @@
+// Lemmas about what forgetting a patch leaves, by ids and by names.
+part of catalog
+
+// Whether these are just the records that have to be added before `middle` is removed.
+spec fn Catalog.are_shortcuts(self, middle: Size, ordinary: [Record], tried: [Record]) -> Bool {
+  every record: Record {
+    above = Record { newer: record.newer, older: middle }
+    is_below = @supersedence.records.has(Record { newer: middle, older: record.older })
+    ordinary.has(record)
+        == (is_below and @supersedence.records.has(above) and not @supersedence.records.has(record))
+      and tried.has(record)
+        == (is_below and @trial_records.has(above) and not @trial_records.has(record))
+  }
+}
+
+proof fn shortcuts_are_found(state: Catalog, middle: Size, ordinary: [Record], tried: [Record]) {
+  spec olders = state.find_replaced_by(middle)
+
+  require ordinary == supersedence.shortcuts(state.supersedence.records, middle, olders)
+  require tried == supersedence.shortcuts(state.trial_records, middle, olders)
+
+  claim state.are_shortcuts(middle, ordinary, tried)
+
+  prove every record: Record {
+    above = Record { newer: record.newer, older: middle }
+    ordinary.has(record)
+        == (state.supersedence.records.has(above)
+          and olders.has(record.older)
+          and not state.supersedence.records.has(record))
+      and tried.has(record)
+        == (state.trial_records.has(above)
+          and olders.has(record.older)
+          and not state.trial_records.has(record))
+  } by {
+    supersedence.is_among_shortcuts(state.supersedence.records, middle, olders, record)
+    supersedence.is_among_shortcuts(state.trial_records, middle, olders, record)
+  }
+}
+
+// Whether this is `before` without the patch and its records, and with the others' new ids.
+spec fn Catalog.is_without(self, before: Catalog, gone: Size) -> Bool {
+  gone < before.patches.size
+    and @patches == before.patches[..gone] + before.patches[gone + 1..]
+    and @supersedence.records == supersedence.without_patch(before.supersedence.records, gone)
+    and @trial_records == supersedence.without_patch(before.trial_records, gone)
+    and @trials.size == before.trials.size
+    and every id: Size {
+      id == gone or @trials.get(supersedence.renumber(id, gone)) == before.trials.get(id)
+    }
+}
+
+proof fn id_moves_down(after: Catalog, before: Catalog, gone: Size, name: Name) {
+  require gone < before.patches.size
+  require after.patches == before.patches[..gone] + before.patches[gone + 1..]
+  claim if before.id_of(name) is some(id) and id != gone {
+    after.id_of(name) == supersedence.renumber(id, gone)
+  } else {
+    after.id_of(name) is none
+  }
+
+  if before.id_of(name) is some(id) and id != gone {
+    prove after.patches[supersedence.renumber(id, gone)].name == name
+  }
+
+  if after.id_of(name) is some(id) {
+    prove before.patches[supersedence.earlier_id(id, gone)].name == name
+  }
+}
+
+proof fn replaces_by_ids(state: Catalog, newer: Name, older: Name) {
+  claim if state.id_of(newer) is some(newer_id) and state.id_of(older) is some(older_id) {
+    record = Record { newer: newer_id, older: older_id }
+    state.replaces(newer, older) == state.supersedence.records.has(record)
+      and state.replaces_on_trial(newer, older) == state.trial_records.has(record)
+  } else {
+    not state.replaces(newer, older) and not state.replaces_on_trial(newer, older)
+  }
+}
+
+proof fn removal_keeps_records(
+  after: Catalog,
+  before: Catalog,
+  name: Name,
+  newer: Name,
+  older: Name,
+) {
+  require before.id_of(name) is some(gone) and after.is_without(before, gone)
+
+  spec is_kept = newer != name and older != name
+  claim after.replaces(newer, older) == (is_kept and before.replaces(newer, older))
+  claim after.replaces_on_trial(newer, older)
+    == (is_kept and before.replaces_on_trial(newer, older))
+
+  id_moves_down(after, before, before.rank(name), newer)
+  id_moves_down(after, before, before.rank(name), older)
+  replaces_by_ids(after, newer, older)
+  replaces_by_ids(before, newer, older)
+}
+
+// Whether this is `before` with these records added.
+spec fn Catalog.is_with(self, before: Catalog, ordinary: [Record], tried: [Record]) -> Bool {
+  @patches == before.patches
+    and identical(@ids, before.ids)
+    and identical(@trials, before.trials)
+    and is_permutation(@supersedence.records, before.supersedence.records + ordinary)
+    and @trial_records == before.trial_records + tried
+}
+
+proof fn shortcuts_by_names(
+  after: Catalog,
+  before: Catalog,
+  name: Name,
+  ordinary: [Record],
+  tried: [Record],
+  newer: Name,
+  older: Name,
+) {
+  require before.id_of(name) is some(id) and before.are_shortcuts(id, ordinary, tried)
+  require after.is_with(before, ordinary, tried)
+
+  spec is_below = before.replaces(name, older)
+  claim after.replaces(newer, older)
+    == (before.replaces(newer, older) or (is_below and before.replaces(newer, name)))
+  claim after.replaces_on_trial(newer, older)
+    == (before.replaces_on_trial(newer, older)
+      or (is_below and before.replaces_on_trial(newer, name)))
+
+  replaces_by_ids(after, newer, older)
+  replaces_by_ids(before, newer, older)
+  replaces_by_ids(before, newer, name)
+  replaces_by_ids(before, name, older)
+}
+
+proof fn removal_keeps_count(
+  after: Catalog,
+  bridged: Catalog,
+  before: Catalog,
+  id: Size,
+  ordinary: [Record],
+  tried: [Record],
+) {
+  require before.are_shortcuts(id, ordinary, tried)
+  require bridged.is_with(before, ordinary, tried), after.is_without(bridged, id)
+  claim after.all_records().size
+    == before.all_records().count(record => record.newer != id and record.older != id)
+      + ordinary.size
+      + tried.size
+
+  prove every record in ordinary { not record.names(id) }
+  prove every record in tried { not record.names(id) }
+
+  filter_all(ordinary, record => not record.names(id))
+  filter_all(tried, record => not record.names(id))
+  permutation_filter(
+    bridged.supersedence.records,
+    before.supersedence.records + ordinary,
+    record => not record.names(id),
+  )
+}
+
+// `bridged` is the catalog once it has the shortcuts.
+proof fn removal_forgets(
+  after: Catalog,
+  bridged: Catalog,
+  before: Catalog,
+  name: Name,
+  ordinary: [Record],
+  tried: [Record],
+) {
+  spec id = before.rank(name)
+
+  require before.id_of(name) is not none, not before.is_on_trial(name)
+  require before.are_shortcuts(id, ordinary, tried)
+  require bridged.is_with(before, ordinary, tried), after.is_without(bridged, id)
+  require before.count_records_after_forgetting(id)
+    == before.all_records().count(record => record.newer != id and record.older != id)
+      + ordinary.size
+      + tried.size
+
+  claim after.has_only_forgotten(before, name)
+
+  removal_keeps_count(after, bridged, before, id, ordinary, tried)
+  prove every other: Name {
+    after.status_of(other) == (if other == name { none } else { before.status_of(other) })
+      and after.is_on_trial(other) == before.is_on_trial(other)
+      and after.groups_of(other) == before.groups_of(other)
+  } by {
+    id_moves_down(after, before, id, other)
+  }
+
+  prove every newer: Name, older: Name {
+    is_shortcut = before.replaces(newer, name) and before.replaces(name, older)
+    after.replaces(newer, older)
+      == (newer != name and older != name and (is_shortcut or before.replaces(newer, older)))
+  } by {
+    removal_keeps_records(after, bridged, name, newer, older)
+    shortcuts_by_names(bridged, before, name, ordinary, tried, newer, older)
+  }
+
+  prove every newer: Name, older: Name {
+    is_shortcut = before.replaces_on_trial(newer, name) and before.replaces(name, older)
+    after.replaces_on_trial(newer, older)
+      == (older != name and (is_shortcut or before.replaces_on_trial(newer, older)))
+  } by {
+    removal_keeps_records(after, bridged, name, newer, older)
+    shortcuts_by_names(bridged, before, name, ordinary, tried, newer, older)
+  }
+}

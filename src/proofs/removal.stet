@@ -1,0 +1,146 @@
+// Lemmas about the paths that are left when a patch is removed.
+part of supersedence
+
+// The id that a patch had before `gone` was removed.
+pub spec fn earlier_id(id: Int, gone: Int) -> Int {
+  if id >= gone { id + 1 } else { id }
+}
+
+// Whether each of `records` follows from `others`, in which `id_in_others` gives a patch's id.
+pub spec fn are_implied(records: [Record], others: [Record], id_in_others: fn(Int) -> Int) -> Bool {
+  every record in records {
+    supersedes(others, id_in_others(record.newer), id_in_others(record.older))
+  }
+}
+
+proof fn path_is_implied(
+  records: [Record],
+  others: [Record],
+  id_in_others: fn(Int) -> Int,
+  newer: Int,
+  older: Int,
+  steps: Int,
+) {
+  require are_implied(records, others, id_in_others), has_path(records, newer, older, steps)
+  claim supersedes(others, id_in_others(newer), id_in_others(older))
+  decreases steps
+
+  prove every record in records {
+    if has_path(records, newer, record.newer, steps - 1) {
+      supersedes(others, id_in_others(newer), id_in_others(record.older))
+    }
+  } by {
+    path_is_implied(records, others, id_in_others, newer, record.newer, steps - 1)
+    superseding_leads_on(
+      others,
+      others,
+      id_in_others(newer),
+      id_in_others(record.newer),
+      id_in_others(record.older),
+    )
+  }
+}
+
+pub proof fn superseding_is_implied(
+  records: [Record],
+  others: [Record],
+  id_in_others: fn(Int) -> Int,
+  newer: Int,
+  older: Int,
+) {
+  require are_implied(records, others, id_in_others)
+  claim if supersedes(records, newer, older) {
+    supersedes(others, id_in_others(newer), id_in_others(older))
+  }
+
+  prove every steps: Steps {
+    if has_path(records, newer, older, steps.count) {
+      supersedes(others, id_in_others(newer), id_in_others(older))
+    }
+  } by {
+    path_is_implied(records, others, id_in_others, newer, older, steps.count)
+  }
+}
+
+// Whether one record leads from `record`'s newer patch to `middle`, and another on to its older
+// one.
+pub spec fn is_shortcut(records: [Record], middle: Size, record: Record) -> Bool {
+  records.has(Record { newer: record.newer, older: middle })
+    and records.has(Record { newer: middle, older: record.older })
+}
+
+pub proof fn is_among_shortcuts(records: [Record], middle: Size, olders: [Size], record: Record) {
+  spec above = Record { newer: record.newer, older: middle }
+  claim shortcuts(records, middle, olders).has(record)
+    == (records.has(above) and olders.has(record.older) and not records.has(record))
+
+  prove every newer: Size {
+    new_records(records, newer, olders).has(record)
+      == (newer == record.newer and olders.has(record.older) and not records.has(record))
+  }
+
+  prove records.filter(other => other.older == middle).has(above) == records.has(above)
+}
+
+pub proof fn shortcut_is_implied(records: [Record], middle: Size, record: Record) {
+  require records.has(record) or is_shortcut(records, middle, record)
+  claim supersedes(records, record.newer, record.older)
+
+  if records.has(record) {
+    record_supersedes(records, record)
+  } else {
+    record_supersedes(records, Record { newer: record.newer, older: middle })
+    record_extends_path(records, record.newer, Record { newer: middle, older: record.older })
+  }
+}
+
+pub proof fn shortcuts_stay_acyclic(records: [Record], more: [Record], middle: Size) {
+  require is_acyclic(records)
+  require every record in more { records.has(record) or is_shortcut(records, middle, record) }
+  claim is_acyclic(more)
+
+  prove every record in more { supersedes(records, record.newer, record.older) } by {
+    shortcut_is_implied(records, middle, record)
+  }
+
+  prove every id: Size { not supersedes(more, id, id) } by {
+    superseding_is_implied(more, records, same => same, id, id)
+  }
+}
+
+// No shortcut leads to another, which is what `add_records` asks.
+pub proof fn shortcuts_are_apart(graph: Supersedence, middle: Size, first: Record, second: Record) {
+  require is_shortcut(graph.records, middle, first), is_shortcut(graph.records, middle, second)
+  claim not leads_to(graph.records, second.older, first.newer)
+
+  has_no_cycle(graph, middle)
+  record_supersedes(graph.records, Record { newer: middle, older: second.older })
+  superseding_leads_on(graph.records, graph.records, middle, second.older, first.newer)
+  if leads_to(graph.records, middle, first.newer) {
+    record_leads_on(graph.records, middle, Record { newer: first.newer, older: middle })
+  }
+}
+
+// Whether `record` is `earlier` with the ids that its patches have once `gone` has been removed.
+pub spec fn was(record: Record, earlier: Record, gone: Int) -> Bool {
+  earlier.newer == earlier_id(record.newer, gone)
+    and earlier.older == earlier_id(record.older, gone)
+}
+
+pub proof fn renumbered_stay_acyclic(records: [Record], before: [Record], gone: Size) {
+  require is_acyclic(before)
+  require every record in records {
+    any earlier in before { was(record, earlier, gone) }
+  }
+
+  claim is_acyclic(records)
+
+  prove every earlier in before { supersedes(before, earlier.newer, earlier.older) } by {
+    record_supersedes(before, earlier)
+  }
+
+  prove every id: Size { not supersedes(records, id, id) } by {
+    superseding_is_implied(records, before, other => earlier_id(other, gone), id, id)
+    superseding_has_ends(before, earlier_id(id, gone), earlier_id(id, gone))
+  }
+}
