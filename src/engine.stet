@@ -175,7 +175,7 @@ pub fn execute(edit catalog: Catalog, command: Command) fails Refusal {
   }
 }
 
-// The two rules below are about any change that `execute` accepts, as its claims describe it.
+// The rules below are about any change that `execute` accepts, as its claims describe it.
 
 // **Other hosts.** Starting, widening or dropping a trial changes no answer outside its groups.
 pub proof fn trial_changes_no_other_answer(
@@ -225,6 +225,39 @@ pub proof fn release_changes_one_word(
 
   catalog.release_leaves_alone(after, before, name, group)
   offers.answers_agree(after, before, group, installed)
+}
+
+// **Forgetting.** The patch is in no answer, and the others supersede one another as they did.
+pub proof fn forgetting_keeps_the_rest(
+  after: Catalog,
+  before: Catalog,
+  name: Name,
+  group: Name?,
+  installed: Set<Name>,
+) {
+  require refusal_for(before, :forget(name)) is none, has_carried_out(after, before, :forget(name))
+  claim if offers.choose(after, group, installed) returns now {
+    every offer in now { offer.name != name and offer.reason != :fallback(name) }
+  }
+
+  claim every newer: Name, older: Name {
+    if newer != name and older != name {
+      after.supersedes_for(group, newer, older) == before.supersedes_for(group, newer, older)
+    }
+  } by {
+    catalog.forgetting_keeps_superseding(after, before, name, group, newer, older)
+  }
+
+  // So no host is taken back from a good patch that's still known to one that it had replaced.
+  claim if offers.choose(after, group, installed) returns now {
+    every offer in now {
+      every newer in installed {
+        if newer != name and before.supersedes_for(group, newer, offer.name) {
+          before.status_of(newer) == :revoked
+        }
+      }
+    }
+  }
 }
 
 pub fn look_up(catalog: Catalog, query: Query) -> QueryResult {

@@ -206,3 +206,72 @@ proof fn removal_forgets(
     shortcuts_by_names(bridged, before, name, ordinary, tried, newer, older)
   }
 }
+
+proof fn applies_by_names(state: Catalog, group: Name?, newer: Name, older: Name) {
+  claim if state.id_of(newer) is some(newer_id) and state.id_of(older) is some(older_id) {
+    state.records_for(group).has(Record { newer: newer_id, older: older_id })
+      == (state.replaces(newer, older)
+        or (state.replaces_on_trial(newer, older)
+          and group is some(name)
+          and state.groups_of(newer).has(name)))
+  }
+
+  replaces_by_ids(state, newer, older)
+}
+
+proof fn forgetting_bypasses(
+  after: Catalog,
+  before: Catalog,
+  name: Name,
+  group: Name?,
+  record: Record,
+) {
+  spec gone = before.rank(name)
+
+  require after.has_only_forgotten(before, name), not before.is_on_trial(name)
+  require not record.names(gone)
+
+  claim after.records_for(group).has(record.renumbered(gone))
+    == (before.records_for(group).has(record)
+      or supersedence.is_shortcut(before.records_for(group), gone, record))
+
+  if record.newer < before.patches.size and record.older < before.patches.size {
+    (newer, older) = (before.patches[record.newer].name, before.patches[record.older].name)
+    id_moves_down(after, before, gone, newer)
+    id_moves_down(after, before, gone, older)
+    applies_by_names(after, group, newer, older)
+    applies_by_names(before, group, newer, older)
+    applies_by_names(before, group, newer, name)
+    applies_by_names(before, group, name, older)
+  }
+}
+
+pub proof fn forgetting_keeps_superseding(
+  after: Catalog,
+  before: Catalog,
+  name: Name,
+  group: Name?,
+  newer: Name,
+  older: Name,
+) {
+  require after.has_only_forgotten(before, name), not before.is_on_trial(name)
+  require newer != name, older != name
+  claim after.supersedes_for(group, newer, older) == before.supersedes_for(group, newer, older)
+
+  gone = before.rank(name)
+  (now, then) = (after.records_for(group), before.records_for(group))
+  id_moves_down(after, before, gone, newer)
+  id_moves_down(after, before, gone, older)
+  prove every record: Record {
+    if not record.names(gone) {
+      now.has(record.renumbered(gone))
+        == (then.has(record) or supersedence.is_shortcut(then, gone, record))
+    }
+  } by {
+    forgetting_bypasses(after, before, name, group, record)
+  }
+
+  if before.id_of(newer) is some(newer_id) and before.id_of(older) is some(older_id) {
+    supersedence.bypass_keeps_paths(now, then, gone, after.patches.size, newer_id, older_id)
+  }
+}

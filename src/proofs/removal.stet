@@ -144,3 +144,127 @@ pub proof fn renumbered_stay_acyclic(records: [Record], before: [Record], gone: 
     superseding_has_ends(before, earlier_id(id, gone), earlier_id(id, gone))
   }
 }
+
+// Whether `records` are those of `before` that don't name `gone`, and the shortcuts past it.
+pub spec fn is_bypassed(records: [Record], before: [Record], gone: Size) -> Bool {
+  every record: Record {
+    record.names(gone)
+      or records.has(record.renumbered(gone))
+        == (before.has(record) or is_shortcut(before, gone, record))
+  }
+}
+
+// Whether `records` lead from `newer` to `older`, or if that's `gone`, to all that it replaced.
+spec fn still_leads(
+  records: [Record],
+  before: [Record],
+  gone: Size,
+  newer: Size,
+  older: Size,
+) -> Bool {
+  if older != gone {
+    return supersedes(records, renumber(newer, gone), renumber(older, gone))
+  }
+
+  every below in before {
+    if below.newer == gone {
+      supersedes(records, renumber(newer, gone), renumber(below.older, gone))
+    }
+  }
+}
+
+proof fn record_is_bypassed(
+  records: [Record],
+  before: [Record],
+  gone: Size,
+  newer: Size,
+  record: Record,
+) {
+  require is_bypassed(records, before, gone), not before.has(Record { newer: gone, older: gone })
+  require before.has(record), newer != gone
+  require record.newer == newer or still_leads(records, before, gone, newer, record.newer)
+  claim still_leads(records, before, gone, newer, record.older)
+
+  if record.older == gone {
+    prove every below in before {
+      if below.newer == gone {
+        supersedes(records, renumber(newer, gone), renumber(below.older, gone))
+      }
+    } by {
+      shortcut = Record { newer: record.newer, older: below.older }
+      record_leads_on(records, renumber(newer, gone), shortcut.renumbered(gone))
+    }
+  } else if record.newer != gone {
+    record_leads_on(records, renumber(newer, gone), record.renumbered(gone))
+  }
+}
+
+proof fn path_is_bypassed(
+  records: [Record],
+  before: [Record],
+  gone: Size,
+  newer: Size,
+  older: Size,
+  steps: Int,
+) {
+  require is_bypassed(records, before, gone), not before.has(Record { newer: gone, older: gone })
+  require has_path(before, newer, older, steps), newer != gone
+  claim still_leads(records, before, gone, newer, older)
+  decreases steps
+
+  prove every record in before {
+    if record.newer == newer or has_path(before, newer, record.newer, steps - 1) {
+      still_leads(records, before, gone, newer, record.older)
+    }
+  } by {
+    if record.newer != newer {
+      path_is_bypassed(records, before, gone, newer, record.newer, steps - 1)
+    }
+
+    record_is_bypassed(records, before, gone, newer, record)
+  }
+}
+
+// Shortcuts keep every path between the other patches, and make no new one.
+pub proof fn bypass_keeps_paths(
+  records: [Record],
+  before: [Record],
+  gone: Size,
+  patch_count: Size,
+  newer: Size,
+  older: Size,
+) {
+  require is_bypassed(records, before, gone), not before.has(Record { newer: gone, older: gone })
+  require every record in records { record.newer < patch_count and record.older < patch_count }
+  require newer != gone, older != gone
+  claim supersedes(records, renumber(newer, gone), renumber(older, gone))
+    == supersedes(before, newer, older)
+
+  prove every steps: Steps {
+    if has_path(before, newer, older, steps.count) {
+      still_leads(records, before, gone, newer, older)
+    }
+  } by {
+    path_is_bypassed(records, before, gone, newer, older, steps.count)
+  }
+
+  prove every record in records {
+    supersedes(before, earlier_id(record.newer, gone), earlier_id(record.older, gone))
+  } by {
+    earlier = Record {
+      newer: earlier_id(record.newer, gone),
+      older: earlier_id(record.older, gone),
+    }
+
+    prove earlier.renumbered(gone) == record
+    shortcut_is_implied(before, gone, earlier)
+  }
+
+  superseding_is_implied(
+    records,
+    before,
+    id => earlier_id(id, gone),
+    renumber(newer, gone),
+    renumber(older, gone),
+  )
+}
