@@ -65,6 +65,20 @@ pub spec fn Catalog.is_revoked_unapproved(self, name: Name) -> Bool {
   @id_of(name) is some(id) and @patches[id].is_revoked_unapproved
 }
 
+// Whether the patch isn't approved, and has no approval to get back.
+pub spec fn Catalog.is_unapproved(self, name: Name) -> Bool {
+  if @status_of(name) == :revoked {
+    @is_revoked_unapproved(name)
+  } else {
+    @status_of(name) != :approved
+  }
+}
+
+// Whether the patch is approved for everyone, or will be once it's reinstated.
+pub spec fn Catalog.has_approval(self, name: Name) -> Bool {
+  not @is_unapproved(name) and not @is_on_trial(name)
+}
+
 // How many patches the server had heard of before this one.
 pub spec fn Catalog.rank(self, name: Name) -> Int { @id_of(name) else @patches.size }
 

@@ -136,6 +136,22 @@ pub fn execute(edit catalog: Catalog, command: Command) fails Refusal {
     }
   }
 
+  // However often a patch is revoked and reinstated, that gives it no approval and loses it none.
+  claim every name: Name {
+    is_approval = command == :approve(name) or command == :release(name)
+    if (old catalog).is_unapproved(name) and not is_approval and command != :revoke_v1(name) {
+      catalog.is_unapproved(name)
+    }
+  }
+
+  claim every name: Name {
+    if (old catalog).has_approval(name)
+        and command != :forget(name)
+        and command != :revoke_v1(name) {
+      catalog.has_approval(name)
+    }
+  }
+
   // A patch on trial gets out to other hosts only by its release.
   claim every name: Name {
     if (old catalog).is_on_trial(name) and command != :release(name) {

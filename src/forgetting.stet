@@ -61,6 +61,12 @@ pub fn Catalog.forget(edit self, name: Name) fails Refusal {
 
   claim if fails { identical(self, old self) } else { @has_only_forgotten(old self, name) }
 
+  // However full the catalog is, a patch that replaces no other isn't refused for lack of room.
+  claim if fails refusal and refusal == :too_many_records {
+    (old self).all_records().size > max_records
+      or any record in old @supersedence.records { (old self).id_of(name) == record.newer }
+  }
+
   id = @id_of(name) else fail Refusal.unknown_patch
   if @trials.has(id) { fail Refusal.on_trial }
 
