@@ -57,14 +57,6 @@ proof fn id_moves_down(after: Catalog, before: Catalog, gone: Size, name: Name) 
   } else {
     after.id_of(name) is none
   }
-
-  if before.id_of(name) is some(id) and id != gone {
-    prove after.patches[supersedence.renumber(id, gone)].name == name
-  }
-
-  if after.id_of(name) is some(id) {
-    prove before.patches[supersedence.earlier_id(id, gone)].name == name
-  }
 }
 
 proof fn replaces_by_ids(state: Catalog, newer: Name, older: Name) {
@@ -93,7 +85,6 @@ proof fn removal_keeps_records(
 
   id_moves_down(after, before, before.rank(name), newer)
   id_moves_down(after, before, before.rank(name), older)
-  replaces_by_ids(after, newer, older)
   replaces_by_ids(before, newer, older)
 }
 
@@ -127,8 +118,6 @@ proof fn shortcuts_by_names(
 
   replaces_by_ids(after, newer, older)
   replaces_by_ids(before, newer, older)
-  replaces_by_ids(before, newer, name)
-  replaces_by_ids(before, name, older)
 }
 
 proof fn removal_keeps_count(
@@ -202,8 +191,9 @@ proof fn removal_forgets(
     after.replaces_on_trial(newer, older)
       == (older != name and (is_shortcut or before.replaces_on_trial(newer, older)))
   } by {
-    removal_keeps_records(after, bridged, name, newer, older)
+    // The trials' records go the same two steps: shortcuts come, and the patch's own records go.
     shortcuts_by_names(bridged, before, name, ordinary, tried, newer, older)
+    removal_keeps_records(after, bridged, name, newer, older)
   }
 }
 
@@ -215,8 +205,6 @@ proof fn applies_by_names(state: Catalog, group: Name?, newer: Name, older: Name
           and group is some(name)
           and state.groups_of(newer).has(name)))
   }
-
-  replaces_by_ids(state, newer, older)
 }
 
 proof fn forgetting_bypasses(

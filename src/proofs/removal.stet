@@ -89,7 +89,6 @@ pub proof fn shortcut_is_implied(records: [Record], middle: Size, record: Record
   if records.has(record) {
     record_supersedes(records, record)
   } else {
-    record_supersedes(records, Record { newer: record.newer, older: middle })
     record_extends_path(records, record.newer, Record { newer: middle, older: record.older })
   }
 }
@@ -99,9 +98,7 @@ pub proof fn shortcuts_stay_acyclic(records: [Record], more: [Record], middle: S
   require every record in more { records.has(record) or is_shortcut(records, middle, record) }
   claim is_acyclic(more)
 
-  prove every record in more { supersedes(records, record.newer, record.older) } by {
-    shortcut_is_implied(records, middle, record)
-  }
+  prove every record in more { supersedes(records, record.newer, record.older) }
 
   prove every id: Size { not supersedes(more, id, id) } by {
     superseding_is_implied(more, records, same => same, id, id)
@@ -114,7 +111,6 @@ pub proof fn shortcuts_are_apart(graph: Supersedence, middle: Size, first: Recor
   claim not leads_to(graph.records, second.older, first.newer)
 
   has_no_cycle(graph, middle)
-  record_supersedes(graph.records, Record { newer: middle, older: second.older })
   superseding_leads_on(graph.records, graph.records, middle, second.older, first.newer)
   if leads_to(graph.records, middle, first.newer) {
     record_leads_on(graph.records, middle, Record { newer: first.newer, older: middle })
@@ -135,13 +131,8 @@ pub proof fn renumbered_stay_acyclic(records: [Record], before: [Record], gone: 
 
   claim is_acyclic(records)
 
-  prove every earlier in before { supersedes(before, earlier.newer, earlier.older) } by {
-    record_supersedes(before, earlier)
-  }
-
   prove every id: Size { not supersedes(records, id, id) } by {
     superseding_is_implied(records, before, other => earlier_id(other, gone), id, id)
-    superseding_has_ends(before, earlier_id(id, gone), earlier_id(id, gone))
   }
 }
 
