@@ -1,12 +1,12 @@
 # Patch supersedence approval server
-A TCP server that tells hosts which patches to install. Administrators approve patches, revoke them, and record which replace which. For each chain of replacements, a host is offered the newest approved patch that's still in force, and is told why. A patch can be tried on some groups of hosts before the rest. Changes are kept across restarts.
+A TCP server that tells hosts which patches to install. Administrators approve patches, revoke them, and record which replace which. For each chain of replacements, a host is offered the newest approved patch that's still in force, and is told why. A patch can be tried on some groups of hosts before the rest, and forgotten once it's no longer needed. Changes are kept across restarts.
 
 ## Running it
     stet build
     export ADMIN_TOKENS=ann:$(od -An -N16 -tx1 /dev/urandom | tr -d ' ')
     tmp/main --listen 127.0.0.1:7000 --data data &
 
-`ADMIN_TOKENS` holds comma-separated `name:token` pairs. There's no TLS, so use a network that you trust, or a tunnel. Stop the server with SIGTERM before you upgrade it, since a new build won't replay the saved changes that a crash of the old one left, unless you set `DATA_NEW_RULES=1`. A build from before `FORGET` can't open data that this one has saved.
+`ADMIN_TOKENS` holds comma-separated `name:token` pairs. There's no TLS, so use a network that you trust, or a tunnel. Stop the server with SIGTERM before you upgrade it, since a new build won't replay the saved changes that a crash of the old one left, unless you set `DATA_NEW_RULES=1`. A build from before `FORGET` can't open data that this one has saved. A patch that such a build revoked is approved when it's reinstated, unless it has a trial then.
 
 Then, in bash:
 
@@ -81,14 +81,18 @@ Of the answers that the engine finds (`look_up`), for every catalog, and for a h
 - `TRIALS` finds each trial once, in the order in which the server heard of the patches, with its true state, groups and older patches.
 
 Of the changes that the engine makes (`execute`):
-- Each is accepted unless one of its refusals in the table above applies, right up to the limits, and then it gets that refusal. A known patch is always accepted for revoking, and a running trial for release.
+- Each is accepted unless one of its refusals in the table above applies, right up to the limits, and then it gets that refusal. A known patch is always accepted for revoking, a running trial for release, and a patch that has no trial and replaces nothing for forgetting.
 - No patch ever supersedes itself, even by all the records together, and no change takes the catalog past its limits.
 - A refused change leaves the catalog as it was, and so does a repeated approval, revocation, record or `TRIAL`.
 - Approving, revoking or reinstating a patch sets its status, and changes no other status, record or trial. A record adds just itself, and any patch that's new as pending.
-- Removing a record takes out just that one and frees its place, and leaves every patch's status and order alone. No other command loses an ordinary record.
+- Removing a record takes out just that one and frees its place, and leaves every patch's status and order alone. No other command loses an ordinary record, except that `FORGET` drops those that name its patch.
 - `TRIAL` adds just its group, its records and any new patch as pending. `ENDTRIAL` drops just that trial and its records. `RELEASE` does too, and approves the patch and makes those records ordinary.
 - Starting, widening or dropping a trial changes no answer for a host outside its groups. A release changes no answer in its groups, except to drop the word `trial`. Both hold line for line, down to which revoked patch a fallback names.
-- A revoked patch stays revoked until it's reinstated, and a patch becomes approved only by a command that approves, reinstates or releases it. Only a release approves one that's on trial.
+- `FORGET` removes just its patch and the records that name it, adds just the records that Forgetting describes, and frees the rest of their places. The other patches keep their statuses, their order and their trials' groups.
+- A forgotten patch is in no answer, not even as a reason, until a command makes its name known again.
+- For a host in any group or in none, the other patches supersede one another just as they did before a `FORGET`. So a host is never taken back from an unrevoked patch that's still known to one that it had replaced.
+- A revoked patch stays revoked until it's reinstated or forgotten, and a patch becomes approved only by a command that approves, reinstates or releases it. Only a release approves one that's on trial.
+- However often a patch is revoked and reinstated, it ends up approved just when it was approved before. That leaves out revocations by builds from before `FORGET`.
 
 Of a connection:
 - It gets no change, `SHOW` or `TRIALS` to the engine until the library has accepted a token on it.
@@ -102,14 +106,14 @@ The proofs are about calls that end, and don't rule out a panic or running out o
 
 ## What's only tested
 - Reading requests, writing replies, and passing both between a connection and the engine. Replies are compared with a plain model of the spec, which has every request but `AUTH`.
-- That the records of one `TRIAL` are kept in the order of its names.
+- That the records of one `TRIAL` are kept in the order of its names, and the order of a trial's records after a `FORGET`.
 - Which tokens are accepted, who the log says made a change, also after a crash or with a log that stalls or fails (test/authors.stet), and that the server needs `ADMIN_TOKENS`. No token shows in a reply, the log or the data, for a few right and mistyped lines.
-- That replies to several hosts and consoles at once match some serial order, in two fixed races and in generated ones.
+- That replies to several hosts and consoles at once match some serial order, in three fixed races and in generated ones.
 - That no confirmed change is lost in a crash, a power failure or a disk fault, and whether a failed change gets `try_later` or `maybe_saved`.
 - That a batch of requests gets each reply on time, the two connection timeouts, and shutting down.
 - That 16 consoles can sign in and revoke on the second address while clients fill and flood the first (test/crowd.stet), and that a revocation goes ahead of waiting hosts.
-- That a snapshot from before `UNSUPERSEDE` and trials still opens.
-- The limits' values, and that the built server works and restarts at them (test/largest.stet and test/largest_trials.stet).
+- That a snapshot from before `UNSUPERSEDE` and trials still opens. So do a snapshot and a log from before `FORGET`, and their revoked patches are reinstated by the earlier rule.
+- The limits' values, and that the built server works and restarts at them (test/largest.stet, test/largest_trials.stet and test/largest_forgetting.stet).
 
 No test runs the server short of memory, or has so many wrong tokens that sign-in is throttled.
 
@@ -117,7 +121,7 @@ No test runs the server short of memory, or has so many wrong tokens that sign-i
 - **main**, **talk**, **admin** and **protocol** start the server and handle its connections.
 - **audit** logs who asked for a change, before it's made.
 - **engine** runs one change or question at a time, and saves the changes.
-- **catalog** and **patch** have the patches and the rules for changing them, with **trials** for trials and **snapshot** for what's loaded.
-- **supersedence** has the ordinary records and their chains, and **search** follows any list of records.
+- **catalog** and **patch** have the patches and the rules for changing them, with **trials** for trials, **forgetting** for `FORGET` and **snapshot** for what's loaded.
+- **supersedence** has the ordinary records and their chains, **search** follows any list of records, and **removal** takes a patch out of one.
 - **view** works out what applies to a host's group, and **offers** chooses an answer.
-- src/proofs/ has the lemmas about paths, cycles and chains, and about which answers a trial leaves alone.
+- src/proofs/ has the lemmas about paths, cycles and chains, about which answers a trial leaves alone, and about what a `FORGET` keeps.
