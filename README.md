@@ -71,41 +71,46 @@ Each patch that replaced the forgotten one gets a record for each patch that the
 A forgotten patch itself holds nothing back. If it was the newest of its chain, what it replaced is offered again, so retire a package from its oldest patch up. A revocation is forgotten with its patch, so a later `APPROVE` of that name is accepted.
 
 ## What's proved
-Of the answers that the engine finds (`look_up`), for every catalog, and for a host in any group or in none, by the approvals and records that apply to it:
+Most of these rules are about the engine, which keeps the patches, records and trials (the catalog), and works out each answer. Reading a request, writing its reply and surviving a crash are only tested.
+
+Of answers (`look_up`), for any host, by the approvals and records that apply to it:
 - Each patch that's offered is approved, isn't revoked, and isn't one that the host has. Every patch that supersedes it, directly or through others, has been revoked.
 - A patch that isn't approved for everyone is offered only to a group that its trial names.
-- The reason that's given for each is true, and it's marked `trial` just when it's on trial.
-- An answer never has two patches from one chain, and has one from each chain that has such a patch to offer. A chain is exactly the patches that records connect, in either direction.
-- Where a chain has several such patches, the one that the server heard of last is offered. An answer is in the order in which the server heard of its patches.
+- The reason that's given for each patch is true, and the patch is marked `trial` just when it's on trial.
+- An answer never has two patches from one chain, and has one from each chain that has a patch that may be offered. A chain is exactly the patches that records connect, in either direction.
+- Where a chain has several that may be offered, the one that the server heard of last is offered. An answer is in the order in which the server heard of its patches.
 - `SHOW` finds a patch's true status, and whether it's on trial. It names a patch that supersedes it by ordinary records and isn't revoked, just when there is one.
 - `TRIALS` finds each trial once, in the order in which the server heard of the patches, with its true state, groups and older patches.
 
-Of the changes that the engine makes (`execute`):
-- Each is accepted unless one of its refusals in the table above applies, right up to the limits, and then it gets that refusal. A known patch is always accepted for revoking, a running trial for release, and a patch that has no trial and replaces nothing for forgetting.
+Of changes (`execute`):
+- Each is accepted unless one of its refusals in the table above applies, right up to the limits, and then it gets that refusal.
+- However full the catalog is, a known patch can be revoked, a running trial can be released, and a patch that has no trial and replaces nothing can be forgotten. A change can still get `try_later` before it reaches the engine, or if it can't be saved.
 - No patch ever supersedes itself, even by all the records together, and no change takes the catalog past its limits.
 - A refused change leaves the catalog as it was, and so does a repeated approval, revocation, record or `TRIAL`.
-- Approving, revoking or reinstating a patch sets its status, and changes no other status, record or trial. A record adds just itself, and any patch that's new as pending.
-- Removing a record takes out just that one and frees its place, and leaves every patch's status and order alone. No other command loses an ordinary record, except that `FORGET` drops those that name its patch.
+- Approving, revoking or reinstating a patch sets its status, and changes no other status, record or trial.
+- `SUPERSEDE` adds just its record, and any new patch as pending.
+- `UNSUPERSEDE` removes just its record and frees its place, and leaves every patch's status and order alone. No other command loses an ordinary record, except that `FORGET` drops those that name its patch.
 - `TRIAL` adds just its group, its records and any new patch as pending. `ENDTRIAL` drops just that trial and its records. `RELEASE` does too, and approves the patch and makes those records ordinary.
 - Starting, widening or dropping a trial changes no answer for a host outside its groups. A release changes no answer in its groups, except to drop the word `trial`. Both hold line for line, down to which revoked patch a fallback names.
-- `FORGET` removes just its patch and the records that name it, adds just the records that Forgetting describes, and frees the rest of their places. The other patches keep their statuses, their order and their trials' groups.
+- `FORGET` removes just its patch and the records that name it, and frees their places. It adds just the records that Forgetting describes. The other patches keep their statuses, their order and their trials' groups.
 - A forgotten patch is in no answer, not even as a reason, until a command makes its name known again.
-- For a host in any group or in none, the other patches supersede one another just as they did before a `FORGET`. So a host is never taken back from an unrevoked patch that's still known to one that it had replaced.
+- After a `FORGET`, the other patches supersede one another just as they did, for every host. So whatever another patch was holding back stays held back. A patch that only the forgotten one held back can be offered again, even to hosts that have the forgotten one, and patches that only it connected are now in separate chains.
 - A revoked patch stays revoked until it's reinstated or forgotten, and a patch becomes approved only by a command that approves, reinstates or releases it. Only a release approves one that's on trial.
 - However often a patch is revoked and reinstated, it ends up approved just when it was approved before. That leaves out revocations by builds from before `FORGET`.
 
 Of a connection:
-- It gets no change, `SHOW` or `TRIALS` to the engine until the library has accepted a token on it.
-- No change goes to the engine until `audit.log_request` has been given it and its author, and has reported their line as written. That the line was written is only tested.
-- The reply that's made for a change is `OK` just when server/state_machine reports that change as accepted.
+- It can't make a change, or use `SHOW` or `TRIALS`, until a token has been accepted on it.
+- No change is tried until the code that logs it and its author has reported success. That the line was really written is only tested.
+- A change gets `OK` just when the engine reports that it's accepted and saved.
 
 Of a restart:
-- The patches, records, chains and trials in a snapshot are checked as they're loaded, so the rules above hold of whatever is loaded. That check never turns away what the server saved.
+- A snapshot, which is a saved copy of the catalog, is checked as it's loaded, so the rules above hold of whatever is loaded. That check never turns away what the server saved.
 
 The proofs are about calls that end, and don't rule out a panic or running out of memory. They rely on Stet's libraries.
 
 ## What's only tested
 - Reading requests, writing replies, and passing both between a connection and the engine. Replies are compared with a plain model of the spec, which has every request but `AUTH`.
+- That a record that `SUPERSEDE` or `FORGET` adds counts just once toward the limit.
 - That the records of one `TRIAL` are kept in the order of its names, and the order of a trial's records after a `FORGET`.
 - Which tokens are accepted, who the log says made a change, also after a crash or with a log that stalls or fails (test/authors.stet), and that the server needs `ADMIN_TOKENS`. No token shows in a reply, the log or the data, for a few right and mistyped lines.
 - That replies to several hosts and consoles at once match some serial order, in three fixed races and in generated ones.
@@ -115,7 +120,7 @@ The proofs are about calls that end, and don't rule out a panic or running out o
 - That a snapshot from before `UNSUPERSEDE` and trials still opens. So do a snapshot and a log from before `FORGET`, and their revoked patches are reinstated by the earlier rule.
 - The limits' values, and that the built server works and restarts at them (test/largest.stet, test/largest_trials.stet and test/largest_forgetting.stet).
 
-No test runs the server short of memory, or has so many wrong tokens that sign-in is throttled.
+No test runs the server short of memory, or has so many wrong tokens that sign-in is throttled. When memory is short and the log's reader is slow, a flood of hosts can keep even a revocation on the second address from being made (REVIEWS.md).
 
 ## The code
 - **main**, **talk**, **admin** and **protocol** start the server and handle its connections.
