@@ -34,3 +34,53 @@ All of it was on the built server, over TCP.
 - A data folder that was reached by a link, replaced while in use, or opened by a second server, and a log that couldn't be written.
 
 Throttled sign-in wasn't tried, since it applies only to public addresses. Nor was a power failure.
+
+## 2027-01-07, of 04c68ba, where the review above didn't look
+Three bugs were found, and each leaves the fleet without answers. The first needs no special setting, and the other two need a small memory limit. No wrong answer was seen, and no confirmed change was lost. The log was in a file for all three.
+
+### Bug 1: hosts that time out and ask again can stop all answers
+**Input.** Start the built server with `--admin-listen`, no memory limit and 20,000 file descriptors.
+1. Approve 5,000 packages of ten versions each, with each version superseding the one before. In 100 of them leave out the last version, and then put it on trial in `canary` for 50 of those.
+2. Have 14,000 hosts connect at once, and send `ASKAS canary`. A host hangs up if no reply has begun in 10 s. After that or a `try_later`, it waits a random 0 to 20 s and asks again. It stops once it has an answer.
+
+**The right answer** is that every host is answered in a minute or so. SPEC.md has hosts ask at boot, and these time out and retry as ordinary clients do. When the same hosts never hung up, all were answered in 42 s.
+
+**What it did.** It answered 2,426 hosts in the first 20 s, and none in the next 110 s, when the run ended. With waits of 0 to 10 s, it answered 2,648 and then none.
+
+A catalog with more records takes fewer hosts. In one of 49,000 patches, each replaced two picked at random from the 3,000 before it, and one trial replaced the last. There 5,000 patient hosts were answered in 29 s. With the 10 s timeout and waits of 0 to 10 s, about 1,500 were answered and then none, in all three runs, with or without `--admin-listen`. In two of them no host got `try_later`, so this isn't the server holding callers off. On the first catalog, 10,000 hosts did all get answers.
+
+### Bug 2: hosts can crash the server while an administrator makes changes
+**Input.** Start the built server with `STET_MEMORY=128M` and `--admin-listen`.
+1. On the second address, approve 49,000 patches with names of 128 bytes.
+2. On the first address, with no token, open 100 connections. Each sends `ASK ` and then `a ` 250,000 times, with no newline, and stays open.
+3. On the console, `FORGET` the patches one at a time, from the first.
+
+**The right answer** is that the server keeps running. NOTES.md lets it reset a host's connection or refuse a change that adds data when memory is short. But it says that a `FORGET` goes ahead, and by rule 9 hosts can't keep an administrator from revoking. With no hosts, or with 70, every `FORGET` got `OK` for the 25 s of the run.
+
+**What it did.** After about 6,000 `FORGET`s and 8 s, it logged `stopped: the long-running work that it started was stopped` and exited with status 101, in five runs of five. A restart had every confirmed change.
+
+Hosts like these also crashed it at 64M with the first catalog of bug 1. At 42M and 44M it crashed with no hosts at all, at about the 27,180th approval of step 1. It didn't crash in any run at 160M or more.
+
+### Bug 3: a few `ASK`s can leave the server running but answering nobody
+**Input.** Approve 49,000 patches with names of 128 bytes, and stop the server. Start it with `STET_MEMORY=32M` and `--admin-listen`, and sign in on the second address, where a `REVOKE` gets `OK`. Have 100 hosts each send `ASK` on the first address, and hang up 3 s later. Then send `REVOKE` again.
+
+**The right answer** is `OK`, by rule 9. The hosts may be reset, but they've gone by then.
+
+**What it did.** In three runs of three, the console's connection was reset, and a new one got no reply to `AUTH` in 10 s. That was still so three minutes later. The process stayed up, and only a restart helped. At 24M, after approvals until the first `try_later`, a single `ASK` did the same. It didn't happen in any run at 48M or more.
+
+### For the owner to decide
+README.md or NOTES.md allows each of these, or says nothing, but each could hurt.
+1. **A mistyped older name in `SUPERSEDE` gets `OK`.** After approving `ssl-1` and `ssl-2`, `SUPERSEDE ssl-2 sll-1` makes a new patch, and `ASK ssl-2` gets `INSTALL ssl-1 newest`. `TRIAL` refuses an unknown older name. Should `SUPERSEDE` too?
+2. **A host can be sent from a new patch to an earlier one.** With all three approved, `SUPERSEDE v2 v1` and `SUPERSEDE v3 v1`, `ASK v3` gets `INSTALL v2 newest`. And after `APPROVE a` and `TRIAL b canary a`, a host that has `b` is offered `a` if it sends `ASK`, or misspells its group.
+3. **A wrong `--data`, or another working directory, tells every host `OK 0`.** The server starts empty, with just a warning in its log. `DATA_THERE=1` makes it refuse, but README.md doesn't mention that.
+4. **README.md doesn't say how much memory the server needs.** With 50,000 names of 128 bytes and a limit of 36M to 56M, every approval got `OK`, but even a lone `ASK` was reset. NOTES.md tells such a host to ask again.
+
+### What was tried
+All of it was on the built server, over TCP. Apart from the above, nothing was wrong.
+- 202 runs with a failed write, sync or truncation, or a kill at one, from the start to the last snapshot. Every `OK` was kept, and no `try_later` was.
+- Upgrades and downgrades among this build and three earlier ones, back to the first ticket's, after a stop and after a kill. Each kept the data or refused to start. So did a handover by `STET_TAKE_OVER` during changes.
+- 24 odd values of `ADMIN_TOKENS`, names that look like secrets, and a log that was closed, or was a socket, a terminal or a pipe that nobody read.
+- Floods of wrong tokens, junk, HTTP, resets and 100,000 short names, and floods with as few as 100 file descriptors. Every revocation on the second address got `OK`, the slowest in 7 s or less.
+- 12 MB of requests before a reply was read. Loading the ticket's 5,000 packages took 15 s, and forgetting 40,000 of their patches 35 s.
+
+Throttled sign-in and a power failure still haven't been tried, and the bug in the review above wasn't tried again.
