@@ -956,6 +956,30 @@ test "a revocation goes ahead of a crowd of hosts that are waiting for answers" 
   })
 }
 
+// ## Hosts that give up
+
+// A console makes a slow change every second for a minute, and each holds up the hosts' answers.
+fn keep_the_engine_busy() {
+  sign_in("first")
+  set_disk_fault(:slow(1s))
+  _ = write_bytes("first", "APPROVE a\n".repeat(60), 100ms)
+}
+
+fn give_up(count: Int) {
+  _ = tasks.map_index(count, number => {
+    _ = write_bytes("gone-{number}", "ASK a\n", 100ms)
+    close("gone-{number}")
+  })
+}
+
+test "a host is answered in time, though 400 before it have given up" {
+  with_both_addresses(() => {
+    keep_the_engine_busy()
+    give_up(400)
+    expect send("host", "ASK a") == "OK 0"
+  })
+}
+
 // ## Hosts and consoles at once
 
 // Returns the step's reply, or none if the client can't tell what happened. A fault may have closed

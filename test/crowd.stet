@@ -2,23 +2,13 @@
 import exec
 import net
 import tasks
-import ./support/built { expect_reply, ready_port, request, sign_in }
+import ./support/built { expect_reply, request, Server, sign_in }
 
 const console_count = 16
 
-type Server { process: exec.Child, hosts_port: net.Port, consoles_port: net.Port }
-
 fn start_server(descriptors: Int) -> Server {
   files = exec.ResourceLimit { resource: :files, soft: descriptors, hard: descriptors }
-  folder = "data-{Random.below(1 << 60)}"
-  process = built.start(
-    ["--listen", "127.0.0.1:0", "--admin-listen", "127.0.0.1:0", "--data", folder],
-    exec.Start { limits: [files] },
-  )
-  var output = built.read_stream(process, :output)
-  hosts_port = ready_port(edit output, "listening on")
-  consoles_port = ready_port(edit output, "listening for consoles on")
-  Server { process, hosts_port, consoles_port }
+  built.start_on_both_addresses("data-{Random.below(1 << 60)}", exec.Start { limits: [files] })
 }
 
 // Hosts ask and stay, until one is turned away.

@@ -10,10 +10,21 @@ pub const bo_token: Literal = "another-administrator's"
 pub fn start(args: [Text], options: exec.Start = exec.Start {}) -> exec.Child {
   program = Env.get("PROGRAM") else panic("PROGRAM isn't set")
   tokens = exec.EnvVar { name: "ADMIN_TOKENS", value: "ann:{token},bo:{bo_token}" }
-  piped = exec.Start { ..options, output: :pipe, settings: [tokens] }
+  piped = exec.Start { ..options, output: :pipe, settings: options.settings + [tokens] }
   :started(server) =
     exec.start(exec.any_program(program, args), piped) else panic("the server didn't start")
   server
+}
+
+pub data Server { process: exec.Child, hosts_port: net.Port, consoles_port: net.Port }
+
+pub fn start_on_both_addresses(folder: Text, options: exec.Start = exec.Start {}) -> Server {
+  process =
+    start(["--listen", "127.0.0.1:0", "--admin-listen", "127.0.0.1:0", "--data", folder], options)
+  var output = read_stream(process, :output)
+  hosts_port = ready_port(edit output, "listening on")
+  consoles_port = ready_port(edit output, "listening for consoles on")
+  Server { process, hosts_port, consoles_port }
 }
 
 pub fn read_stream(server: exec.Child, stream: exec.Stream) -> listener.Connection {
@@ -43,4 +54,25 @@ pub fn sign_in(port: net.Port) -> net.Conn {
   socket = net.connect("127.0.0.1", port)
   expect_reply(socket, "AUTH {token}", "OK")
   socket
+}
+
+// Reads a whole answer, which has to have `count` offers. Returns false if it's try_later.
+pub fn read_answer(edit connection: listener.Connection, count: Int) -> Bool {
+  heading = connection.read_line(1_000).utf8_lossy()
+  if heading == "ERR try_later" { return false }
+  if heading != "OK {count}" { panic("a host should get OK {count}, but got {heading}") }
+  for _ in 0..count {
+    if not connection.read_line(1_000).starts_with("INSTALL ") { panic("that's not an offer") }
+  }
+
+  true
+}
+
+// Asks as a host that then closes its sending side.
+pub fn expect_answer(port: net.Port, line: Str, count: Int) {
+  socket = net.connect("127.0.0.1", port)
+  var connection = listener.wrap_outgoing(socket.id(), 2m)
+  connection.send("{line}\n")
+  Net.shutdown(socket)
+  if not read_answer(edit connection, count) { panic("a lone host got try_later") }
 }
