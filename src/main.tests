@@ -980,6 +980,41 @@ test "a host is answered in time, though 400 before it have given up" {
   })
 }
 
+// Hangs up whenever its patience runs out, and asks again at once.
+fn is_answered_by(deadline: MonotonicTime, host: Str, patience: Duration) -> Bool {
+  while Clock.monotonic() < deadline {
+    reply = write_bytes(host, "ASK a\n", patience)
+    close(host)
+    if reply.bytes().utf8_lossy() == "OK 0\n" { return true }
+  }
+
+  false
+}
+
+// The engine can answer these hosts three times over while it's busy.
+test "however soon hosts give up and ask again, they're all answered" {
+  patience = each(3s, 5s)
+  has_two_addresses = each(true, false)
+  with_server(() => {
+    if has_two_addresses { start(both_addresses) }
+    keep_the_engine_busy()
+    deadline = Clock.monotonic() + 40s
+    expect tasks
+      .map_index(400, number => is_answered_by(deadline, "host-{number}", patience))
+      .all(is_answered => is_answered)
+  })
+}
+
+test "a host that waits is answered, though others keep coming after it" {
+  with_both_addresses(() => {
+    keep_the_engine_busy()
+    give_up(50)
+    expect write_bytes("patient", "ASK a\n", 100ms).bytes().is_empty()
+    _ = tasks.map_index(100, number => write_bytes("eager-{number}", "ASK a\n".repeat(60), 100ms))
+    expect write_bytes("patient", "", 10s).bytes().utf8_lossy() == "OK 0\n"
+  })
+}
+
 // ## Hosts and consoles at once
 
 // Returns the step's reply, or none if the client can't tell what happened. A fault may have closed
