@@ -22,6 +22,7 @@ Rules 1 to 4 hold for each host by the approvals and records that apply to it: t
 13. A forgotten patch is in no answer, even after a crash, until the server hears of it again.
 14. Forgetting a patch changes no other patch's status, and leaves the others in the same order. It doesn't change which of them supersede which, for any host.
 15. Revoking and reinstating a patch that isn't approved doesn't approve it, unless a build from before `FORGET` revoked it.
+16. While the server runs it keeps answering, however many hosts give up and ask again.
 
 ## Other rules
 - A replacement that awaits approval holds back the older patch, so its chain may offer nothing until it's approved or revoked.
@@ -36,7 +37,8 @@ Rules 1 to 4 hold for each host by the approvals and records that apply to it: t
 - Repeating an approval, a revocation or a record gets `OK`, and changes nothing.
 - Only `FORGET` removes a patch. `UNSUPERSEDE` removes just the one record that it names, and both patches keep their statuses and their places in the order. The record no longer counts toward the limit, and can be made again.
 - Repeating a removal gets `no_such_record`, as does a record that's the other way round or only implied. An unknown name gets `unknown_patch` first.
-- With `--admin-listen`, the server works on 32 `ASK`s and `ASKAS`es at a time, and a change, a `SHOW` or a `TRIALS` goes ahead of the rest.
+- The server works on 32 `ASK`s and `ASKAS`es at a time, and a change, a `SHOW` or a `TRIALS` goes ahead of the rest.
+- Of the hosts that are waiting, the one that asked last goes first, except that every eighth turn is for the one that has waited longest. A host that closes only its sending side is answered like any other.
 - When memory is short, a host's connection may be reset with no reply, and it should ask again. A few hundred clients that don't read large answers can cause that, until they're dropped some seconds later.
 - Once there's no room for records, a new one gets `too_many_records` even if it would also form a cycle, unless it's a `SUPERSEDE` that names one patch twice.
 - A connection is closed after five idle minutes, or if a request takes over a minute to arrive. A last line with no newline isn't run.

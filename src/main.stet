@@ -3,7 +3,6 @@
 // Tells hosts which patches to install. README.md describes the protocol.
 import cli
 import net
-import semaphore
 import system
 import tasks
 import server/auth_throttle
@@ -13,8 +12,9 @@ import server/state_machine
 import ./catalog { Catalog }
 import ./engine { Command, Engine, Query }
 import ./talk
+import ./turns { Line, Turns }
 
-// Once consoles have their own address, a change waits for no more than this many hosts' questions.
+// A change waits for no more than this many hosts' questions.
 const max_asks_ahead = 32
 
 // Whether the library has accepted a token. Which tokens it accepts is only tested.
@@ -71,8 +71,7 @@ fn main() {
   options = cli.read<Options>("patch-server")
   tokens = config.tokens_from_env("ADMIN_TOKENS")
   folder: Path = options.data?.path() else "data"
-  turns = if options.admin_listen is none { tasks.unlimited } else { max_asks_ahead }
-  with Engine = state_machine.new(), talk.Turns = semaphore.Semaphore.new(turns) {
+  with Engine = state_machine.new(), Turns = Line.new(max_asks_ahead) {
     engine.run(folder, () => serve(options, tokens))
   }
 }

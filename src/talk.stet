@@ -1,7 +1,6 @@
 // Handles one connection, from a host or an admin console.
 import error
 import net
-import semaphore
 import server/auth_throttle
 import server/config
 import server/listener
@@ -11,6 +10,7 @@ import ./audit
 import ./catalog { Catalog, Refusal }
 import ./engine { Command, Engine, Query, QueryResult }
 import ./protocol
+import ./turns
 
 pub const options: listener.Options = listener.Options {
   idle_timeout: 5m,
@@ -28,10 +28,6 @@ pub const console_options: listener.Options = listener.Options {
   queues_new_callers: false,
   accept_queue_timeout: forever,
 }
-
-// An ASK or ASKAS holds one of these while the engine has it. The rest wait here, so a change can
-// pass them.
-pub shared port Turns = semaphore.Semaphore
 
 pub fn handle_connection(edit connection: listener.Connection, tokens: config.Tokens) {
   var signed_in: Admin? = none
@@ -86,9 +82,10 @@ fn answer(take query: Query) -> Text {
   protocol.format(found)
 }
 
+// An ASK or ASKAS waits outside the engine, so a change can pass it.
 fn look_up_in_turn(take query: Query) -> QueryResult {
   if needs_admin(query) { return state_machine.look_up(Engine, query) }
-  semaphore.with_permit(Turns, () => state_machine.look_up(Engine, query))
+  turns.with_turn(() => state_machine.look_up(Engine, query))
 }
 
 fn change(author: Admin, command: Command) -> Text {
