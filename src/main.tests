@@ -830,10 +830,57 @@ test "a trial takes over what a forgotten patch replaced, in its groups alone" {
   })
 }
 
-test "forgetting a mistyped replacement lets out the patch that it held back" {
+test "a patch that alone holds another back can't be forgotten until that one is" {
   with_server(() => {
-    make_changes(["APPROVE ssl-1", "SUPERSEDE sll-2 ssl-1", "FORGET sll-2"])
-    expect send("host", "ASK") == "OK 1\nINSTALL ssl-1 newest"
+    make_changes(["APPROVE a", "APPROVE b", "SUPERSEDE b a"])
+    expect_replies("admin", [
+      ("FORGET b", "ERR holds_back"),
+      ("ASK b", "OK 0"),
+      ("FORGET a", "OK"),
+      ("FORGET b", "OK"),
+      ("ASK", "OK 0"),
+    ])
+  })
+}
+
+test "a patch whose replacement is only on trial can't be forgotten until the release" {
+  with_server(() => {
+    make_changes(["APPROVE a", "APPROVE b", "SUPERSEDE b a", "TRIAL c canary b"])
+    expect_replies("admin", [
+      ("FORGET b", "ERR holds_back"),
+      ("FORGET c", "ERR on_trial"),
+      ("RELEASE c", "OK"),
+      ("FORGET b", "OK"),
+      ("ASK c", "OK 0"),
+      ("SHOW a", "OK approved superseded c"),
+    ])
+  })
+}
+
+test "a patch whose replacement is revoked can't be forgotten until another supersedes it" {
+  with_server(() => {
+    make_changes(["APPROVE a", "APPROVE b", "SUPERSEDE b a", "SUPERSEDE c b", "REVOKE c"])
+    expect_replies("admin", [
+      ("FORGET b", "ERR holds_back"),
+      ("ASK b", "OK 0"),
+      ("SUPERSEDE d c", "OK"),
+      ("FORGET b", "OK"),
+      ("SHOW a", "OK approved superseded d"),
+      ("ASK", "OK 0"),
+    ])
+  })
+}
+
+test "a mistyped replacement can be forgotten once it's revoked" {
+  with_server(() => {
+    make_changes(["APPROVE a", "SUPERSEDE typo a"])
+    expect send("admin", "FORGET typo") == "ERR holds_back"
+    make_changes(["REVOKE typo", "FORGET typo"])
+    expect send("host", "ASK") == "OK 1\nINSTALL a newest"
+
+    kill()
+    start([])
+    expect send("second", "ASK") == "OK 1\nINSTALL a newest"
   })
 }
 
