@@ -276,6 +276,26 @@ pub proof fn forgetting_keeps_the_rest(
   }
 }
 
+// **Holding back.** Forgetting a patch never lets out one that was held back, for any host.
+pub proof fn forgetting_lets_nothing_out(
+  after: Catalog,
+  before: Catalog,
+  name: Name,
+  group: Name?,
+  installed: Set<Name>,
+) {
+  require refusal_for(before, :forget(name)) is none, has_carried_out(after, before, :forget(name))
+  claim if offers.choose(after, group, installed) returns now {
+    every offer in now {
+      every newer: Name {
+        if before.supersedes_for(group, newer, offer.name) { before.status_of(newer) == :revoked }
+      }
+    }
+  }
+
+  forgetting_keeps_the_rest(after, before, name, group, installed)
+}
+
 pub fn look_up(catalog: Catalog, query: Query) -> QueryResult {
   // So the claims of `choose`, `standing_of` and `list_trials` hold of what the server finds.
   claim match query {

@@ -134,13 +134,11 @@ test "starting, widening or dropping a trial changes no answer outside its group
 }
 
 // This asks nothing of how the records change, so it doesn't share a mistake with the model.
-test "forgetting a patch lets out no other that a third one was holding back" (
-  tangle: Tangle,
-  label: Label,
-) {
-  var state = state_after(tangle.steps() + [:revoke(label), :end_trial(label)])
+test "forgetting a patch lets out no other that was held back" (tangle: Tangle, label: Label) {
+  var state = state_after(tangle.steps() + [:end_trial(label)])
+  if each(false, true) { _ = reply_to(edit state, "REVOKE {label.name}") }
   before = held_back_in_each_group(state)
-  _ = reply_to(edit state, "FORGET {label.name}")
+  if reply_to(edit state, "FORGET {label.name}") == "ERR holds_back" { return }
   expect held_back_in_each_group(state)
     == before.map(names => names.filter(name => name != label.name))
 }
