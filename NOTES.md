@@ -1,9 +1,5 @@
 # Notes
 
-## Open questions
-- **Should `FORGET` keep a chain together when it takes a patch out of the middle?** It does. If `c` replaces `b` and `b` replaces `a`, just dropping `b`'s records would tell hosts that have `c` to install `a`, against rules 2 and 3. So `FORGET b` records that `c` replaces `a`. That record counts toward the limit, so a `FORGET` that would add more records than it frees can get `too_many_records`, which the ticket doesn't list. The alternatives are to refuse every such `FORGET`, or to let the chain split.
-- **Should `FORGET` refuse the newest patch of a chain until it's revoked?** It doesn't, so that a mistyped replacement is easy to undo. Nothing then supersedes the patches that it replaced, and they're offered again, even to hosts that have the forgotten one. So to retire a whole package, forget its oldest patch first.
-
 ## What must always hold
 Rules 1 to 4 hold for each host by the approvals and records that apply to it: the ordinary ones, and those of the trials that have its group.
 
@@ -23,6 +19,7 @@ Rules 1 to 4 hold for each host by the approvals and records that apply to it: t
 14. Forgetting a patch changes no other patch's status, and leaves the others in the same order. It doesn't change which of them supersede which, for any host.
 15. Revoking and reinstating a patch that isn't approved doesn't approve it, unless a build from before `FORGET` revoked it.
 16. While the server runs it keeps answering, however many hosts give up and ask again.
+17. Forgetting a patch never lets out a patch that was held back, for any host.
 
 ## Other rules
 - A replacement that awaits approval holds back the older patch, so its chain may offer nothing until it's approved or revoked.
@@ -55,4 +52,6 @@ Rules 1 to 4 hold for each host by the approvals and records that apply to it: t
 - When memory is short, a `TRIAL` may get `try_later`, but a `RELEASE`, an `ENDTRIAL` or a `FORGET` goes ahead as a revocation does.
 - A patch whose trial is revoked still has that trial, so `FORGET` gets `on_trial` until an `ENDTRIAL`. A trial that loses its last record to a `FORGET` goes on.
 - The records that a `FORGET` adds are like any others. A fallback may name their newer patch, `UNSUPERSEDE` removes an ordinary one, and a trial's go last in its list, in the order in which the server heard of the older patches. A pair that's recorded already isn't added again, but one that's only implied is.
-- Patches that only a forgotten one connected, such as two that it replaced, are in separate chains afterward.
+- Patches that only a forgotten one connected, such as two that it replaced, are in separate chains afterward. One answer may then hold both, since neither was held back.
+- A `FORGET` gets `holds_back` even if the patches that it replaces are revoked, or something else holds them back too.
+- A patch that a build from before `holds_back` forgot stays forgotten, even if that `FORGET` would now be refused.

@@ -6,7 +6,7 @@ A TCP server that tells hosts which patches to install. Administrators approve p
     export ADMIN_TOKENS=ann:$(od -An -N16 -tx1 /dev/urandom | tr -d ' ')
     tmp/main --listen 127.0.0.1:7000 --data data &
 
-`ADMIN_TOKENS` holds comma-separated `name:token` pairs. There's no TLS, so use a network that you trust, or a tunnel. Stop the server with SIGTERM before you upgrade it, since a new build won't replay the saved changes that a crash of the old one left, unless you set `DATA_NEW_RULES=1`. A build from before `FORGET` can't open data that this one has saved. A patch that such a build revoked is approved when it's reinstated, unless it has a trial then.
+`ADMIN_TOKENS` holds comma-separated `name:token` pairs. There's no TLS, so use a network that you trust, or a tunnel. Stop the server with SIGTERM before you upgrade it, since a new build won't replay the saved changes that a crash of the old one left, unless you set `DATA_NEW_RULES=1`. An earlier build can't open data that this one has saved. A patch that a build from before `FORGET` revoked is approved when it's reinstated, unless it has a trial then.
 
 Then, in bash:
 
@@ -46,7 +46,7 @@ An admin console sends `AUTH token` first, where the token is the rest of the li
 | `REINSTATE name` | Gives back what was revoked. A patch that was approved for everyone is approved again. Any other becomes pending, and resumes its trial if it still has one. | `unknown_patch`, `not_revoked` |
 | `SUPERSEDE newer older` | Records that `newer` replaces `older`. From then on `older` isn't offered unless `newer` is revoked, even while `newer` awaits approval. | `cycle`, `too_many_patches`, `too_many_records` |
 | `UNSUPERSEDE newer older` | Removes the one record that `SUPERSEDE newer older` made. Both patches stay as they are, and answers then go by the records that are left. | `unknown_patch`, `no_such_record` |
-| `FORGET name` | Removes the patch and every record that names it, ordinary or a trial's, and frees their places. The name is then unknown, and is a new patch, last in the order, if the server hears of it again. See Forgetting, below. | In order: `unknown_patch`, `on_trial`, `too_many_records` |
+| `FORGET name` | Removes the patch and every record that names it, ordinary or a trial's, and frees their places. The name is then unknown, and is a new patch, last in the order, if the server hears of it again. See Forgetting, below. | In order: `unknown_patch`, `on_trial`, `holds_back`, `too_many_records` |
 | `SHOW name` | Replies `OK pending`, `OK trial`, `OK approved` or `OK revoked`, followed by `superseded other` if `other` supersedes it by ordinary records and isn't revoked. | `unknown_patch` |
 | `TRIAL name group older…` | Starts a trial of the patch, or adds to the one that it has: the group, and a record that it replaces each of 0 to 100 older patches. What the trial already has is ignored. A new `name` becomes known, as pending. | In order: `revoked`, `already_approved`, `unknown_patch`, `too_many_patches`, `too_many_trials`, `too_many_groups`, `too_many_records`, `cycle` |
 | `RELEASE name` | Approves the patch for everyone, makes its trial's records ordinary, and ends the trial. | `no_trial`, `revoked` |
@@ -68,7 +68,7 @@ A cycle is refused among the ordinary records and all trials' records together, 
 ### Forgetting
 Each patch that replaced the forgotten one gets a record for each patch that the forgotten one replaced, unless it has that record already. So after `SUPERSEDE b a`, `SUPERSEDE c b` and `FORGET b`, `c` replaces `a`, and a host that has `c` still isn't offered `a`. Where a trial's record led to the forgotten patch, the new records are that trial's. They count toward the limit, so `too_many_records` can come if several patches replaced it and it replaced several. Forget the older ones first.
 
-A forgotten patch itself holds nothing back. If it was the newest of its chain, what it replaced is offered again, so retire a package from its oldest patch up. A revocation is forgotten with its patch, so a later `APPROVE` of that name is accepted.
+A `FORGET` never lets out a patch that was held back. It gets `holds_back` if the patch isn't revoked and replaces another, unless an unrevoked patch supersedes it by ordinary records, directly or through others. So retire a package from its oldest patch up. To undo a mistyped replacement, first revoke it or remove its record. A revocation is forgotten with its patch, so a later `APPROVE` of that name is accepted.
 
 ## What's proved
 Most of these rules are about the engine, which keeps the patches, records and trials (the catalog), and works out each answer. Reading a request, writing its reply and surviving a crash are only tested.
@@ -94,7 +94,8 @@ Of changes (`execute`):
 - Starting, widening or dropping a trial changes no answer for a host outside its groups. A release changes no answer in its groups, except to drop the word `trial`. Both hold line for line, down to which revoked patch a fallback names.
 - `FORGET` removes just its patch and the records that name it, and frees their places. It adds just the records that Forgetting describes. The other patches keep their statuses, their order and their trials' groups.
 - A forgotten patch is in no answer, not even as a reason, until a command makes its name known again.
-- After a `FORGET`, the other patches supersede one another just as they did, for every host. So whatever another patch was holding back stays held back. A patch that only the forgotten one held back can be offered again, even to hosts that have the forgotten one, and patches that only it connected are now in separate chains.
+- After a `FORGET`, the other patches supersede one another just as they did, for every host. Patches that only the forgotten one connected are now in separate chains.
+- After a `FORGET`, no host is offered a patch that an unrevoked one superseded for it before, even if that was the forgotten one. That leaves out the `FORGET`s of builds from before `holds_back`, which a restart runs again by their own rule.
 - A revoked patch stays revoked until it's reinstated or forgotten, and a patch becomes approved only by a command that approves, reinstates or releases it. Only a release approves one that's on trial.
 - However often a patch is revoked and reinstated, it ends up approved just when it was approved before. That leaves out revocations by builds from before `FORGET`.
 

@@ -19,6 +19,7 @@ pub fn log_request(author: Admin, command: Command) -> Bool {
 pub fn describe(command: Command) -> LogLine {
   match command {
     :revoke_v2(name) => "revoke({quoted_line(name)})"
+    :forget_v2(name) => "forget({quoted_line(name)})"
     :trial(name, group, olders) => describe_trial(name, group, olders)
     else => "{command}"
   }

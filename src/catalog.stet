@@ -22,6 +22,7 @@ pub type Refusal =
   | too_many_trials   // There's no room for another trial until one ends.
   | too_many_groups   // The trial has no room for another group.
   | no_trial          // The patch isn't on trial.
+  | holds_back        // Forgetting the patch would let out what it replaces.
 
 pub type Catalog {
   // In the order in which the server first heard of them. A patch's id is its position here.

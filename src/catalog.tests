@@ -85,6 +85,15 @@ test "a FORGET may add records right up to the limit, and is refused whole beyon
   expect state.record_count() == 100_000 and state.trial_records.size == 500
 }
 
+test "holds_back comes before too_many_records" {
+  var state = hourglass(400, 400)
+  for number in 0..400 { state.revoke("new{number}") }
+
+  expect state.forget("middle") fails :holds_back
+  state.revoke("middle")
+  expect state.forget("middle") fails :too_many_records
+}
+
 test "a FORGET that would add millions of records is refused" {
   var state = hourglass(2_000, 2_000)
   expect state.forget("middle") fails :too_many_records

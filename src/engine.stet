@@ -21,9 +21,11 @@ pub type Command =
   | end_trial(Name)
   | release(Name)
   | revoke_v2(Name)
-  | forget(Name)
+  // Only a build from before `holds_back` logs this, and it too runs again by that one's rule.
+  | forget_v1(Name)
+  | forget_v2(Name)
 
-pub Command is Bytes { revoke_v1 as "revoke" }
+pub Command is Bytes { revoke_v1 as "revoke", forget_v1 as "forget" }
 
 pub type Query = ask(group: Name?, installed: Set<Name>) | show(Name) | trials
 pub type QueryResult = offers(List<Offer>) | standing(Standing?) | trials(List<Trial>)
@@ -66,7 +68,8 @@ spec fn refusal_for(state: Catalog, command: Command) -> Refusal? {
       if not state.is_on_trial(name) { return :no_trial }
       if state.status_of(name) == :revoked { :revoked } else { none }
     }
-    :forget(name) => state.refusal_for_forgetting(name)
+    :forget_v1(name) => state.refusal_for_forgetting_v1(name)
+    :forget_v2(name) => state.refusal_for_forgetting(name)
   }
 }
 
@@ -81,7 +84,7 @@ spec fn has_carried_out(after: Catalog, before: Catalog, command: Command) -> Bo
     :trial(name, group, olders) => after.has_only_widened(before, name, group, olders)
     :end_trial(name) => after.has_only_ended(before, name)
     :release(name) => after.has_only_released(before, name)
-    :forget(name) => after.has_only_forgotten(before, name)
+    :forget_v1(name) | :forget_v2(name) => after.has_only_forgotten(before, name)
   }
 }
 
@@ -91,11 +94,16 @@ spec fn is_repeat(state: Catalog, command: Command) -> Bool {
     :approve(name) => state.status_of(name) == :approved
     :revoke_v1(name) | :revoke_v2(name) => state.status_of(name) == :revoked
     // These are refused the second time.
-    :reinstate(_) | :unsupersede(_, _) | :end_trial(_) | :release(_) | :forget(_) => false
+    :reinstate(_) | :unsupersede(_, _) | :end_trial(_) | :release(_) => false
+    :forget_v1(_) | :forget_v2(_) => false
     :supersede(newer, older) => state.replaces(newer, older)
     :trial(name, group, olders) =>
       state.status_of(name) != :revoked and state.has_in_trial(name, group, olders)
   }
+}
+
+spec fn forgets(command: Command, name: Name) -> Bool {
+  command == :forget_v1(name) or command == :forget_v2(name)
 }
 
 pub fn execute(edit catalog: Catalog, command: Command) fails Refusal {
@@ -116,7 +124,7 @@ pub fn execute(edit catalog: Catalog, command: Command) fails Refusal {
 
   // A patch keeps its place in the order that answers follow. A new record's older patch goes
   // first.
-  claim command is :forget(_) or catalog.has_kept_order(old catalog)
+  claim command is :forget_v1(_) | :forget_v2(_) or catalog.has_kept_order(old catalog)
   claim if succeeds and command is :supersede(newer, _) and (old catalog).status_of(newer) is none {
     catalog.id_of(newer) == catalog.patches.size - 1
   }
@@ -125,7 +133,7 @@ pub fn execute(edit catalog: Catalog, command: Command) fails Refusal {
   claim every name: Name {
     if (old catalog).status_of(name) == :revoked
         and command != :reinstate(name)
-        and command != :forget(name) {
+        and not forgets(command, name) {
       catalog.status_of(name) == :revoked
     }
   }
@@ -146,7 +154,7 @@ pub fn execute(edit catalog: Catalog, command: Command) fails Refusal {
 
   claim every name: Name {
     if (old catalog).has_approval(name)
-        and command != :forget(name)
+        and not forgets(command, name)
         and command != :revoke_v1(name) {
       catalog.has_approval(name)
     }
@@ -161,7 +169,7 @@ pub fn execute(edit catalog: Catalog, command: Command) fails Refusal {
 
   // A record is never lost by accident, which could let out a patch that it held back.
   claim every newer: Name, older: Name {
-    is_forgotten = command == :forget(newer) or command == :forget(older)
+    is_forgotten = forgets(command, newer) or forgets(command, older)
     if (old catalog).replaces(newer, older)
         and command != :unsupersede(newer, older)
         and not is_forgotten {
@@ -187,7 +195,8 @@ pub fn execute(edit catalog: Catalog, command: Command) fails Refusal {
     :trial(name, group, olders) => catalog.start_or_widen_trial(name, group, olders)
     :end_trial(name) => catalog.end_trial(name)
     :release(name) => catalog.release(name)
-    :forget(name) => catalog.forget(name)
+    :forget_v1(name) => catalog.forget_v1(name)
+    :forget_v2(name) => catalog.forget(name)
   }
 }
 
@@ -251,7 +260,8 @@ pub proof fn forgetting_keeps_the_rest(
   group: Name?,
   installed: Set<Name>,
 ) {
-  require refusal_for(before, :forget(name)) is none, has_carried_out(after, before, :forget(name))
+  require refusal_for(before, :forget_v2(name)) is none,
+    has_carried_out(after, before, :forget_v2(name))
   claim if offers.choose(after, group, installed) returns now {
     every offer in now { offer.name != name and offer.reason != :fallback(name) }
   }
@@ -284,7 +294,8 @@ pub proof fn forgetting_lets_nothing_out(
   group: Name?,
   installed: Set<Name>,
 ) {
-  require refusal_for(before, :forget(name)) is none, has_carried_out(after, before, :forget(name))
+  require refusal_for(before, :forget_v2(name)) is none,
+    has_carried_out(after, before, :forget_v2(name))
   claim if offers.choose(after, group, installed) returns now {
     every offer in now {
       every newer: Name {
@@ -293,7 +304,15 @@ pub proof fn forgetting_lets_nothing_out(
     }
   }
 
-  forgetting_keeps_the_rest(after, before, name, group, installed)
+  prove every newer: Name, older: Name {
+    if older != name
+        and before.supersedes_for(group, newer, older)
+        and before.status_of(newer) != :revoked {
+      after.is_held_back_for(group, older)
+    }
+  } by {
+    catalog.forgetting_keeps_held_back(after, before, name, group, newer, older)
+  }
 }
 
 pub fn look_up(catalog: Catalog, query: Query) -> QueryResult {
@@ -317,7 +336,8 @@ table may_grow(command: Command) -> Bool {
   :approve(_) or :supersede(_, _) or :trial(_, _, _) => true
   :revoke_v1(_) or :revoke_v2(_)                     => false
   :reinstate(_) or :unsupersede(_, _)                => false
-  :end_trial(_) or :release(_) or :forget(_)         => false
+  :end_trial(_) or :release(_)                       => false
+  :forget_v1(_) or :forget_v2(_)                     => false
 }
 
 claim every name: Name {

@@ -3,6 +3,22 @@ part of catalog
 
 // The refusal that a FORGET has to get, or none if it has to be accepted.
 pub spec fn Catalog.refusal_for_forgetting(self, name: Name) -> Refusal? {
+  if not @is_on_trial(name) and @is_last_to_hold_back(name) { return :holds_back }
+  @refusal_for_forgetting_v1(name)
+}
+
+// Whether the patch isn't revoked and replaces another, and every patch that supersedes it by
+// ordinary records is revoked.
+pub spec fn Catalog.is_last_to_hold_back(self, name: Name) -> Bool {
+  @status_of(name) != :revoked
+    and (any record in @supersedence.records { @id_of(name) == record.newer })
+    and every other in @patches {
+      if @supersedes(other.name, name) { other.status is :revoked }
+    }
+}
+
+// The refusal that a build from before `holds_back` gave.
+pub spec fn Catalog.refusal_for_forgetting_v1(self, name: Name) -> Refusal? {
   id = @id_of(name) else return :unknown_patch
   if @is_on_trial(name) { return :on_trial }
   if @count_records_after_forgetting(id) > max_records { :too_many_records } else { none }
@@ -50,8 +66,6 @@ pub spec fn Catalog.has_other_patches_of(self, before: Catalog, name: Name) -> B
     }
 }
 
-// Each patch that replaced this one takes over what it replaced. Otherwise forgetting the middle of
-// a chain would let out its oldest patch, even to hosts that have the newest.
 pub fn Catalog.forget(edit self, name: Name) fails Refusal {
   claim if (old self).refusal_for_forgetting(name) is some(due) {
     fails refusal and refusal == due
@@ -61,11 +75,35 @@ pub fn Catalog.forget(edit self, name: Name) fails Refusal {
 
   claim if fails { identical(self, old self) } else { @has_only_forgotten(old self, name) }
 
-  // However full the catalog is, a patch that replaces no other isn't refused for lack of room.
-  claim if fails refusal and refusal == :too_many_records {
+  // However full the catalog is, a patch that has no trial and replaces no other can be forgotten.
+  claim if fails refusal and (refusal == :too_many_records or refusal == :holds_back) {
     (old self).all_records().size > max_records
       or any record in old @supersedence.records { (old self).id_of(name) == record.newer }
   }
+
+  id = @id_of(name) else fail Refusal.unknown_patch
+  if @trials.has(id) { fail Refusal.on_trial }
+  if @patches[id].status is not :revoked
+      and @supersedence.records.any(record => record.newer == id)
+      and @find_blockers()[id] is none {
+    fail Refusal.holds_back
+  }
+
+  @forget_v1(name)
+}
+
+// Forgets as a build from before `holds_back` did, even if that lets out an older patch.
+//
+// Each patch that replaced this one takes over what it replaced. Otherwise forgetting the middle of
+// a chain would let out its oldest patch, even to hosts that have the newest.
+pub fn Catalog.forget_v1(edit self, name: Name) fails Refusal {
+  claim if (old self).refusal_for_forgetting_v1(name) is some(due) {
+    fails refusal and refusal == due
+  } else {
+    succeeds
+  }
+
+  claim if fails { identical(self, old self) } else { @has_only_forgotten(old self, name) }
 
   id = @id_of(name) else fail Refusal.unknown_patch
   if @trials.has(id) { fail Refusal.on_trial }

@@ -819,7 +819,7 @@ test "forgetting the middle of a chain doesn't bring back its start" {
 test "a trial takes over what a forgotten patch replaced, in its groups alone" {
   with_server(() => {
     make_changes(["APPROVE x", "APPROVE y", "APPROVE z", "SUPERSEDE b z", "SUPERSEDE b y"])
-    make_changes(["SUPERSEDE b x", "TRIAL c canary b y", "FORGET b"])
+    make_changes(["SUPERSEDE b x", "TRIAL c canary b y", "REVOKE b", "FORGET b"])
     expect_replies("admin", [
       ("TRIALS", "OK 1\nTRIAL c running canary y,x,z"),
       ("ASKAS canary c", "OK 0"),
@@ -881,6 +881,24 @@ test "a mistyped replacement can be forgotten once it's revoked" {
     kill()
     start([])
     expect send("second", "ASK") == "OK 1\nINSTALL a newest"
+  })
+}
+
+// What the server left at a kill before it had `holds_back`. `a` and `b` were approved, `b`
+// replaced `a` and was forgotten, and then `c` was approved and replaced `a`.
+const log_before_holds_back: Text =
+  "CjIxODQyMTM0OTYgMSAKCjkwODQ0Nzk1NSAxNSBThT0VpkW/jqSoyvBgYGJgQGBgCgozNzE0NTAwOTgwIDQ5IFRi"
+    + "dWlsZC0ef8NBw7vjCgozMTU2MzQ2NjQzIDQ5IEPBKvRBYQoKODY5OTgxNjIyIDEwMSBDwSr0QWIKCjM2OTE0NzU2"
+    + "MzQgMTIzIEPCxyJBYkFhCgoyMTA1MTc0MzY0IDE0OCBDwUAZQWIKCjExNDM5NzM1OSAxNzEgQ8Eq9EFjCgoxNzYy"
+    + "MDYxMjM0IDE5MyBDwsciQWNBYQo="
+
+test "a patch that an earlier server forgot stays forgotten, though it would now be refused" {
+  with_saved_data(0, log_before_holds_back, () => {
+    expect_replies("admin", [
+      ("SHOW b", "ERR unknown_patch"),
+      ("ASK", "OK 1\nINSTALL c newest"),
+      ("FORGET c", "ERR holds_back"),
+    ])
   })
 }
 

@@ -101,6 +101,7 @@ pub fn Model.accepts(edit self, step: Step, reply: Str) -> Bool {
     :forget(label) => {
       if not @known.has(label) { return reply == "ERR unknown_patch" }
       if @trials.has(label) { return reply == "ERR on_trial" }
+      if @is_needed_to_hold_back(label) { return reply == "ERR holds_back" }
       @forget(label)
     }
     :trials => return reply == @listing()
@@ -117,6 +118,12 @@ pub fn Model.accepts(edit self, step: Step, reply: Str) -> Bool {
   }
 
   reply == "OK"
+}
+
+fn Model.is_needed_to_hold_back(self, label: Label) -> Bool {
+  not @revoked.has(label)
+    and @known.any(older => @records.has((label, older)))
+    and not @known.any(newer => @supersedes(newer, label) and not @revoked.has(newer))
 }
 
 fn Model.forget(edit self, label: Label) {

@@ -45,7 +45,7 @@ pub fn parse(line: [u8]) -> Request fails BadRequest {
     }
     ["ENDTRIAL", name] => :command(:end_trial(parse_name(name)))
     ["RELEASE", name] => :command(:release(parse_name(name)))
-    ["FORGET", name] => :command(:forget(parse_name(name)))
+    ["FORGET", name] => :command(:forget_v2(parse_name(name)))
     else => fail BadRequest.bad_request
   }
 }

@@ -263,3 +263,54 @@ pub proof fn forgetting_keeps_superseding(
     supersedence.bypass_keeps_paths(now, then, gone, after.patches.size, newer_id, older_id)
   }
 }
+
+// Whether a patch that isn't revoked supersedes this one in the group.
+pub spec fn Catalog.is_held_back_for(self, group: Name?, name: Name) -> Bool {
+  any other in @patches {
+    other.status is not :revoked and @supersedes_for(group, other.name, name)
+  }
+}
+
+// What the forgotten patch held back, a patch that supersedes it holds back too.
+proof fn blocker_takes_over(state: Catalog, group: Name?, blocker: Name, name: Name, older: Name) {
+  require state.supersedes(blocker, name), state.supersedes_for(group, name, older)
+  claim blocker != name and state.supersedes_for(group, blocker, older)
+
+  (ordinary, applying) = (state.supersedence.records, state.records_for(group))
+  (top, middle) = (state.rank(blocker), state.rank(name))
+  supersedence.has_no_cycle(state.supersedence, middle)
+  supersedence.superseding_leads_on(ordinary, applying, top, top, middle)
+  supersedence.superseding_leads_on(applying, applying, top, middle, state.rank(older))
+}
+
+pub proof fn forgetting_keeps_held_back(
+  after: Catalog,
+  before: Catalog,
+  name: Name,
+  group: Name?,
+  newer: Name,
+  older: Name,
+) {
+  require after.has_only_forgotten(before, name), before.refusal_for_forgetting(name) is none
+  require older != name, before.supersedes_for(group, newer, older)
+  require before.status_of(newer) != :revoked
+  claim after.is_held_back_for(group, older)
+
+  if newer == name {
+    supersedence.superseding_has_ends(
+      before.records_for(group),
+      before.rank(name),
+      before.rank(older),
+    )
+    prove every other in before.patches {
+      if other.status is not :revoked and before.supersedes(other.name, name) {
+        after.is_held_back_for(group, older)
+      }
+    } by {
+      blocker_takes_over(before, group, other.name, name, older)
+      forgetting_keeps_superseding(after, before, name, group, other.name, older)
+    }
+  } else {
+    forgetting_keeps_superseding(after, before, name, group, newer, older)
+  }
+}
