@@ -1080,6 +1080,16 @@ test "a host that waits is answered, though others keep coming after it" {
   })
 }
 
+test "the log doesn't grow with the number of hosts that go unanswered" {
+  with_both_addresses(() => {
+    keep_the_engine_busy()
+    give_up(400)
+    since = checkpoint()
+    send_sigterm()
+    expect since.log_lines().count(line => not line.contains("admin ann")) < 40
+  })
+}
+
 // ## Hosts and consoles at once
 
 // Returns the step's reply, or none if the client can't tell what happened. A fault may have closed
