@@ -11,7 +11,7 @@ Rules 1 to 4 hold for each host by the approvals and records that apply to it: t
 6. Once an administrator is told OK, every later answer reflects the change, even after a crash, and no answer reflects half of one.
 7. Only an administrator can change what hosts are offered.
 8. After a record is removed, every answer follows from just the records that are left, also after a restart.
-9. Hosts on the first address can't keep an administrator from revoking a patch on the second.
+9. Nothing that hosts send to the first address keeps an administrator from revoking a patch on the second.
 10. No change survives a kill without its author's name in the log. No line says that a change was made before that's known.
 11. Starting, widening or dropping a trial changes no answer for a host outside its groups.
 12. A release changes no answer in the trial's groups, except to drop the word `trial`. No limit or cycle can stop it.

@@ -23,6 +23,8 @@ Hosts can take every place on the `--listen` address, and a console then gets `E
 ### Who made a change
 The log goes to standard error. It says `admin NAME asked for the change …` before each change is tried, and `admin NAME made the change …` once it's saved. A change that was refused has only the first line, and so may one that was saved just before a kill, so check with `SHOW` or `TRIALS`. If the first line can't be written, or a pipe's reader hasn't caught up in 5 s, the change gets `ERR try_later`, even if it's a revocation. Hosts still get answers. The server doesn't sync the log, so a power failure can still lose its last lines.
 
+So that hosts can't put the reader behind, other lines about connections are limited to one a second, after a burst of 20. The next one that's logged says how many were left out.
+
 ## The protocol
 A request is one line of words, and replies come in the order of the requests, each as soon as it's ready. A client may send 12 MB of requests before it reads a reply. If it hangs up without reading, the rest of its requests may not be run.
 

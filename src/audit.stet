@@ -8,11 +8,23 @@ import ./patch { Name }
 // How long a change waits for a log whose reader is behind.
 const max_log_wait = 5s
 
-// Returns whether the line has left the process. `Log.line` alone doesn't ensure that: it keeps
+// The lines about changes go here, since a connection's `Log` may leave lines out.
+pub port AuditLog {
+  line(line: LogLine)
+}
+
+// Passes every line to the `Log` that's in force where this is provided.
+pub data WholeLog {}
+
+pub WholeLog is AuditLog {
+  fn line(self, line: LogLine) { Log.line(line) }
+}
+
+// Returns whether the line has left the process. Logging alone doesn't ensure that: it keeps
 // lines in memory while a pipe is full, and drops those that it can't keep or write.
 pub fn log_request(author: Admin, command: Command) -> Bool {
   lost_before = runtime.read(:log_lost)
-  Log.line("admin {author.name} asked for the change {describe(command)}")
+  AuditLog.line("admin {author.name} asked for the change {describe(command)}")
   wait_for_log() and runtime.read(:log_lost) == lost_before
 }
 

@@ -9,8 +9,10 @@ import server/auth_throttle
 import server/config
 import server/listener
 import server/state_machine
+import ./audit { AuditLog, WholeLog }
 import ./catalog { Catalog }
 import ./engine { Command, Engine, Query }
+import ./log_quota { LimitedLog }
 import ./talk
 import ./turns { Line, Turns }
 
@@ -71,7 +73,7 @@ fn main() {
   options = cli.read<Options>("patch-server")
   tokens = config.tokens_from_env("ADMIN_TOKENS")
   folder: Path = options.data?.path() else "data"
-  with Engine = state_machine.new(), Turns = Line.new(max_asks_ahead) {
-    engine.run(folder, () => serve(options, tokens))
+  with Engine = state_machine.new(), Turns = Line.new(max_asks_ahead), AuditLog = WholeLog {} {
+    engine.run(folder, () => with Log = LimitedLog.new() { serve(options, tokens) })
   }
 }

@@ -1090,6 +1090,14 @@ test "the log doesn't grow with the number of hosts that go unanswered" {
   })
 }
 
+test "every line about a change is logged, however many come at once" {
+  with_server(() => {
+    since = checkpoint()
+    _ = write_bytes("admin", "APPROVE a\n".repeat(100), 10s)
+    expect since.log_lines().size == 200
+  })
+}
+
 // ## Hosts and consoles at once
 
 // Returns the step's reply, or none if the client can't tell what happened. A fault may have closed

@@ -6,7 +6,7 @@ import server/config
 import server/listener
 import server/state_machine
 import ./admin { Admin }
-import ./audit
+import ./audit { AuditLog }
 import ./catalog { Catalog, Refusal }
 import ./engine { Command, Engine, Query, QueryResult }
 import ./protocol
@@ -102,13 +102,15 @@ fn change(author: Admin, command: Command) -> Text {
     match e {
       Refusal(refusal) => return "ERR {refusal.name}\n"
       error.Error(failure) => {
-        Log.line("can't save admin {author.name}'s change {audit.describe(command)}: {failure}")
+        AuditLog.line(
+          "can't save admin {author.name}'s change {audit.describe(command)}: {failure}"
+        )
         return if failure.had_no_effect() { "ERR try_later\n" } else { "ERR maybe_saved\n" }
       }
     }
   }
 
-  Log.line("admin {author.name} made the change {audit.describe(command)}")
+  AuditLog.line("admin {author.name} made the change {audit.describe(command)}")
   "OK\n"
 }
 
