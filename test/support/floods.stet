@@ -10,9 +10,12 @@ pub data Flood { opening: Text, per_second: Int, kept: Int }
 pub fn unfinished_ask(name_count: Int) -> Text { "ASK {"a ".repeat(name_count)}" }
 
 // `memory` is the server's STET_MEMORY.
+pub fn with_memory(memory: Setting, log: exec.Stdio) -> exec.Start {
+  exec.Start { error: log, settings: [exec.EnvVar { name: "STET_MEMORY", value: memory }] }
+}
+
 pub fn start_server(folder: Text, memory: Setting, log: exec.Stdio = :discard) -> Server {
-  limit = exec.EnvVar { name: "STET_MEMORY", value: memory }
-  built.start_on_both_addresses(folder, exec.Start { error: log, settings: [limit] })
+  built.start_on_both_addresses(folder, with_memory(memory, log))
 }
 
 // Floods the port for as long as `work` runs.
