@@ -1,10 +1,14 @@
-// Floods the built server's first address in every way that we know of, with little memory.
+// Floods a full server's first address in every way that we know of, with the least memory that it
+// takes. Consoles go on making changes, which need snapshots, and the log stays small.
 import io
+import net
 import tasks
-import ./support/bulk { names }
+import ./support/built { expect_reply, request, sign_in }
+import ./support/bulk { make_changes, name, names }
 import ./support/floods { Flood, unfinished_ask }
 
-const flood_time = 4s
+const flood_time = 3s
+const console_count = 16
 
 // A serial console takes this many bytes a second.
 const max_log_rate = 11_500
@@ -30,12 +34,58 @@ fn all_floods() -> List<Flood> {
   ]
 }
 
-fn main() {
-  for number, flood in all_floods() {
-    log: Path = "flood.log"
-    server = floods.start_server("data-{number}", "256M", log: :file(log, :truncate))
-    flood.during(server.hosts_port, () => { _ = tasks.sleep(flood_time) })
-    size = io.read(log).size
-    if size > max_log_rate * flood_time.seconds() { panic("flood {number} logged {size} bytes") }
+fn fill(port: net.Port) {
+  make_changes(port, names(0, 49_000).map(patch => "APPROVE {patch}"))
+  olders = names(0, 100).join(" ")
+  make_changes(port, names(49_000, 50_000).map(patch => "TRIAL {patch} canary {olders}"))
+}
+
+// A FORGET is slow in a full catalog, which brings the next snapshot sooner.
+fn keep_changing(port: net.Port, patch: Text) {
+  console = sign_in(port)
+  deadline = Clock.monotonic() + flood_time
+  while Clock.monotonic() < deadline {
+    for verb in ["REVOKE", "FORGET", "APPROVE"] { expect_reply(console, "{verb} {patch}", "OK") }
   }
+}
+
+// The server may take a moment to let go of the hosts that have left.
+fn expect_recovery(port: net.Port) {
+  for _ in 0..60 {
+    reply = request(net.connect("127.0.0.1", port), "ASK")
+    if reply == "OK 49000" { return }
+    if reply != "ERR try_later" { panic("a host got {reply}") }
+    _ = tasks.sleep(1s)
+  }
+
+  panic("hosts still get no answer")
+}
+
+// `lines` are those that one flood added.
+fn check_log(flood: Int, lines: Str) {
+  // Once the runtime has to stop tasks, it's luck whether a snapshot's is among them.
+  if lines.contains("task stopped") { panic("flood {flood} used up the memory") }
+  size = lines.lines().filter(line => not line.starts_with("admin ann ")).sum(line => line.size)
+  if size > max_log_rate * flood_time.seconds() { panic("flood {flood} logged {size} bytes") }
+}
+
+fn main() {
+  server = floods.start_server("data", "256M", log: :file("server.log", :truncate))
+  fill(server.hosts_port)
+  for number, flood in all_floods() {
+    log_start = io.read("server.log").size
+    flood.during(server.hosts_port, () => {
+      _ = tasks.map_index(console_count, at => keep_changing(server.consoles_port, name(100 + at)))
+    })
+
+    expect_recovery(server.hosts_port)
+    check_log(number, io.read("server.log")[log_start..].utf8_lossy())
+  }
+
+  built.expect_answer(
+    server.hosts_port,
+    "ASKAS {name(0)} {names(50_000, 150_000).join(" ")}",
+    49_000,
+  )
+  bulk.stop_cleanly(take server.process)
 }
