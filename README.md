@@ -17,6 +17,9 @@ Then, in bash:
 
 The first `ASK` gets `INSTALL ssl-2 newest`, and the second gets `INSTALL ssl-1 fallback ssl-2`.
 
+### Memory
+A full server needs a memory limit of 256M. The limit is `STET_MEMORY` if that's set, as in `STET_MEMORY=256M`, and otherwise the container's or the machine's memory. With less, the server says so and exits with status 1, before it opens its data.
+
 ### An address for consoles
 Hosts can take every place on the `--listen` address, and a console then gets `ERR try_later`. So add `--admin-listen HOST:PORT`, a second address to keep for consoles, and keep hosts away from it. It has 64 places of its own, which come out of the first address's. That may be fewer if the server has under 256 file descriptors, and one public IP address may get only half. Both addresses speak the same protocol, with the same sign-in. The server prints `listening on HOST:PORT` and `listening for consoles on HOST:PORT`, and exits with status 1 if it can't listen on one of them.
 

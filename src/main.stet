@@ -13,6 +13,7 @@ import ./audit { AuditLog, WholeLog }
 import ./catalog { Catalog }
 import ./engine { Command, Engine, Query }
 import ./log_quota { LimitedLog }
+import ./memory
 import ./talk
 import ./turns { Line, Turns }
 
@@ -72,6 +73,7 @@ fn main() {
   system.private_file_modes()  // so that this machine's other users can't read what it saves
   options = cli.read<Options>("patch-server")
   tokens = config.tokens_from_env("ADMIN_TOKENS")
+  memory.check_limit()
   folder: Path = options.data?.path() else "data"
   with Engine = state_machine.new(), Turns = Line.new(max_asks_ahead), AuditLog = WholeLog {} {
     engine.run(folder, () => with Log = LimitedLog.new() { serve(options, tokens) })
