@@ -11,7 +11,7 @@ Rules 1 to 4 hold for each host by the approvals and records that apply to it: t
 6. Once an administrator is told OK, every later answer reflects the change, even after a crash, and no answer reflects half of one.
 7. Only an administrator can change what hosts are offered.
 8. After a record is removed, every answer follows from just the records that are left, also after a restart.
-9. Nothing that hosts send to the first address keeps an administrator from revoking a patch on the second.
+9. Nothing that hosts send to the first address stops the server, or keeps an administrator from revoking a patch on the second.
 10. No change survives a kill without its author's name in the log. No line says that a change was made before that's known.
 11. Starting, widening or dropping a trial changes no answer for a host outside its groups.
 12. A release changes no answer in the trial's groups, except to drop the word `trial`. No limit or cycle can stop it.
@@ -34,9 +34,11 @@ Rules 1 to 4 hold for each host by the approvals and records that apply to it: t
 - Repeating an approval, a revocation or a record gets `OK`, and changes nothing.
 - Only `FORGET` removes a patch. `UNSUPERSEDE` removes just the one record that it names, and both patches keep their statuses and their places in the order. The record no longer counts toward the limit, and can be made again.
 - Repeating a removal gets `no_such_record`, as does a record that's the other way round or only implied. An unknown name gets `unknown_patch` first.
-- The server works on 32 `ASK`s and `ASKAS`es at a time, and a change, a `SHOW` or a `TRIALS` goes ahead of the rest.
+- The server works on one `ASK` or `ASKAS` at a time for each 256M of its memory limit, up to 32, and a change, a `SHOW` or a `TRIALS` goes ahead of the rest.
 - Of the hosts that are waiting, the one that asked last goes first, except that every eighth turn is for the one that has waited longest. A host that closes only its sending side is answered like any other.
-- When memory is short, a host's connection may be reset with no reply, and it should ask again. A few hundred clients that don't read large answers can cause that, until they're dropped some seconds later.
+- When hosts have used up their memory, one whose request is over 256 bytes gets `try_later` and is closed, and one whose answer has no room gets `try_later`. Unfinished requests are refused first. A host that then reads none of its answer for 2 s is reset. At 256M, eight hosts that are slow to read the largest answer leave no room for another.
+- For each 256M of the memory limit, one host at a time may go on sending while its reply waits to be read. Any other has only the sockets' buffers, and is dropped after a minute if it won't read first.
+- The limits on reading and writing don't apply on the second address, or once a connection has signed in.
 - Once there's no room for records, a new one gets `too_many_records` even if it would also form a cycle, unless it's a `SUPERSEDE` that names one patch twice.
 - A connection is closed after five idle minutes, or if a request takes over a minute to arrive. A last line with no newline isn't run.
 - The server doesn't start without `ADMIN_TOKENS`.

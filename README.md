@@ -20,6 +20,8 @@ The first `ASK` gets `INSTALL ssl-2 newest`, and the second gets `INSTALL ssl-1 
 ### Memory
 A full server needs a memory limit of 256M. The limit is `STET_MEMORY` if that's set, as in `STET_MEMORY=256M`, and otherwise the container's or the machine's memory. With less, the server says so and exits with status 1, before it opens its data.
 
+Hosts get no more memory once about a third of the limit is in use, so they can't take what consoles and snapshots need. A host then waits up to 2 s for room, and gets `ERR try_later` if there's none. The first address has at most 8 places for each megabyte of the limit, so 2G lets 14,000 hosts connect at once.
+
 ### An address for consoles
 Hosts can take every place on the `--listen` address, and a console then gets `ERR try_later`. So add `--admin-listen HOST:PORT`, a second address to keep for consoles, and keep hosts away from it. It has 64 places of its own, which come out of the first address's. That may be fewer if the server has under 256 file descriptors, and one public IP address may get only half. Both addresses speak the same protocol, with the same sign-in. The server prints `listening on HOST:PORT` and `listening for consoles on HOST:PORT`, and exits with status 1 if it can't listen on one of them.
 
@@ -29,7 +31,7 @@ The log goes to standard error. It says `admin NAME asked for the change …` be
 So that hosts can't put the reader behind, other lines about connections are limited to one a second, after a burst of 20. The next one that's logged says how many were left out.
 
 ## The protocol
-A request is one line of words, and replies come in the order of the requests, each as soon as it's ready. A client may send 12 MB of requests before it reads a reply. If it hangs up without reading, the rest of its requests may not be run.
+A request is one line of words, and replies come in the order of the requests, each as soon as it's ready. A client may send 12 MB of requests before it reads a reply, though only some hosts at a time can (NOTES.md). If it hangs up without reading, the rest of its requests may not be run.
 
 The name of a patch or a group is 1 to 128 ASCII letters, digits and `._-+:~^@`, begins with a letter or a digit, and is case-sensitive.
 

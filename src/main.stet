@@ -47,13 +47,13 @@ data Options is cli.Cli {
   data: cli.File?,             // the folder that holds the saved changes (data by default)
 }
 
-fn listen(address: net.Address, options: listener.Options, banner: LogLine, tokens: config.Tokens) {
+fn listen(address: net.Address, audience: talk.Audience, banner: LogLine, tokens: config.Tokens) {
   has_listened = listener.serve(
     address.host,
     address.port,
-    options,
+    audience.options(),
     port => Console.line("{banner} {address.line_with_port(port)}"),
-    connection => talk.handle_connection(edit connection, tokens),
+    connection => talk.handle_connection(edit connection, audience, tokens),
     talk.send_goodbye,
   )
   if not has_listened { tasks.quit(1) }
@@ -63,9 +63,9 @@ fn serve(options: Options, tokens: config.Tokens) {
   // These start from last to first, so the hosts' address is printed first.
   _ = tasks.all(
     () => if options.admin_listen is some(address) {
-      listen(address, talk.console_options, "listening for consoles on", tokens)
+      listen(address, :consoles, "listening for consoles on", tokens)
     },
-    () => listen(options.listen, talk.options, "listening on", tokens),
+    () => listen(options.listen, :hosts, "listening on", tokens),
   )
 }
 
@@ -75,7 +75,8 @@ fn main() {
   tokens = config.tokens_from_env("ADMIN_TOKENS")
   memory.check_limit()
   folder: Path = options.data?.path() else "data"
-  with Engine = state_machine.new(), Turns = Line.new(max_asks_ahead), AuditLog = WholeLog {} {
+  max_turns = min(max_asks_ahead, memory.max_large_users())
+  with Engine = state_machine.new(), Turns = Line.new(max_turns), AuditLog = WholeLog {} {
     engine.run(folder, () => with Log = LimitedLog.new() { serve(options, tokens) })
   }
 }

@@ -446,6 +446,21 @@ test "a request that takes over a minute closes the connection, and isn't run" {
   })
 }
 
+test "a host's request may also take most of a minute to arrive, and no longer" {
+  with_server(() => {
+    for host in ["quick", "slow"] {
+      for piece in ["ASK ", "a ".repeat(200), "b ".repeat(5_000), "c", "\r"] {
+        expect not write_bytes(host, piece, 11s).is_closed()
+      }
+
+      if host == "quick" { expect send(host, "") == "OK 0" }
+    }
+
+    last_words = write_bytes("slow", "", 10s)
+    expect last_words.bytes().is_empty() and last_words.is_closed()
+  })
+}
+
 test "on a full disk, a change is refused and hosts still get answers" {
   with_server(() => {
     expect send("admin", "APPROVE a") == "OK"

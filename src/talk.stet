@@ -8,55 +8,82 @@ import server/state_machine
 import ./admin { Admin }
 import ./audit { AuditLog }
 import ./catalog { Catalog, Refusal }
-import ./engine { Command, Engine, Query, QueryResult }
+import ./engine { Command, Engine, Query }
+import ./memory
 import ./protocol
+import ./strangers
 import ./turns
 
-pub const options: listener.Options = listener.Options {
+const host_options: listener.Options = listener.Options {
   idle_timeout: 5m,
   request_read_timeout: 1m,
   shutdown_timeout: 4s,
   files_per_connection: 0,
+  // The listener fits these into half of the limit. An idle connection really takes a fifth of
+  // this, so they can't have more than a tenth.
+  memory_per_connection: 128 << 10,
 }
 
 // For the consoles' own address. The library takes these places out of the hosts' share, and may
 // let one Internet address have only half of them. A console isn't held back or turned away because
 // hosts are keeping the core busy.
-pub const console_options: listener.Options = listener.Options {
-  ..options,
+const console_options: listener.Options = listener.Options {
+  ..host_options,
   max_connections: 64,
   queues_new_callers: false,
   accept_queue_timeout: forever,
 }
 
-pub fn handle_connection(edit connection: listener.Connection, tokens: config.Tokens) {
+// Whom an address is meant for.
+pub type Audience = hosts | consoles
+
+pub fn Audience.options(self) -> listener.Options {
+  match self {
+    :hosts => host_options
+    :consoles => console_options
+  }
+}
+
+pub fn handle_connection(
+  edit connection: listener.Connection,
+  audience: Audience,
+  tokens: config.Tokens,
+) {
   var signed_in: Admin? = none
   loop {
     invariant signed_in is none or auth_throttle.verify_token_text returned :valid(_)
 
     connection.mark_idle()  // A shutdown doesn't wait for a connection that is between requests.
-    line = connection.read_line(protocol.max_line_size)
+    is_stranger = audience is :hosts and signed_in is none
+    line = if is_stranger {
+      strangers.read_line(edit connection)
+    } else {
+      connection.read_line(protocol.max_line_size)
+    }
 
     // A bad line closes the connection, since the client may be speaking some other protocol.
-    request = protocol.parse(line) catch e { return reply(edit connection, "ERR {e.name}\n") }
+    request = protocol.parse(line) catch e {
+      return reply(edit connection, is_stranger, "ERR {e.name}\n")
+    }
+
     match take request {
       :sign_in(token) => {
         signed_in = admin.sign_in(connection.socket, token, tokens) catch e {
-          return reply(edit connection, "ERR {e.name}\n")
+          return reply(edit connection, is_stranger, "ERR {e.name}\n")
         }
 
-        reply(edit connection, "OK\n")
+        reply(edit connection, is_stranger, "OK\n")
       }
       :query(query) => {
         if needs_admin(query) and signed_in is none {
-          return reply(edit connection, "ERR not_admin\n")
+          return reply(edit connection, is_stranger, "ERR not_admin\n")
         }
 
-        reply(edit connection, answer(query))
+        reply(edit connection, is_stranger, answer(query))
       }
       :command(command) => {
-        author = signed_in else return reply(edit connection, "ERR not_admin\n")
-        reply(edit connection, change(author, command))
+        author = signed_in else return reply(edit connection, is_stranger, "ERR not_admin\n")
+        reply(edit connection, is_stranger, change(author, command))
       }
     }
   }
@@ -64,7 +91,8 @@ pub fn handle_connection(edit connection: listener.Connection, tokens: config.To
 
 // Sends at once, and keeps reading meanwhile, since a client may send a whole batch before it
 // reads. The limit lets a client buffer no more than it can with one long line.
-fn reply(edit connection: listener.Connection, text: Str) {
+fn reply(edit connection: listener.Connection, is_stranger: Bool, text: Str) {
+  if is_stranger { return strangers.reply(edit connection, text) }
   connection.send_while_reading(text, max_buffered: protocol.max_line_size)
 }
 
@@ -74,18 +102,20 @@ table needs_admin(query: Query) -> Bool {
 }
 
 fn answer(take query: Query) -> Text {
-  found = look_up_in_turn(query) catch e {
+  answer_in_turn(query) catch e {
     Log.line("can't answer a request: {e}")
-    return "ERR try_later\n"
+    "ERR try_later\n"
   }
-
-  protocol.format(found)
 }
 
-// An ASK or ASKAS waits outside the engine, so a change can pass it.
-fn look_up_in_turn(take query: Query) -> QueryResult {
-  if needs_admin(query) { return state_machine.look_up(Engine, query) }
-  turns.with_turn(() => state_machine.look_up(Engine, query))
+// An ASK or ASKAS waits outside the engine, so a change can pass it. Its turn lasts until the reply
+// has been put into words, which is when it takes the most memory.
+fn answer_in_turn(take query: Query) -> Text {
+  if needs_admin(query) { return protocol.format(state_machine.look_up(Engine, query)) }
+  turns.with_turn(() => {
+    memory.wait_for_room(() => :answer)
+    protocol.format(state_machine.look_up(Engine, query))
+  })
 }
 
 fn change(author: Admin, command: Command) -> Text {

@@ -4,6 +4,8 @@ import exec
 import net
 import settings
 import tasks
+import server/listener
+import ./support/built
 import ./support/bulk {
   expect_admin_reply, expect_reply, make_changes, name, names, start_server, stop_cleanly, token,
 }
@@ -20,6 +22,16 @@ fn check_long_batch(port: net.Port) {
   requests: List<Text> = ["AUTH {token}"] + List.filled(batch_size, "SHOW {name(0)}")
   replies: List<Text> = ["OK"] + List.filled(batch_size, "OK pending superseded {name(1)}")
   expect_reply(port, requests, replies)
+}
+
+// So does a host, and its first answers are more than they hold.
+fn check_hosts_batch(port: net.Port) {
+  socket = net.connect("127.0.0.1", port)
+  var connection = listener.wrap_outgoing(socket.id(), 2m)
+  connection.send("{"ASK\n".repeat(5)}{ask_with(0, batch_size)}\n")
+  for count in List.filled(5, 1 + patch_count - chain_size) + [0] {
+    if not built.read_answer(edit connection, count) { panic("a host got try_later") }
+  }
 }
 
 fn fill(port: net.Port) {
@@ -73,6 +85,7 @@ fn main() {
   server = start_server(port)
   check_long_batch(port)
   fill(port)
+  check_hosts_batch(port)
   check_removal(port)
   check_limits(port)
   check_answers(port, "INSTALL {name(chain_size - 1)} newest")

@@ -49,10 +49,10 @@ fn keep_changing(port: net.Port, patch: Text) {
   }
 }
 
-// The server may take a moment to let go of the hosts that have left.
-fn expect_recovery(port: net.Port) {
+// Hosts that have left keep their memory until they've had their turns.
+fn expect_recovery(port: net.Port, ask: Str) {
   for _ in 0..60 {
-    reply = request(net.connect("127.0.0.1", port), "ASK")
+    reply = request(net.connect("127.0.0.1", port), ask)
     if reply == "OK 49000" { return }
     if reply != "ERR try_later" { panic("a host got {reply}") }
     _ = tasks.sleep(1s)
@@ -72,20 +72,19 @@ fn check_log(flood: Int, lines: Str) {
 fn main() {
   server = floods.start_server("data", "256M", log: :file("server.log", :truncate))
   fill(server.hosts_port)
+  longest_ask = "ASKAS {name(0)} {names(50_000, 150_000).join(" ")}"
+  built.expect_answer(server.hosts_port, longest_ask, 49_000)
+
   for number, flood in all_floods() {
     log_start = io.read("server.log").size
     flood.during(server.hosts_port, () => {
       _ = tasks.map_index(console_count, at => keep_changing(server.consoles_port, name(100 + at)))
     })
 
-    expect_recovery(server.hosts_port)
+    expect_recovery(server.hosts_port, "ASK")
     check_log(number, io.read("server.log")[log_start..].utf8_lossy())
   }
 
-  built.expect_answer(
-    server.hosts_port,
-    "ASKAS {name(0)} {names(50_000, 150_000).join(" ")}",
-    49_000,
-  )
+  expect_recovery(server.hosts_port, longest_ask)
   bulk.stop_cleanly(take server.process)
 }
