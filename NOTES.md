@@ -1,5 +1,8 @@
 # Notes
 
+## Open questions
+- **How short a timeout may hosts have?** Rule 16 doesn't hold for the least patient. In a storm, a new connection can spend about 2 s in the system's queue, which is first come, first served, before the server sees it. 14,000 hosts with a 2 s timeout went on getting answers. With a 1 s timeout and about 7,000 connections a second, nearly none did, though a patient host still got a reply. So give hosts 5 s or more.
+
 ## What must always hold
 Rules 1 to 4 hold for each host by the approvals and records that apply to it: the ordinary ones, and those of the trials that have its group.
 

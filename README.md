@@ -6,7 +6,7 @@ A TCP server that tells hosts which patches to install. Administrators approve p
     export ADMIN_TOKENS=ann:$(od -An -N16 -tx1 /dev/urandom | tr -d ' ')
     tmp/main --listen 127.0.0.1:7000 --data data &
 
-`ADMIN_TOKENS` holds comma-separated `name:token` pairs. There's no TLS, so use a network that you trust, or a tunnel. Stop the server with SIGTERM before you upgrade it, since a new build won't replay the saved changes that a crash of the old one left, unless you set `DATA_NEW_RULES=1`. An earlier build can't open data that this one has saved. A patch that a build from before `FORGET` revoked is approved when it's reinstated, unless it has a trial then.
+`ADMIN_TOKENS` holds comma-separated `name:token` pairs. There's no TLS, so use a network that you trust, or a tunnel. Stop the server with SIGTERM before you upgrade it, since a new build won't replay the saved changes that a crash of the old one left, unless you set `DATA_NEW_RULES=1`. A build from before `FORGET` can't open data that this one has saved. A patch that such a build revoked is approved when it's reinstated, unless it has a trial then.
 
 Then, in bash:
 
@@ -125,14 +125,20 @@ The proofs are about calls that end, and don't rule out a panic or running out o
 - That no confirmed change is lost in a crash, a power failure or a disk fault, and whether a failed change gets `try_later` or `maybe_saved`.
 - That a batch of requests gets each reply on time, the two connection timeouts, and shutting down.
 - That 16 consoles can sign in and revoke on the second address while clients fill and flood the first (test/crowd.stet), and that a revocation goes ahead of waiting hosts.
-- That a snapshot from before `UNSUPERSEDE` and trials still opens. So do a snapshot and a log from before `FORGET`, and their revoked patches are reinstated by the earlier rule.
+- That hosts that give up and ask again are all answered, and so is one that waits while others keep coming. slow/boot_storm.stet has 14,000 of them, with timeouts of 10 s and 3 s.
+- That the server refuses a memory limit of 32M or 128M. At 256M, that a full one answers the longest request, and that twelve kinds of flood neither stop it, keep a change from being made nor fill the log (test/short_memory.stet and test/strangers.stet).
+- That a revocation gets `OK` during a flood, with a log that's read at 100 KB a second (test/flooded_log.stet and slow/flooded_log.stet).
+- That a snapshot from before `UNSUPERSEDE` and trials still opens. So do a snapshot and a log from before `FORGET`, and their revoked patches are reinstated by the earlier rule. So does a log from before `holds_back`.
 - The limits' values, and that the built server works and restarts at them (test/largest.stet, test/largest_trials.stet and test/largest_forgetting.stet).
 
-No test runs the server short of memory, or has so many wrong tokens that sign-in is throttled. When memory is short and the log's reader is slow, a flood of hosts can keep even a revocation on the second address from being made (REVIEWS.md).
+No test has so many wrong tokens that sign-in is throttled.
+
+The scripts in slow/ take minutes, so `stet test --scripts` leaves them out. Build one with `stet build slow/NAME.stet -o FILE`, and run it in an empty folder, with the built server's path in `PROGRAM`.
 
 ## The code
 - **main**, **talk**, **admin** and **protocol** start the server and handle its connections.
-- **audit** logs who asked for a change, before it's made.
+- **turns** decides which waiting host is answered next. **memory** says how much hosts may use, and **strangers** reads and writes for them within that.
+- **audit** logs who asked for a change, before it's made, and **log_quota** limits the other lines.
 - **engine** runs one change or question at a time, and saves the changes.
 - **catalog** and **patch** have the patches and the rules for changing them, with **trials** for trials, **forgetting** for `FORGET` and **snapshot** for what's loaded.
 - **supersedence** has the ordinary records and their chains, **search** follows any list of records, and **removal** takes a patch out of one.

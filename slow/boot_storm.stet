@@ -1,5 +1,5 @@
 // 14,000 hosts boot at once. Each hangs up if its answer is late, and asks again. This needs 20,000
-// file descriptors. Run it in an empty folder, with the built server's path in PROGRAM.
+// file descriptors.
 import net
 import tasks
 import server/listener

@@ -1,5 +1,5 @@
 // Hosts flood the built server for a minute while its log is slow. This needs 20,000 file
-// descriptors. Run it in an empty folder, with the built server's path in PROGRAM.
+// descriptors.
 import ../test/support/floods { Flood, unfinished_ask }
 import ../test/support/slow_log
 

@@ -279,6 +279,8 @@ proof fn blocker_takes_over(state: Catalog, group: Name?, blocker: Name, name: N
   (ordinary, applying) = (state.supersedence.records, state.records_for(group))
   (top, middle) = (state.rank(blocker), state.rank(name))
   supersedence.has_no_cycle(state.supersedence, middle)
+
+  // The blocker's ordinary path applies in every group, and the forgotten patch's continues it.
   supersedence.superseding_leads_on(ordinary, applying, top, top, middle)
   supersedence.superseding_leads_on(applying, applying, top, middle, state.rank(older))
 }
