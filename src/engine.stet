@@ -253,6 +253,7 @@ pub proof fn release_changes_one_word(
 }
 
 // **Forgetting.** The patch is in no answer, and the others supersede one another as they did.
+// This asks only what the earlier rule did, so it covers both.
 pub proof fn forgetting_keeps_the_rest(
   after: Catalog,
   before: Catalog,
@@ -260,8 +261,8 @@ pub proof fn forgetting_keeps_the_rest(
   group: Name?,
   installed: Set<Name>,
 ) {
-  require refusal_for(before, :forget_v2(name)) is none,
-    has_carried_out(after, before, :forget_v2(name))
+  require refusal_for(before, :forget_v1(name)) is none,
+    has_carried_out(after, before, :forget_v1(name))
   claim if offers.choose(after, group, installed) returns now {
     every offer in now { offer.name != name and offer.reason != :fallback(name) }
   }

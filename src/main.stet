@@ -38,7 +38,7 @@ claim never uses state_machine.execute except [talk.change]
 // This is the one other call that runs commands, and the rules above would miss it.
 claim never uses state_machine.call_all except [state_machine.execute, state_machine.look_up]
 
-// No reply is held back behind later requests, or waits for a client that's still sending.
+// No reply is held back behind later requests.
 claim never uses listener.Connection.send except [listener.Connection.send_while_reading]
 
 data Options is cli.Cli {

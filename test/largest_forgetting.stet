@@ -61,6 +61,7 @@ fn main() {
   server = start_server(port)
   fill(port)
   check_freed_places(port)
+  expect_admin_reply(port, "FORGET {name(half)}", "ERR holds_back")
 
   // The first moves half of the patches under "upper". The second would take 600 million records.
   expect_admin_reply(port, "FORGET lower", "OK")
