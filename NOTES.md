@@ -1,8 +1,5 @@
 # Notes
 
-## Open questions
-- **How short a timeout may hosts have?** Rule 16 doesn't hold for the least patient. In a storm, a new connection can spend about 2 s in the system's queue, which is first come, first served, before the server sees it. 14,000 hosts with a 2 s timeout went on getting answers. With a 1 s timeout and about 7,000 connections a second, nearly none did, though a patient host still got a reply. So give hosts 5 s or more.
-
 ## What must always hold
 Rules 1 to 4 hold for each host by the approvals and records that apply to it: the ordinary ones, and those of the trials that have its group.
 
@@ -21,7 +18,7 @@ Rules 1 to 4 hold for each host by the approvals and records that apply to it: t
 13. A forgotten patch is in no answer, even after a crash, until the server hears of it again.
 14. Forgetting a patch changes no other patch's status, and leaves the others in the same order. It doesn't change which of them supersede which, for any host.
 15. Revoking and reinstating a patch that isn't approved doesn't approve it, unless a build from before `FORGET` revoked it.
-16. While the server runs it keeps answering, however many hosts give up and ask again.
+16. While the server runs it keeps answering, however many hosts give up and ask again, so long as they wait at least 5 s for a reply.
 17. Forgetting a patch never lets out a patch that was held back, for any host.
 
 ## Other rules

@@ -37,6 +37,8 @@ The name of a patch or a group is 1 to 128 ASCII letters, digits and `._-+:~^@`,
 
 A host sends `ASK`, followed by the names of the patches that it has. It gets `OK n` and then n lines, at most one for each chain. After it installs them, it should ask again, until it gets `OK 0`. A host that's in a group sends `ASKAS group` in place of `ASK`. A group needs no setting up, and no sign-in.
 
+A host should wait at least 5 s for a reply before it gives up and asks again. When thousands boot at once, hosts that are less patient can keep one another from getting answers.
+
 | Line | Why the patch was chosen |
 |-|-|
 | `INSTALL name newest` | Nothing supersedes it. |
