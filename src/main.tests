@@ -387,6 +387,18 @@ test "each data folder has a catalog of its own" {
   })
 }
 
+test "with DATA_THERE=1, the server starts only on a folder that has its data" {
+  with_server(() => {
+    make_changes(["APPROVE a"])
+    send_sigterm()
+    ended = run_command("DATA_THERE=1 --listen 127.0.0.1:8090 --data empty")
+    expect ended.exit_code == 2 and ended.stdout == "" and ended.stderr.contains("DATA_THERE")
+
+    start(["DATA_THERE=1", "--listen", "127.0.0.1:8090", "--data", "data"])
+    expect send("host", "ASK") == "OK 1\nINSTALL a newest"
+  })
+}
+
 test "a shutdown closes an idle connection at once, and sends it nothing" {
   with_server(() => {
     expect send("host", "ASK") == "OK 0"
@@ -621,6 +633,18 @@ test "a group is told of its own revoked trial, though an ordinary record is a r
   })
 }
 
+test "of several revoked trials, a group is told of the one whose record was added last" {
+  with_server(() => {
+    make_changes(["APPROVE a", "TRIAL b g", "TRIAL c g a", "TRIAL b g a", "REVOKE b", "REVOKE c"])
+    expect_replies("admin", [
+      ("ASKAS g", "OK 1\nINSTALL a fallback b"),
+      ("ENDTRIAL b", "OK"),
+      ("ASKAS g", "OK 1\nINSTALL a fallback c"),
+      ("ASK", "OK 1\nINSTALL a newest"),
+    ])
+  })
+}
+
 test "trials in different groups don't join chains, but no cycle may run through them" {
   with_server(() => {
     make_changes(["APPROVE a", "TRIAL b g1 a", "TRIAL c g2 b"])
@@ -831,6 +855,40 @@ test "forgetting the middle of a chain doesn't bring back its start" {
   })
 }
 
+test "forgetting the patch at which a chain forks splits the chain" {
+  with_server(() => {
+    make_changes(["APPROVE a", "APPROVE b", "APPROVE c", "SUPERSEDE b a", "SUPERSEDE c a"])
+    expect_replies("admin", [
+      ("ASK", "OK 1\nINSTALL c newest"),
+      ("FORGET a", "OK"),
+      ("ASK", "OK 2\nINSTALL b newest\nINSTALL c newest"),
+    ])
+  })
+}
+
+test "a record that was only implied is made when the patch between is forgotten" {
+  with_server(() => {
+    make_changes(["SUPERSEDE b a", "SUPERSEDE c b", "SUPERSEDE m a", "SUPERSEDE c m"])
+    expect_replies("admin", [
+      ("UNSUPERSEDE c a", "ERR no_such_record"),
+      ("FORGET b", "OK"),
+      ("UNSUPERSEDE c a", "OK"),
+      ("SHOW m", "OK pending superseded c"),
+    ])
+  })
+}
+
+test "a trial goes on when its last older patch is forgotten" {
+  with_server(() => {
+    make_changes(["APPROVE a", "TRIAL t g a", "APPROVE z", "FORGET a"])
+    expect_replies("admin", [
+      ("TRIALS", "OK 1\nTRIAL t running g -"),
+      ("RELEASE t", "OK"),
+      ("ASK", "OK 2\nINSTALL t newest\nINSTALL z newest"),
+    ])
+  })
+}
+
 test "a trial takes over what a forgotten patch replaced, in its groups alone" {
   with_server(() => {
     make_changes(["APPROVE x", "APPROVE y", "APPROVE z", "SUPERSEDE b z", "SUPERSEDE b y"])
@@ -882,6 +940,20 @@ test "a patch whose replacement is revoked can't be forgotten until another supe
       ("FORGET b", "OK"),
       ("SHOW a", "OK approved superseded d"),
       ("ASK", "OK 0"),
+    ])
+  })
+}
+
+test "a replacement can't be forgotten even if the older patch has another, or is revoked" {
+  with_server(() => {
+    make_changes(["APPROVE a", "SUPERSEDE b a", "SUPERSEDE c a"])
+    expect_replies("admin", [
+      ("FORGET b", "ERR holds_back"),
+      ("REVOKE a", "OK"),
+      ("FORGET b", "ERR holds_back"),
+      ("UNSUPERSEDE b a", "OK"),
+      ("FORGET b", "OK"),
+      ("SHOW a", "OK revoked superseded c"),
     ])
   })
 }
