@@ -30,10 +30,33 @@ fn send(connection: Str, request: Str) -> Text {
   write_bytes(connection, "{request}\n", 10s).bytes().utf8_lossy().trim_suffix("\n")
 }
 
+// Each has to get OK.
+fn make_changes(requests: [Str]) {
+  for request in requests { expect send("admin", request) == "OK" }
+}
+
+// Each pair is a request and the reply that it has to get.
+fn expect_replies(connection: Str, exchanges: [(Str, Str)]) {
+  for (request, reply) in exchanges { expect send(connection, request) == reply }
+}
+
+// Runs `check` three times: now, after a kill, when the server runs its saved changes again, and
+// after a clean stop, when it loads a snapshot. "admin" is signed in each time.
+fn now_and_after_restarts(check: fn()) {
+  check()
+  for is_killed in [true, false] {
+    if is_killed { kill() } else { send_sigterm() }
+    start([])
+    close("admin")
+    sign_in("admin")
+    check()
+  }
+}
+
 test "a host is offered the approved patches that it lacks" {
   with_server(() => {
     expect send("host", "ASK") == "OK 0"
-    for name in ["a", "b", "a"] { expect send("admin", "APPROVE {name}") == "OK" }
+    make_changes(["APPROVE a", "APPROVE b", "APPROVE a"])
     expect send("host", "ASK") == "OK 2\nINSTALL a newest\nINSTALL b newest"
     expect send("host", "ASK a never-heard-of a\r") == "OK 1\nINSTALL b newest"
     expect send("host", "ASK b a") == "OK 0"
@@ -42,37 +65,34 @@ test "a host is offered the approved patches that it lacks" {
 
 test "a revoked patch isn't offered until it's reinstated" {
   with_server(() => {
-    expect send("admin", "REVOKE a") == "ERR unknown_patch"
-    expect send("admin", "REINSTATE a") == "ERR unknown_patch"
-    expect send("admin", "APPROVE a") == "OK"
-    expect send("admin", "REINSTATE a") == "ERR not_revoked"
-
-    for _ in 0..2 { expect send("admin", "REVOKE a") == "OK" }
-    expect send("admin", "APPROVE a") == "ERR revoked"
+    expect_replies("admin", [
+      ("REVOKE a", "ERR unknown_patch"),
+      ("REINSTATE a", "ERR unknown_patch"),
+      ("APPROVE a", "OK"),
+      ("REINSTATE a", "ERR not_revoked"),
+      ("REVOKE a", "OK"),
+      ("REVOKE a", "OK"),
+      ("APPROVE a", "ERR revoked"),
+    ])
     expect send("host", "ASK") == "OK 0"
 
-    expect send("admin", "REINSTATE a") == "OK"
+    make_changes(["REINSTATE a"])
     expect send("host", "ASK") == "OK 1\nINSTALL a newest"
   })
 }
 
 test "a record that would form a cycle is refused" {
   with_server(() => {
-    for request in ["SUPERSEDE b a", "SUPERSEDE c b", "SUPERSEDE c b", "APPROVE c"] {
-      expect send("admin", request) == "OK"
-    }
-
-    for request in ["SUPERSEDE a c", "SUPERSEDE b c", "SUPERSEDE c c", "SUPERSEDE x x"] {
-      expect send("admin", request) == "ERR cycle"
-    }
-
-    expect send("admin", "REVOKE x") == "ERR unknown_patch"
+    make_changes(["SUPERSEDE b a", "SUPERSEDE c b", "SUPERSEDE c b", "APPROVE c"])
+    expect_replies("admin", [
+      ("SUPERSEDE a c", "ERR cycle"),
+      ("SUPERSEDE b c", "ERR cycle"),
+      ("SUPERSEDE c c", "ERR cycle"),
+      ("SUPERSEDE x x", "ERR cycle"),
+      ("REVOKE x", "ERR unknown_patch"),
+    ])
     expect send("host", "ASK") == "OK 1\nINSTALL c newest"
   })
-}
-
-fn make_changes(requests: [Str]) {
-  for request in requests { expect send("admin", request) == "OK" }
 }
 
 test "a backward record can be removed, and the right one made" {
@@ -87,27 +107,22 @@ test "a backward record can be removed, and the right one made" {
 }
 
 test "only a record that's there can be removed, and it stays removed after a restart" {
-  answer = "OK 2\nINSTALL b newest\nINSTALL c newest"
   with_server(() => {
     make_changes(["APPROVE a", "APPROVE b", "APPROVE c", "SUPERSEDE b a", "SUPERSEDE c b"])
-    for names in ["c a", "a b", "a a"] {
-      expect send("admin", "UNSUPERSEDE {names}") == "ERR no_such_record"
-    }
-
-    for names in ["c x", "x c", "x x"] {
-      expect send("admin", "UNSUPERSEDE {names}") == "ERR unknown_patch"
-    }
-
-    make_changes(["UNSUPERSEDE c b"])
-    expect send("admin", "UNSUPERSEDE c b") == "ERR no_such_record"
-    expect send("host", "ASK") == answer
-
-    kill()
-    start([])
-    expect send("second", "ASK") == answer
-    send_sigterm()
-    start([])
-    expect send("third", "ASK") == answer
+    expect_replies("admin", [
+      ("UNSUPERSEDE c a", "ERR no_such_record"),
+      ("UNSUPERSEDE a b", "ERR no_such_record"),
+      ("UNSUPERSEDE a a", "ERR no_such_record"),
+      ("UNSUPERSEDE c x", "ERR unknown_patch"),
+      ("UNSUPERSEDE x c", "ERR unknown_patch"),
+      ("UNSUPERSEDE x x", "ERR unknown_patch"),
+      ("UNSUPERSEDE c b", "OK"),
+      ("UNSUPERSEDE c b", "ERR no_such_record"),
+    ])
+    now_and_after_restarts(() => {
+      expect send("host", "ASK") == "OK 2\nINSTALL b newest\nINSTALL c newest"
+      close("host")
+    })
   })
 }
 
@@ -139,15 +154,14 @@ test "a patch that's taken out of a rollup is in a chain of its own" {
 test "an administrator can see what holds a patch back" {
   with_server(() => {
     expect send("admin", "SHOW a") == "ERR unknown_patch"
-    for request in ["APPROVE a", "SUPERSEDE b a", "SUPERSEDE c b", "REVOKE b"] {
-      expect send("admin", request) == "OK"
-    }
-
-    expect send("admin", "SHOW a") == "OK approved superseded c"
-    expect send("admin", "SHOW b") == "OK revoked superseded c"
-    expect send("admin", "SHOW c") == "OK pending"
-    expect send("admin", "REVOKE c") == "OK"
-    expect send("admin", "SHOW a") == "OK approved"
+    make_changes(["APPROVE a", "SUPERSEDE b a", "SUPERSEDE c b", "REVOKE b"])
+    expect_replies("admin", [
+      ("SHOW a", "OK approved superseded c"),
+      ("SHOW b", "OK revoked superseded c"),
+      ("SHOW c", "OK pending"),
+      ("REVOKE c", "OK"),
+      ("SHOW a", "OK approved"),
+    ])
   })
 }
 
@@ -168,7 +182,7 @@ test "a connection that hasn't signed in can only ask what to install" {
   )
   (greeting, word) = each(("", "not_admin"), ("AUTH {token}x\n", "bad_token"))
   with_server(() => {
-    for request in ["APPROVE a", "APPROVE b", "REVOKE b"] { expect send("admin", request) == "OK" }
+    make_changes(["APPROVE a", "APPROVE b", "REVOKE b"])
     reply = write_bytes("stranger", "{greeting}{attempt}\n", 1s)
     expect reply.bytes().utf8_lossy() == "ERR {word}\n" and reply.is_closed()
     expect send("host", "ASK") == "OK 1\nINSTALL a newest"
@@ -178,7 +192,7 @@ test "a connection that hasn't signed in can only ask what to install" {
 test "the log says who made a change" {
   with_server(() => {
     since = checkpoint()
-    expect send("admin", "APPROVE a") == "OK"
+    make_changes(["APPROVE a"])
     expect since.log_lines()
       == [`admin ann asked for the change approve("a")`, `admin ann made the change approve("a")`]
   })
@@ -233,7 +247,7 @@ test "a wrong token closes even a connection that had signed in" {
 
 test "an administrator who was removed at a restart can't sign in, and their changes stay" {
   with_server(() => {
-    expect send("admin", "APPROVE a") == "OK"
+    make_changes(["APPROVE a"])
     start(["ADMIN_TOKENS=bo:{bo_token}"])
     expect send("second", "AUTH {token}") == "ERR bad_token"
     expect send("third", "AUTH {bo_token}") == "OK"
@@ -244,7 +258,7 @@ test "an administrator who was removed at a restart can't sign in, and their cha
 fn expect_to_sign_in_with(secret: Str) {
   scenarios.run(main, settings: ["--listen", "127.0.0.1:8090", "ADMIN_TOKENS=ann:{secret}"], () => {
     expect send("admin", "AUTH {secret}") == "OK"
-    expect send("admin", "APPROVE a") == "OK"
+    make_changes(["APPROVE a"])
   })
 }
 
@@ -282,7 +296,7 @@ test "a token is never sent back, logged or saved, even from a mistyped line" {
   )
   with_server(() => {
     expect send("stranger", line) == expected
-    expect send("admin", "APPROVE a") == "OK"
+    make_changes(["APPROVE a"])
     send_sigterm()
     for secret in [token, bo_token] {
       expect Checkpoint {}.places_reached(secret) == [] and count_writes_containing(secret) == 0
@@ -327,10 +341,7 @@ test "a line that isn't text closes the connection" {
 
 test "confirmed changes survive a power failure and a shutdown" {
   with_server(() => {
-    for request in ["APPROVE a", "SUPERSEDE b a", "APPROVE b", "REVOKE b"] {
-      expect send("admin", request) == "OK"
-    }
-
+    make_changes(["APPROVE a", "SUPERSEDE b a", "APPROVE b", "REVOKE b"])
     power_loss()
     start([])
     expect send("second", "ASK") == "OK 1\nINSTALL a fallback b"
@@ -379,7 +390,7 @@ test "data that an earlier server saved still opens, and its records can be remo
 
 test "each data folder has a catalog of its own" {
   with_server(() => {
-    expect send("admin", "APPROVE a") == "OK"
+    make_changes(["APPROVE a"])
     start(["--listen", "127.0.0.1:8090", "--data", "other"])
     expect send("second", "ASK") == "OK 0"
     start(["--listen", "127.0.0.1:8090", "--data", "data"])
@@ -475,13 +486,13 @@ test "a host's request may also take most of a minute to arrive, and no longer" 
 
 test "on a full disk, a change is refused and hosts still get answers" {
   with_server(() => {
-    expect send("admin", "APPROVE a") == "OK"
+    make_changes(["APPROVE a"])
     set_disk_fault(:full)
     expect send("admin", "REVOKE a") == "ERR try_later"
     expect send("host", "ASK") == "OK 1\nINSTALL a newest"
 
     set_disk_fault(:ok)
-    expect send("admin", "REVOKE a") == "OK"
+    make_changes(["REVOKE a"])
     expect send("host", "ASK") == "OK 0"
   })
 }
@@ -509,7 +520,7 @@ test "a reply doesn't wait for the changes that were sent after its request" {
     ("AUTH {token}", "OK"),
   )
   with_server(() => {
-    expect send("admin", "APPROVE a") == "OK"
+    make_changes(["APPROVE a"])
     set_disk_fault(:slow(1s))
     reply = write_bytes("admin", "{first}\nAPPROVE b\nAPPROVE c\n", 1500ms)
     expect reply.bytes().utf8_lossy() == "{expected}\n"
@@ -518,12 +529,8 @@ test "a reply doesn't wait for the changes that were sent after its request" {
 
 // ## Trials
 
-fn expect_replies(connection: Str, exchanges: [(Str, Str)]) {
-  for (request, reply) in exchanges { expect send(connection, request) == reply }
-}
-
-fn expect_ssl_trial(connection: Str) {
-  expect_replies(connection, [
+fn expect_ssl_trial() {
+  expect_replies("admin", [
     ("ASKAS canary", "OK 1\nINSTALL ssl-2 newest trial"),
     ("ASKAS canary ssl-2", "OK 0"),
     ("ASK", "OK 1\nINSTALL ssl-1 newest"),
@@ -532,28 +539,20 @@ fn expect_ssl_trial(connection: Str) {
   ])
 }
 
-fn expect_wider_ssl_trial(connection: Str) {
-  expect_ssl_trial(connection)
-  expect send(connection, "ASKAS web") == "OK 1\nINSTALL ssl-2 newest trial"
-  expect send(connection, "TRIALS") == "OK 1\nTRIAL ssl-2 running canary,web ssl-1"
-}
-
 test "a patch on trial is offered in its groups alone, also after a restart" {
   with_server(() => {
     make_changes(["APPROVE ssl-1", "TRIAL ssl-2 canary ssl-1"])
-    expect_ssl_trial("admin")
+    expect_ssl_trial()
     expect send("host", "ASKAS web") == "OK 1\nINSTALL ssl-1 newest"
-    make_changes(["TRIAL ssl-2 web"])
-    expect_wider_ssl_trial("admin")
 
-    kill()
-    start([])
-    sign_in("second")
-    expect_wider_ssl_trial("second")
-    send_sigterm()
-    start([])
-    sign_in("third")
-    expect_wider_ssl_trial("third")
+    make_changes(["TRIAL ssl-2 web"])
+    now_and_after_restarts(() => {
+      expect_ssl_trial()
+      expect_replies("admin", [
+        ("ASKAS web", "OK 1\nINSTALL ssl-2 newest trial"),
+        ("TRIALS", "OK 1\nTRIAL ssl-2 running canary,web ssl-1"),
+      ])
+    })
   })
 }
 
@@ -789,16 +788,6 @@ test "a patch that an earlier server revoked is reinstated as that server would 
 
 // ## Forgetting
 
-fn expect_typo_forgotten(connection: Str) {
-  expect_replies(connection, [
-    ("ASK", "OK 1\nINSTALL ssl-1 newest"),
-    ("ASK sll-1", "OK 1\nINSTALL ssl-1 newest"),
-    ("SHOW sll-1", "ERR unknown_patch"),
-    ("REVOKE sll-1", "ERR unknown_patch"),
-    ("FORGET sll-1", "ERR unknown_patch"),
-  ])
-}
-
 test "a forgotten patch is unknown, also after a restart, and the log says who forgot it" {
   with_server(() => {
     make_changes(["APPROVE sll-1", "APPROVE ssl-1"])
@@ -808,16 +797,14 @@ test "a forgotten patch is unknown, also after a restart, and the log says who f
       `admin ann asked for the change forget("sll-1")`,
       `admin ann made the change forget("sll-1")`,
     ]
-    expect_typo_forgotten("admin")
 
-    kill()
-    start([])
-    sign_in("second")
-    expect_typo_forgotten("second")
-    send_sigterm()
-    start([])
-    sign_in("third")
-    expect_typo_forgotten("third")
+    now_and_after_restarts(() => expect_replies("admin", [
+      ("ASK", "OK 1\nINSTALL ssl-1 newest"),
+      ("ASK sll-1", "OK 1\nINSTALL ssl-1 newest"),
+      ("SHOW sll-1", "ERR unknown_patch"),
+      ("REVOKE sll-1", "ERR unknown_patch"),
+      ("FORGET sll-1", "ERR unknown_patch"),
+    ]))
   })
 }
 
