@@ -10,11 +10,11 @@ import ./model { Label, Model, Step }
 
 with scenarios
 
-const token = "a-token-for-the-tests"
-const bo_token = "another-administrator's"
+pub const token = "a-token-for-the-tests"
+pub const bo_token = "another-administrator's"
 
 // Starts the server, and signs in on the connection named "admin".
-fn with_server(scenario: fn()) {
+pub fn with_server(scenario: fn()) {
   tokens = "ADMIN_TOKENS=ann:{token},bo:{bo_token}"
   scenarios.run(main, settings: ["--listen", "127.0.0.1:8090", tokens], () => {
     sign_in("admin")
@@ -22,27 +22,27 @@ fn with_server(scenario: fn()) {
   })
 }
 
-fn sign_in(connection: Str) { expect send(connection, "AUTH {token}") == "OK" }
+pub fn sign_in(connection: Str) { expect send(connection, "AUTH {token}") == "OK" }
 
 // Sends a request on the named connection, which stays open. Returns the reply without its last
 // newline, or an empty text if there wasn't one.
-fn send(connection: Str, request: Str) -> Text {
+pub fn send(connection: Str, request: Str) -> Text {
   write_bytes(connection, "{request}\n", 10s).bytes().utf8_lossy().trim_suffix("\n")
 }
 
 // Each has to get OK.
-fn make_changes(requests: [Str]) {
+pub fn make_changes(requests: [Str]) {
   for request in requests { expect send("admin", request) == "OK" }
 }
 
 // Each pair is a request and the reply that it has to get.
-fn expect_replies(connection: Str, exchanges: [(Str, Str)]) {
+pub fn expect_replies(connection: Str, exchanges: [(Str, Str)]) {
   for (request, reply) in exchanges { expect send(connection, request) == reply }
 }
 
 // Runs `check` three times: now, after a kill, when the server runs its saved changes again, and
 // after a clean stop, when it loads a snapshot. "admin" is signed in each time.
-fn now_and_after_restarts(check: fn()) {
+pub fn now_and_after_restarts(check: fn()) {
   check()
   for is_killed in [true, false] {
     if is_killed { kill() } else { send_sigterm() }
@@ -51,118 +51,6 @@ fn now_and_after_restarts(check: fn()) {
     sign_in("admin")
     check()
   }
-}
-
-test "a host is offered the approved patches that it lacks" {
-  with_server(() => {
-    expect send("host", "ASK") == "OK 0"
-    make_changes(["APPROVE a", "APPROVE b", "APPROVE a"])
-    expect send("host", "ASK") == "OK 2\nINSTALL a newest\nINSTALL b newest"
-    expect send("host", "ASK a never-heard-of a\r") == "OK 1\nINSTALL b newest"
-    expect send("host", "ASK b a") == "OK 0"
-  })
-}
-
-test "a revoked patch isn't offered until it's reinstated" {
-  with_server(() => {
-    expect_replies("admin", [
-      ("REVOKE a", "ERR unknown_patch"),
-      ("REINSTATE a", "ERR unknown_patch"),
-      ("APPROVE a", "OK"),
-      ("REINSTATE a", "ERR not_revoked"),
-      ("REVOKE a", "OK"),
-      ("REVOKE a", "OK"),
-      ("APPROVE a", "ERR revoked"),
-    ])
-    expect send("host", "ASK") == "OK 0"
-
-    make_changes(["REINSTATE a"])
-    expect send("host", "ASK") == "OK 1\nINSTALL a newest"
-  })
-}
-
-test "a record that would form a cycle is refused" {
-  with_server(() => {
-    make_changes(["SUPERSEDE b a", "SUPERSEDE c b", "SUPERSEDE c b", "APPROVE c"])
-    expect_replies("admin", [
-      ("SUPERSEDE a c", "ERR cycle"),
-      ("SUPERSEDE b c", "ERR cycle"),
-      ("SUPERSEDE c c", "ERR cycle"),
-      ("SUPERSEDE x x", "ERR cycle"),
-      ("REVOKE x", "ERR unknown_patch"),
-    ])
-    expect send("host", "ASK") == "OK 1\nINSTALL c newest"
-  })
-}
-
-test "a backward record can be removed, and the right one made" {
-  with_server(() => {
-    make_changes(["APPROVE ssl-1", "APPROVE ssl-2", "SUPERSEDE ssl-1 ssl-2"])
-    expect send("admin", "SUPERSEDE ssl-2 ssl-1") == "ERR cycle"
-    make_changes(["UNSUPERSEDE ssl-1 ssl-2"])
-    expect send("host", "ASK") == "OK 2\nINSTALL ssl-1 newest\nINSTALL ssl-2 newest"
-    make_changes(["SUPERSEDE ssl-2 ssl-1"])
-    expect send("host", "ASK") == "OK 1\nINSTALL ssl-2 newest"
-  })
-}
-
-test "only a record that's there can be removed, and it stays removed after a restart" {
-  with_server(() => {
-    make_changes(["APPROVE a", "APPROVE b", "APPROVE c", "SUPERSEDE b a", "SUPERSEDE c b"])
-    expect_replies("admin", [
-      ("UNSUPERSEDE c a", "ERR no_such_record"),
-      ("UNSUPERSEDE a b", "ERR no_such_record"),
-      ("UNSUPERSEDE a a", "ERR no_such_record"),
-      ("UNSUPERSEDE c x", "ERR unknown_patch"),
-      ("UNSUPERSEDE x c", "ERR unknown_patch"),
-      ("UNSUPERSEDE x x", "ERR unknown_patch"),
-      ("UNSUPERSEDE c b", "OK"),
-      ("UNSUPERSEDE c b", "ERR no_such_record"),
-    ])
-    now_and_after_restarts(() => {
-      expect send("host", "ASK") == "OK 2\nINSTALL b newest\nINSTALL c newest"
-      close("host")
-    })
-  })
-}
-
-test "removing a shortcut leaves what the other records imply" {
-  with_server(() => {
-    make_changes(["APPROVE a", "APPROVE b", "APPROVE c", "SUPERSEDE b a", "SUPERSEDE c b"])
-    make_changes(["SUPERSEDE c a", "UNSUPERSEDE c a", "REVOKE b"])
-    expect send("admin", "SHOW a") == "OK approved superseded c"
-    expect send("host", "ASK c") == "OK 0"
-    expect send("admin", "SUPERSEDE a c") == "ERR cycle"
-  })
-}
-
-test "a patch that's taken out of a rollup is in a chain of its own" {
-  with_server(() => {
-    make_changes(["APPROVE a", "APPROVE b", "APPROVE r"])
-    make_changes(["SUPERSEDE r a", "SUPERSEDE r b", "REVOKE r"])
-    expect send("host", "ASK") == "OK 1\nINSTALL b fallback r"
-    expect send("stranger", "UNSUPERSEDE r a") == "ERR not_admin"
-
-    since = checkpoint()
-    make_changes(["UNSUPERSEDE r a"])
-    expect since.was_logged(`admin ann made the change unsupersede("r", "a")`)
-    expect send("host", "ASK") == "OK 2\nINSTALL a newest\nINSTALL b fallback r"
-    expect send("admin", "SHOW r") == "OK revoked"
-  })
-}
-
-test "an administrator can see what holds a patch back" {
-  with_server(() => {
-    expect send("admin", "SHOW a") == "ERR unknown_patch"
-    make_changes(["APPROVE a", "SUPERSEDE b a", "SUPERSEDE c b", "REVOKE b"])
-    expect_replies("admin", [
-      ("SHOW a", "OK approved superseded c"),
-      ("SHOW b", "OK revoked superseded c"),
-      ("SHOW c", "OK pending"),
-      ("REVOKE c", "OK"),
-      ("SHOW a", "OK approved"),
-    ])
-  })
 }
 
 test "a connection that hasn't signed in can only ask what to install" {
@@ -714,43 +602,6 @@ test "the log has the whole of the longest TRIAL" {
 
 // ## Reinstating
 
-test "a patch whose revoked trial was ended is reinstated as pending, and can be tried again" {
-  with_server(() => {
-    make_changes(["APPROVE a", "TRIAL b canary a", "REVOKE b", "ENDTRIAL b", "REINSTATE b"])
-    expect_replies("admin", [
-      ("SHOW b", "OK pending"),
-      ("ASK", "OK 1\nINSTALL a newest"),
-      ("TRIAL b canary a", "OK"),
-      ("ASKAS canary", "OK 1\nINSTALL b newest trial"),
-    ])
-  })
-}
-
-test "reinstating gives back only what was revoked, also after a repeat and a restart" {
-  is_killed = each(true, false)
-  with_server(() => {
-    make_changes(["APPROVE a", "SUPERSEDE b a", "REVOKE a", "REVOKE a", "REVOKE b", "REVOKE b"])
-    if is_killed { kill() }
-    start([])
-    sign_in("second")
-    expect_replies("second", [
-      ("REINSTATE a", "OK"),
-      ("REINSTATE b", "OK"),
-      ("SHOW a", "OK approved superseded b"),
-      ("SHOW b", "OK pending"),
-      ("ASK", "OK 0"),
-    ])
-  })
-}
-
-test "it's the latest revocation that a reinstatement undoes" {
-  with_server(() => {
-    make_changes(["SUPERSEDE b a", "REVOKE b", "REINSTATE b"])
-    make_changes(["APPROVE b", "REVOKE b", "REINSTATE b"])
-    expect send("admin", "SHOW b") == "OK approved"
-  })
-}
-
 // What the server left at a clean stop before it had FORGET. `a` was approved, `b` and `c` were
 // pending, and `d` and `e` were on trial. All five were revoked, and then `c` was reinstated.
 const snapshot_before_forget: Text =
@@ -1006,12 +857,12 @@ test "a patch that has a trial can't be forgotten, but one that a trial replaces
 
 // ## The consoles' own address
 
-const both_addresses: List<Text> = [
+pub const both_addresses: List<Text> = [
   "--listen", "127.0.0.1:8090", "--admin-listen", "127.0.0.1:9000",
 ]
 
 // The connection named "console" goes to the second address, and hasn't signed in.
-fn with_both_addresses(scenario: fn()) {
+pub fn with_both_addresses(scenario: fn()) {
   with_server(() => {
     start(both_addresses)
     connect_to("console", 9000)
