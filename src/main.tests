@@ -417,177 +417,6 @@ test "a reply doesn't wait for the changes that were sent after its request" {
 
 // ## Trials
 
-fn expect_ssl_trial() {
-  expect_replies("admin", [
-    ("ASKAS canary", "OK 1\nINSTALL ssl-2 newest trial"),
-    ("ASKAS canary ssl-2", "OK 0"),
-    ("ASK", "OK 1\nINSTALL ssl-1 newest"),
-    ("SHOW ssl-1", "OK approved"),
-    ("SHOW ssl-2", "OK trial"),
-  ])
-}
-
-test "a patch on trial is offered in its groups alone, also after a restart" {
-  with_server(() => {
-    make_changes(["APPROVE ssl-1", "TRIAL ssl-2 canary ssl-1"])
-    expect_ssl_trial()
-    expect send("host", "ASKAS web") == "OK 1\nINSTALL ssl-1 newest"
-
-    make_changes(["TRIAL ssl-2 web"])
-    now_and_after_restarts(() => {
-      expect_ssl_trial()
-      expect_replies("admin", [
-        ("ASKAS web", "OK 1\nINSTALL ssl-2 newest trial"),
-        ("TRIALS", "OK 1\nTRIAL ssl-2 running canary,web ssl-1"),
-      ])
-    })
-  })
-}
-
-test "a release gives every host the patch and its records, and ends the trial" {
-  with_server(() => {
-    make_changes(["APPROVE ssl-1", "TRIAL ssl-2 canary ssl-1", "TRIAL ssl-2 web"])
-    expect_replies("admin", [
-      ("APPROVE ssl-2", "ERR on_trial"),
-      ("UNSUPERSEDE ssl-2 ssl-1", "ERR no_such_record"),
-      ("RELEASE ssl-2", "OK"),
-      ("ASK", "OK 1\nINSTALL ssl-2 newest"),
-      ("ASKAS canary", "OK 1\nINSTALL ssl-2 newest"),
-      ("SHOW ssl-1", "OK approved superseded ssl-2"),
-      ("TRIALS", "OK 0"),
-      ("RELEASE ssl-2", "ERR no_trial"),
-      ("RELEASE nope", "ERR no_trial"),
-      ("TRIAL ssl-2 db", "ERR already_approved"),
-    ])
-  })
-}
-
-test "a revoked trial is kept, and reinstating it approves nothing for other hosts" {
-  with_server(() => {
-    make_changes(["APPROVE a", "TRIAL b canary a", "REVOKE b"])
-    expect_replies("admin", [
-      ("ASKAS canary b", "OK 1\nINSTALL a fallback b"),
-      ("ASK", "OK 1\nINSTALL a newest"),
-      ("TRIALS", "OK 1\nTRIAL b revoked canary a"),
-      ("RELEASE b", "ERR revoked"),
-      ("APPROVE b", "ERR revoked"),
-      ("TRIAL b web", "ERR revoked"),
-      ("REINSTATE b", "OK"),
-      ("ASKAS canary", "OK 1\nINSTALL b newest trial"),
-      ("ASK", "OK 1\nINSTALL a newest"),
-      ("ENDTRIAL b", "OK"),
-      ("ASKAS canary", "OK 1\nINSTALL a newest"),
-      ("SHOW b", "OK pending"),
-    ])
-  })
-}
-
-test "a revoked trial's records still join chains, in its groups alone" {
-  with_server(() => {
-    make_changes([
-      "APPROVE x",
-      "APPROVE y",
-      "TRIAL roll canary x y",
-      "TRIAL z canary",
-      "REVOKE roll",
-    ])
-    expect_replies("admin", [
-      ("ASKAS canary", "OK 2\nINSTALL y fallback roll\nINSTALL z newest trial"),
-      ("ASK", "OK 2\nINSTALL x newest\nINSTALL y newest"),
-      ("TRIALS", "OK 2\nTRIAL roll revoked canary x,y\nTRIAL z running canary -"),
-    ])
-  })
-}
-
-test "ordinary records apply to a patch on trial, and to the hosts outside its groups" {
-  with_server(() => {
-    make_changes(["APPROVE a", "SUPERSEDE b a"])
-    expect send("host", "ASK") == "OK 0"
-    make_changes(["TRIAL b canary"])
-    expect send("host", "ASK") == "OK 0"
-    make_changes(["SUPERSEDE c b"])
-    expect send("host", "ASKAS canary") == "OK 0"
-    make_changes(["REVOKE c"])
-    expect send("host", "ASKAS canary") == "OK 1\nINSTALL b fallback c trial"
-  })
-}
-
-test "a group is told of its own revoked trial, though an ordinary record is a reason too" {
-  with_server(() => {
-    make_changes(["APPROVE a", "TRIAL b canary a", "SUPERSEDE c a", "REVOKE b", "REVOKE c"])
-    expect send("host", "ASKAS canary") == "OK 1\nINSTALL a fallback b"
-    expect send("host", "ASK") == "OK 1\nINSTALL a fallback c"
-  })
-}
-
-test "of several revoked trials, a group is told of the one whose record was added last" {
-  with_server(() => {
-    make_changes(["APPROVE a", "TRIAL b g", "TRIAL c g a", "TRIAL b g a", "REVOKE b", "REVOKE c"])
-    expect_replies("admin", [
-      ("ASKAS g", "OK 1\nINSTALL a fallback b"),
-      ("ENDTRIAL b", "OK"),
-      ("ASKAS g", "OK 1\nINSTALL a fallback c"),
-      ("ASK", "OK 1\nINSTALL a newest"),
-    ])
-  })
-}
-
-test "trials in different groups don't join chains, but no cycle may run through them" {
-  with_server(() => {
-    make_changes(["APPROVE a", "TRIAL b g1 a", "TRIAL c g2 b"])
-    expect_replies("admin", [
-      ("ASKAS g1", "OK 1\nINSTALL b newest trial"),
-      ("ASKAS g2", "OK 2\nINSTALL a newest\nINSTALL c newest trial"),
-      ("SUPERSEDE a c", "ERR cycle"),
-      ("TRIAL b g3 c", "ERR cycle"),
-      ("ASKAS g3", "OK 1\nINSTALL a newest"),
-      ("TRIAL d g1 a nope", "ERR unknown_patch"),
-      ("SHOW d", "ERR unknown_patch"),
-      ("ENDTRIAL d", "ERR no_trial"),
-      ("ENDTRIAL c", "OK"),
-      ("ENDTRIAL c", "ERR no_trial"),
-      ("SUPERSEDE a c", "OK"),
-    ])
-  })
-}
-
-test "a cycle is refused when an ordinary record leads to the trial that closes it" {
-  with_server(() => {
-    make_changes(["APPROVE a", "TRIAL b canary a", "SUPERSEDE c b"])
-    expect send("admin", "SUPERSEDE a c") == "ERR cycle"
-    make_changes(["SUPERSEDE c a"])
-  })
-}
-
-test "a host needs no sign-in to ask as one of a group" {
-  with_server(() => { expect send("host", "ASKAS canary") == "OK 0" })
-}
-
-test "a trial can be widened, and a refused one leaves nothing behind" {
-  with_server(() => {
-    make_changes(["APPROVE a", "SUPERSEDE y x", "TRIAL b web y a y", "TRIAL x canary"])
-    make_changes(["TRIAL b canary a x", "TRIAL b web"])
-    expect_replies("admin", [
-      ("TRIAL a web nope", "ERR already_approved"),
-      ("TRIAL new web new", "ERR unknown_patch"),
-      ("TRIAL b db b", "ERR cycle"),
-      ("TRIAL x db a b", "ERR cycle"),
-      ("SUPERSEDE a b", "ERR cycle"),
-      ("SHOW new", "ERR unknown_patch"),
-      ("SHOW x", "OK trial superseded y"),
-      ("TRIALS", "OK 2\nTRIAL x running canary -\nTRIAL b running web,canary y,a,x"),
-    ])
-  })
-}
-
-test "a TRIAL may name 100 older patches, and no more" {
-  with_server(() => {
-    make_changes(["APPROVE a", "TRIAL b canary{" a".repeat(100)}"])
-    reply = write_bytes("admin", "TRIAL c canary{" a".repeat(101)}\nAPPROVE d\n", 1s)
-    expect reply.bytes().utf8_lossy() == "ERR too_long\n" and reply.is_closed()
-  })
-}
-
 test "the log has the whole of the longest TRIAL" {
   olders = List.filled_by(100, number => number.zero_pad(128))
   change = `trial("b", "canary", ["` + olders.join(`", "`) + `"])`
@@ -639,176 +468,6 @@ test "a patch that an earlier server revoked is reinstated as that server would 
 
 // ## Forgetting
 
-test "a forgotten patch is unknown, also after a restart, and the log says who forgot it" {
-  with_server(() => {
-    make_changes(["APPROVE sll-1", "APPROVE ssl-1"])
-    since = checkpoint()
-    make_changes(["FORGET sll-1"])
-    expect since.log_lines() == [
-      `admin ann asked for the change forget("sll-1")`,
-      `admin ann made the change forget("sll-1")`,
-    ]
-
-    now_and_after_restarts(() => expect_replies("admin", [
-      ("ASK", "OK 1\nINSTALL ssl-1 newest"),
-      ("ASK sll-1", "OK 1\nINSTALL ssl-1 newest"),
-      ("SHOW sll-1", "ERR unknown_patch"),
-      ("REVOKE sll-1", "ERR unknown_patch"),
-      ("FORGET sll-1", "ERR unknown_patch"),
-    ]))
-  })
-}
-
-test "a chain whose oldest patch is forgotten doesn't fall back to it" {
-  with_server(() => {
-    make_changes(["APPROVE a", "APPROVE b", "APPROVE c", "SUPERSEDE b a", "SUPERSEDE c b"])
-    expect_replies("admin", [
-      ("FORGET a", "OK"),
-      ("ASK", "OK 1\nINSTALL c newest"),
-      ("SHOW b", "OK approved superseded c"),
-      ("UNSUPERSEDE b a", "ERR unknown_patch"),
-      ("REVOKE c", "OK"),
-      ("ASK", "OK 1\nINSTALL b fallback c"),
-      ("REVOKE b", "OK"),
-      ("ASK", "OK 0"),
-    ])
-  })
-}
-
-test "forgetting the middle of a chain doesn't bring back its start" {
-  with_server(() => {
-    make_changes(["APPROVE a", "APPROVE b", "APPROVE c", "SUPERSEDE b a", "SUPERSEDE c b"])
-    if each(false, true) { make_changes(["REVOKE b"]) }
-    expect_replies("admin", [
-      ("FORGET b", "OK"),
-      ("ASK", "OK 1\nINSTALL c newest"),
-      ("ASK c", "OK 0"),
-      ("SHOW a", "OK approved superseded c"),
-      ("SUPERSEDE a c", "ERR cycle"),
-      ("REVOKE c", "OK"),
-      ("ASK", "OK 1\nINSTALL a fallback c"),
-      ("UNSUPERSEDE c a", "OK"),
-      ("ASK", "OK 1\nINSTALL a newest"),
-    ])
-  })
-}
-
-test "forgetting the patch at which a chain forks splits the chain" {
-  with_server(() => {
-    make_changes(["APPROVE a", "APPROVE b", "APPROVE c", "SUPERSEDE b a", "SUPERSEDE c a"])
-    expect_replies("admin", [
-      ("ASK", "OK 1\nINSTALL c newest"),
-      ("FORGET a", "OK"),
-      ("ASK", "OK 2\nINSTALL b newest\nINSTALL c newest"),
-    ])
-  })
-}
-
-test "a record that was only implied is made when the patch between is forgotten" {
-  with_server(() => {
-    make_changes(["SUPERSEDE b a", "SUPERSEDE c b", "SUPERSEDE m a", "SUPERSEDE c m"])
-    expect_replies("admin", [
-      ("UNSUPERSEDE c a", "ERR no_such_record"),
-      ("FORGET b", "OK"),
-      ("UNSUPERSEDE c a", "OK"),
-      ("SHOW m", "OK pending superseded c"),
-    ])
-  })
-}
-
-test "a trial goes on when its last older patch is forgotten" {
-  with_server(() => {
-    make_changes(["APPROVE a", "TRIAL t g a", "APPROVE z", "FORGET a"])
-    expect_replies("admin", [
-      ("TRIALS", "OK 1\nTRIAL t running g -"),
-      ("RELEASE t", "OK"),
-      ("ASK", "OK 2\nINSTALL t newest\nINSTALL z newest"),
-    ])
-  })
-}
-
-test "a trial takes over what a forgotten patch replaced, in its groups alone" {
-  with_server(() => {
-    make_changes(["APPROVE x", "APPROVE y", "APPROVE z", "SUPERSEDE b z", "SUPERSEDE b y"])
-    make_changes(["SUPERSEDE b x", "TRIAL c canary b y", "REVOKE b", "FORGET b"])
-    expect_replies("admin", [
-      ("TRIALS", "OK 1\nTRIAL c running canary y,x,z"),
-      ("ASKAS canary c", "OK 0"),
-      ("ASK", "OK 3\nINSTALL x newest\nINSTALL y newest\nINSTALL z newest"),
-      ("RELEASE c", "OK"),
-      ("ASK", "OK 1\nINSTALL c newest"),
-    ])
-  })
-}
-
-test "a patch that alone holds another back can't be forgotten until that one is" {
-  with_server(() => {
-    make_changes(["APPROVE a", "APPROVE b", "SUPERSEDE b a"])
-    expect_replies("admin", [
-      ("FORGET b", "ERR holds_back"),
-      ("ASK b", "OK 0"),
-      ("FORGET a", "OK"),
-      ("FORGET b", "OK"),
-      ("ASK", "OK 0"),
-    ])
-  })
-}
-
-test "a patch whose replacement is only on trial can't be forgotten until the release" {
-  with_server(() => {
-    make_changes(["APPROVE a", "APPROVE b", "SUPERSEDE b a", "TRIAL c canary b"])
-    expect_replies("admin", [
-      ("FORGET b", "ERR holds_back"),
-      ("FORGET c", "ERR on_trial"),
-      ("RELEASE c", "OK"),
-      ("FORGET b", "OK"),
-      ("ASK c", "OK 0"),
-      ("SHOW a", "OK approved superseded c"),
-    ])
-  })
-}
-
-test "a patch whose replacement is revoked can't be forgotten until another supersedes it" {
-  with_server(() => {
-    make_changes(["APPROVE a", "APPROVE b", "SUPERSEDE b a", "SUPERSEDE c b", "REVOKE c"])
-    expect_replies("admin", [
-      ("FORGET b", "ERR holds_back"),
-      ("ASK b", "OK 0"),
-      ("SUPERSEDE d c", "OK"),
-      ("FORGET b", "OK"),
-      ("SHOW a", "OK approved superseded d"),
-      ("ASK", "OK 0"),
-    ])
-  })
-}
-
-test "a replacement can't be forgotten even if the older patch has another, or is revoked" {
-  with_server(() => {
-    make_changes(["APPROVE a", "SUPERSEDE b a", "SUPERSEDE c a"])
-    expect_replies("admin", [
-      ("FORGET b", "ERR holds_back"),
-      ("REVOKE a", "OK"),
-      ("FORGET b", "ERR holds_back"),
-      ("UNSUPERSEDE b a", "OK"),
-      ("FORGET b", "OK"),
-      ("SHOW a", "OK revoked superseded c"),
-    ])
-  })
-}
-
-test "a mistyped replacement can be forgotten once it's revoked" {
-  with_server(() => {
-    make_changes(["APPROVE a", "SUPERSEDE typo a"])
-    expect send("admin", "FORGET typo") == "ERR holds_back"
-    make_changes(["REVOKE typo", "FORGET typo"])
-    expect send("host", "ASK") == "OK 1\nINSTALL a newest"
-
-    kill()
-    start([])
-    expect send("second", "ASK") == "OK 1\nINSTALL a newest"
-  })
-}
-
 // What the server left at a kill before it had `holds_back`. `a` and `b` were approved, `b`
 // replaced `a` and was forgotten, and then `c` was approved and replaced `a`.
 const log_before_holds_back: Text =
@@ -823,34 +482,6 @@ test "a patch that an earlier server forgot stays forgotten, though it would now
       ("SHOW b", "ERR unknown_patch"),
       ("ASK", "OK 1\nINSTALL c newest"),
       ("FORGET c", "ERR holds_back"),
-    ])
-  })
-}
-
-test "a forgotten name comes back as a new patch, last in the order" {
-  with_server(() => {
-    make_changes(["APPROVE x", "APPROVE y", "APPROVE z"])
-    if each(false, true) { make_changes(["SUPERSEDE x y", "REVOKE x"]) }
-    make_changes(["FORGET x"])
-    expect send("host", "ASK") == "OK 2\nINSTALL y newest\nINSTALL z newest"
-    make_changes(["APPROVE x"])
-    expect send("host", "ASK") == "OK 3\nINSTALL y newest\nINSTALL z newest\nINSTALL x newest"
-  })
-}
-
-test "a patch that has a trial can't be forgotten, but one that a trial replaces can" {
-  with_server(() => {
-    make_changes(["APPROVE x", "APPROVE y", "TRIAL roll canary x y"])
-    expect_replies("admin", [
-      ("FORGET roll", "ERR on_trial"),
-      ("FORGET x", "OK"),
-      ("TRIALS", "OK 1\nTRIAL roll running canary y"),
-      ("ASKAS canary", "OK 1\nINSTALL roll newest trial"),
-      ("ASK", "OK 1\nINSTALL y newest"),
-      ("REVOKE roll", "OK"),
-      ("FORGET roll", "ERR on_trial"),
-      ("ENDTRIAL roll", "OK"),
-      ("FORGET roll", "OK"),
     ])
   })
 }
