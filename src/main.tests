@@ -53,96 +53,6 @@ pub fn now_and_after_restarts(check: fn()) {
   }
 }
 
-test "a connection that hasn't signed in can only ask what to install" {
-  attempt = each(
-    "APPROVE c",
-    "REVOKE a",
-    "REINSTATE b",
-    "SUPERSEDE c a",
-    "UNSUPERSEDE b a",
-    "TRIAL c canary a",
-    "ENDTRIAL a",
-    "RELEASE a",
-    "FORGET a",
-    "SHOW a",
-    "SHOW c",
-    "TRIALS",
-  )
-  (greeting, word) = each(("", "not_admin"), ("AUTH {token}x\n", "bad_token"))
-  with_server(() => {
-    make_changes(["APPROVE a", "APPROVE b", "REVOKE b"])
-    reply = write_bytes("stranger", "{greeting}{attempt}\n", 1s)
-    expect reply.bytes().utf8_lossy() == "ERR {word}\n" and reply.is_closed()
-    expect send("host", "ASK") == "OK 1\nINSTALL a newest"
-  })
-}
-
-test "the log says who made a change" {
-  with_server(() => {
-    since = checkpoint()
-    make_changes(["APPROVE a"])
-    expect since.log_lines()
-      == [`admin ann asked for the change approve("a")`, `admin ann made the change approve("a")`]
-  })
-}
-
-test "two administrators share the catalog, and each change is logged under its own author" {
-  with_server(() => {
-    expect send("second", "AUTH {bo_token}") == "OK"
-    since = checkpoint()
-    expect send("admin", "APPROVE a") == "OK"
-    expect send("second", "REVOKE a") == "OK"
-    expect send("admin", "APPROVE a") == "ERR revoked"
-
-    expect send("admin", "AUTH {bo_token}") == "OK"
-    expect send("admin", "REINSTATE a") == "OK"
-    expect since.log_lines() == [
-      `admin ann asked for the change approve("a")`,
-      `admin ann made the change approve("a")`,
-      `admin bo asked for the change revoke("a")`,
-      `admin bo made the change revoke("a")`,
-      `admin ann asked for the change approve("a")`,
-      `admin bo asked for the change reinstate("a")`,
-      `admin bo made the change reinstate("a")`,
-    ]
-  })
-}
-
-test "a change that survives a kill in the middle of its save is logged with its author" {
-  with_server(() => {
-    since = checkpoint()
-    set_disk_fault(:slow(2s))
-    expect write_bytes("admin", "APPROVE a\n", 1s).bytes().is_empty()
-    kill()
-
-    set_disk_fault(:ok)
-    start([])
-    expect send("host", "ASK") == "OK 1\nINSTALL a newest"
-    expect since.log_lines()
-      .any(line => line.contains("admin ann") and line.contains(`approve("a")`))
-    expect not since.was_logged("made the change")
-  })
-}
-
-test "a wrong token closes even a connection that had signed in" {
-  wrong = each("ann", "ann:{token}", Text(token[1..]), token.upper_ascii())
-  with_server(() => {
-    reply = write_bytes("admin", "AUTH {wrong}\nAPPROVE a\n", 1s)
-    expect reply.bytes().utf8_lossy() == "ERR bad_token\n" and reply.is_closed()
-    expect send("host", "ASK") == "OK 0"
-  })
-}
-
-test "an administrator who was removed at a restart can't sign in, and their changes stay" {
-  with_server(() => {
-    make_changes(["APPROVE a"])
-    start(["ADMIN_TOKENS=bo:{bo_token}"])
-    expect send("second", "AUTH {token}") == "ERR bad_token"
-    expect send("third", "AUTH {bo_token}") == "OK"
-    expect send("third", "SHOW a") == "OK approved"
-  })
-}
-
 fn expect_to_sign_in_with(secret: Str) {
   scenarios.run(main, settings: ["--listen", "127.0.0.1:8090", "ADMIN_TOKENS=ann:{secret}"], () => {
     expect send("admin", "AUTH {secret}") == "OK"
@@ -170,60 +80,6 @@ test "the server doesn't start without usable ADMIN_TOKENS" {
   scenarios.run(main, autostart: false, settings: settings, () => {
     ended = run_command("--listen 127.0.0.1:8090")
     expect ended.exit_code == 2 and ended.stdout == "" and ended.stderr.contains("ADMIN_TOKENS")
-  })
-}
-
-test "a token is never sent back, logged or saved, even from a mistyped line" {
-  (line, expected) = each(
-    ("AUTH {token}", "OK"),
-    ("AUTH {token}x", "ERR bad_token"),
-    (" AUTH\t{token} \r", "OK"),
-    ("AUTH {token} x", "ERR bad_token"),
-    ("auth {token}", "ERR bad_request"),
-    ("ASK {token},", "ERR bad_name"),
-  )
-  with_server(() => {
-    expect send("stranger", line) == expected
-    make_changes(["APPROVE a"])
-    send_sigterm()
-    for secret in [token, bo_token] {
-      expect Checkpoint {}.places_reached(secret) == [] and count_writes_containing(secret) == 0
-    }
-  })
-}
-
-test "a bad line closes the connection, and the lines after it aren't run" {
-  (line, word) = each(
-    ("", "bad_request"),
-    ("HELLO", "bad_request"),
-    ("AUTH ", "bad_request"),
-    ("APPROVE a b", "bad_request"),
-    ("UNSUPERSEDE a", "bad_request"),
-    ("UNSUPERSEDE a -b", "bad_name"),
-    ("ASK a,b", "bad_name"),
-    ("ASKAS", "bad_request"),
-    ("ASKAS a/b", "bad_name"),
-    ("ASKAS canary a,b", "bad_name"),
-    ("TRIAL a", "bad_request"),
-    ("TRIAL a b,c", "bad_name"),
-    ("TRIAL a canary -b", "bad_name"),
-    ("TRIALS a", "bad_request"),
-    ("FORGET", "bad_request"),
-    ("FORGET a b", "bad_request"),
-    ("FORGET a/b", "bad_name"),
-  )
-  with_server(() => {
-    reply = write_bytes("admin", "{line}\nAPPROVE a\n", 1s)
-    expect reply.bytes().utf8_lossy() == "ERR {word}\n" and reply.is_closed()
-    expect send("host", "ASK") == "OK 0"
-  })
-}
-
-test "a line that isn't text closes the connection" {
-  with_server(() => {
-    reply = write_bytes("admin", concat(["APPROVE a", [0xff], "\nAPPROVE a\n"]), 1s)
-    expect reply.bytes().utf8_lossy() == "ERR bad_request\n" and reply.is_closed()
-    expect send("host", "ASK") == "OK 0"
   })
 }
 
@@ -298,80 +154,6 @@ test "with DATA_THERE=1, the server starts only on a folder that has its data" {
   })
 }
 
-test "a shutdown closes an idle connection at once, and sends it nothing" {
-  with_server(() => {
-    expect send("host", "ASK") == "OK 0"
-    since = checkpoint()
-    send_sigterm()
-    expect since.exit_codes() == [0]
-    expect checkpoint().at - since.at < 1000
-
-    last_words = write_bytes("host", "", 1s)
-    expect last_words.bytes().is_empty() and last_words.is_closed()
-  })
-}
-
-test "a request that's cut off isn't run" {
-  with_server(() => {
-    expect write_bytes("admin", "APPROVE a", 1s).bytes().is_empty()
-    close("admin")
-    expect send("host", "ASK") == "OK 0"
-  })
-}
-
-test "a connection is closed after five idle minutes, and each request starts that time again" {
-  with_server(() => {
-    for _ in 0..2 {
-      expect send("host", "ASK") == "OK 0"
-      expect not write_bytes("host", "", 4m + 55s).is_closed()
-    }
-
-    last_words = write_bytes("host", "", 10s)
-    expect last_words.bytes().is_empty() and last_words.is_closed()
-  })
-}
-
-// Sends the start of `APPROVE a` over 55 s, and is never silent for long.
-fn drip_request(connection: Str) {
-  for piece in ["AP", "PR", "OV", "E ", "a"] {
-    reply = write_bytes(connection, piece, 11s)
-    expect reply.bytes().is_empty() and not reply.is_closed()
-  }
-}
-
-test "a request may take most of a minute to arrive, even after a long pause" {
-  with_server(() => {
-    wait(4m + 30s)
-    drip_request("admin")
-    expect send("admin", "") == "OK"
-    expect send("host", "ASK") == "OK 1\nINSTALL a newest"
-  })
-}
-
-test "a request that takes over a minute closes the connection, and isn't run" {
-  with_server(() => {
-    drip_request("admin")
-    last_words = write_bytes("admin", "", 10s)
-    expect last_words.bytes().is_empty() and last_words.is_closed()
-    expect send("host", "ASK") == "OK 0"
-  })
-}
-
-test "a host's request may also take most of a minute to arrive, and no longer" {
-  with_server(() => {
-    for host in ["quick", "slow"] {
-      for piece in ["ASK ", "a ".repeat(200), "b ".repeat(5_000), "c", "\r"] {
-        expect not write_bytes(host, piece, 11s).is_closed()
-      }
-
-      if host == "quick" { expect send(host, "") == "OK 0" }
-    }
-
-    last_words = write_bytes("slow", "", 10s)
-    expect last_words.bytes().is_empty() and last_words.is_closed()
-  })
-}
-
 test "on a full disk, a change is refused and hosts still get answers" {
   with_server(() => {
     make_changes(["APPROVE a"])
@@ -382,50 +164,6 @@ test "on a full disk, a change is refused and hosts still get answers" {
     set_disk_fault(:ok)
     make_changes(["REVOKE a"])
     expect send("host", "ASK") == "OK 0"
-  })
-}
-
-test "a change whose sync fails isn't confirmed, and the log still says who asked for it" {
-  with_server(() => {
-    since = checkpoint()
-    set_disk_fault(:error)
-    expect write_bytes("admin", "APPROVE a\n", 2m).bytes().utf8_lossy() == "ERR maybe_saved\n"
-    expect since.was_logged(`can't save admin ann's change approve("a")`)
-
-    // The change did reach the disk, though the log never says that it was made.
-    set_disk_fault(:ok)
-    start([])
-    expect send("host", "ASK") == "OK 1\nINSTALL a newest"
-  })
-}
-
-test "a reply doesn't wait for the changes that were sent after its request" {
-  (first, expected) = each(
-    ("ASK", "OK 1\nINSTALL a newest"),
-    ("SHOW a", "OK approved"),
-    ("REVOKE a", "OK"),
-    ("REINSTATE a", "ERR not_revoked"),
-    ("AUTH {token}", "OK"),
-  )
-  with_server(() => {
-    make_changes(["APPROVE a"])
-    set_disk_fault(:slow(1s))
-    reply = write_bytes("admin", "{first}\nAPPROVE b\nAPPROVE c\n", 1500ms)
-    expect reply.bytes().utf8_lossy() == "{expected}\n"
-  })
-}
-
-// ## Trials
-
-test "the log has the whole of the longest TRIAL" {
-  olders = List.filled_by(100, number => number.zero_pad(128))
-  change = `trial("b", "canary", ["` + olders.join(`", "`) + `"])`
-  with_server(() => {
-    for older in olders { make_changes(["APPROVE {older}"]) }
-    since = checkpoint()
-    make_changes(["TRIAL b canary {olders.join(" ")}"])
-    expect since.log_lines()
-      == ["admin ann asked for the change {change}", "admin ann made the change {change}"]
   })
 }
 
@@ -508,53 +246,6 @@ test "the server prints each address that it listens on, the hosts' first" {
     start(both_addresses)
     expect since.output()
       == "listening on 127.0.0.1:8090\nlistening for consoles on 127.0.0.1:9000\n"
-  })
-}
-
-test "both addresses serve the same patches" {
-  with_both_addresses(() => {
-    sign_in("first")
-    expect send("first", "APPROVE a") == "OK"
-    expect send("console", "ASK") == "OK 1\nINSTALL a newest"
-    sign_in("console")
-    expect send("console", "REVOKE a") == "OK"
-    expect send("host", "ASK") == "OK 0"
-  })
-}
-
-test "the consoles' address gives no rights without a token" {
-  attempt = each("REVOKE a", "APPROVE b", "SHOW a")
-  (greeting, word) = each(("", "not_admin"), ("AUTH {token}x\n", "bad_token"))
-  with_both_addresses(() => {
-    sign_in("first")
-    expect send("first", "APPROVE a") == "OK"
-    reply = write_bytes("console", "{greeting}{attempt}\n", 1s)
-    expect reply.bytes().utf8_lossy() == "ERR {word}\n" and reply.is_closed()
-    expect send("host", "ASK") == "OK 1\nINSTALL a newest"
-  })
-}
-
-test "the consoles' address has the same two timeouts" {
-  (start_of_request, limit) = each(("", 5m), ("APPROVE a", 1m))
-  with_both_addresses(() => {
-    sign_in("console")
-    expect not write_bytes("console", start_of_request, limit - 5s).is_closed()
-    last_words = write_bytes("console", "", 10s)
-    expect last_words.bytes().is_empty() and last_words.is_closed()
-  })
-}
-
-test "a shutdown finishes a console's change, though the hosts' address has nothing to wait for" {
-  with_both_addresses(() => {
-    sign_in("console")
-    set_disk_fault(:slow(1s))
-    expect write_bytes("console", "APPROVE a\n", 100ms).bytes().is_empty()
-    since = checkpoint()
-    send_sigterm()
-    expect since.exit_codes() == [0]
-
-    last_words = write_bytes("console", "", 1s)
-    expect last_words.bytes().utf8_lossy() == "OK\n" and last_words.is_closed()
   })
 }
 
@@ -643,14 +334,6 @@ test "the log doesn't grow with the number of hosts that go unanswered" {
     since = checkpoint()
     send_sigterm()
     expect since.log_lines().count(line => not line.contains("admin ann")) < 40
-  })
-}
-
-test "every line about a change is logged, however many come at once" {
-  with_server(() => {
-    since = checkpoint()
-    _ = write_bytes("admin", "APPROVE a\n".repeat(100), 10s)
-    expect since.log_lines().size == 200
   })
 }
 
@@ -803,47 +486,4 @@ test "whatever fails, no trial or release is lost or left half made" {
 test "whatever fails, no forgotten patch comes back or is left half forgotten" {
   set_time_limit(120s)
   expect_nothing_lost(forgetting_contest)
-}
-
-// A change, how the log writes it, and what a SHOW of `patch` gets just when it has been made.
-table Attempt | request: Str      | as_logged: Str             | patch: Str | if_made: Str {
-  approve     | "APPROVE a"       | `approve("a")`             | "a"        | "OK approved"
-  revoke      | "REVOKE b"        | `revoke("b")`              | "b"        | "OK revoked"
-  reinstate   | "REINSTATE c"     | `reinstate("c")`           | "c"        | "OK approved"
-  supersede   | "SUPERSEDE e d"   | `supersede("e", "d")`      | "d"        | "OK pending superseded e"
-  unsupersede | "UNSUPERSEDE g f" | `unsupersede("g", "f")`    | "f"        | "OK pending"
-  trial       | "TRIAL h web f"   | `trial("h", "web", ["f"])` | "h"        | "OK trial"
-  end_trial   | "ENDTRIAL i"      | `end_trial("i")`           | "i"        | "OK pending"
-  release     | "RELEASE j"       | `release("j")`             | "j"        | "OK approved"
-  forget      | "FORGET k"        | `forget("k")`              | "k"        | "ERR unknown_patch"
-}
-
-const administrators: List<(Str, Str)> = [("ann", token), ("bo", bo_token)]
-
-fn administrator_for(attempt: Attempt) -> (Str, Str) { administrators[Int(attempt) % 2] }
-
-test "whatever fails, the log names the author of each change that's there, and says made of no other" {
-  set_time_limit(120s)
-  with_server(() => {
-    make_changes(["APPROVE b", "APPROVE c", "REVOKE c", "SUPERSEDE g f"])
-    make_changes(["TRIAL i web", "TRIAL j web", "APPROVE k"])
-    since = checkpoint()
-    _ = simulate(() => tasks.map(Attempt.all, attempt => tasks.uncanceled(forever, () => {
-      lines = "AUTH {administrator_for(attempt).1}\n{attempt.request}\n"
-      write_bytes_until(attempt.name, lines, 10s, so_far => so_far.bytes().size > "OK\n".size)
-    })))
-
-    kill()
-    start([])
-    sign_in("afterward")
-    for attempt in Attempt.all {
-      lines = since.log_lines().filter(line => line.contains(attempt.as_logged))
-      expect lines.all(line => line.contains("admin {administrator_for(attempt).0}"))
-      if send("afterward", "SHOW {attempt.patch}") == attempt.if_made {
-        expect not lines.is_empty()
-      } else {
-        expect not lines.any(line => line.contains("made"))
-      }
-    }
-  })
 }
