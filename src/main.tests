@@ -1,7 +1,8 @@
-// These tests run the real main on a simulated network, disk and clock.
+// A scene is a test that runs the real main on a simulated network, disk and clock. This file has
+// their helpers, and those about starting. The rest are in scenes/, which has a file for each
+// subject.
 import server/scenarios {
-  Checkpoint, checkpoint, close, connect_to, count_writes_containing, kill, power_loss, run_command,
-  send_sigterm, set_disk_fault, start, wait, write_bytes, write_bytes_until,
+  Checkpoint, checkpoint, close, connect_to, kill, run_command, send_sigterm, start, write_bytes,
 }
 
 with scenarios
@@ -15,6 +16,19 @@ pub fn with_server(settings: [Str] = [], files: [(Str, [u8])] = [], scenario: fn
   usual: List<Str> = ["--listen", "127.0.0.1:8090", tokens]
   scenarios.run(main, settings: usual + settings, files: files, () => {
     sign_in("admin")
+    scenario()
+  })
+}
+
+pub const both_addresses: List<Text> = [
+  "--listen", "127.0.0.1:8090", "--admin-listen", "127.0.0.1:9000",
+]
+
+// The connection named "console" goes to the second address, and hasn't signed in.
+pub fn with_both_addresses(scenario: fn()) {
+  with_server(() => {
+    start(both_addresses)
+    connect_to("console", 9000)
     scenario()
   })
 }
@@ -50,6 +64,18 @@ pub fn now_and_after_restarts(check: fn()) {
   }
 }
 
+// ## Starting
+
+test "the server prints each address that it listens on, the hosts' first" {
+  with_server(() => {
+    expect Checkpoint {}.output() == "listening on 127.0.0.1:8090\n"
+    since = checkpoint()
+    start(both_addresses)
+    expect since.output()
+      == "listening on 127.0.0.1:8090\nlistening for consoles on 127.0.0.1:9000\n"
+  })
+}
+
 fn expect_to_sign_in_with(secret: Str) {
   scenarios.run(main, settings: ["--listen", "127.0.0.1:8090", "ADMIN_TOKENS=ann:{secret}"], () => {
     expect send("admin", "AUTH {secret}") == "OK"
@@ -77,81 +103,5 @@ test "the server doesn't start without usable ADMIN_TOKENS" {
   scenarios.run(main, autostart: false, settings: settings, () => {
     ended = run_command("--listen 127.0.0.1:8090")
     expect ended.exit_code == 2 and ended.stdout == "" and ended.stderr.contains("ADMIN_TOKENS")
-  })
-}
-
-test "confirmed changes survive a power failure and a shutdown" {
-  with_server(() => {
-    make_changes(["APPROVE a", "SUPERSEDE b a", "APPROVE b", "REVOKE b"])
-    power_loss()
-    start([])
-    expect send("second", "ASK") == "OK 1\nINSTALL a fallback b"
-
-    send_sigterm()
-    start([])
-    expect send("third", "ASK") == "OK 1\nINSTALL a fallback b"
-    sign_in("third")
-    expect send("third", "SUPERSEDE a b") == "ERR cycle"
-    expect send("third", "APPROVE b") == "ERR revoked"
-  })
-}
-
-test "each data folder has a catalog of its own" {
-  with_server(() => {
-    make_changes(["APPROVE a"])
-    start(["--listen", "127.0.0.1:8090", "--data", "other"])
-    expect send("second", "ASK") == "OK 0"
-    start(["--listen", "127.0.0.1:8090", "--data", "data"])
-    expect send("third", "ASK") == "OK 1\nINSTALL a newest"
-  })
-}
-
-test "with DATA_THERE=1, the server starts only on a folder that has its data" {
-  with_server(() => {
-    make_changes(["APPROVE a"])
-    send_sigterm()
-    ended = run_command("DATA_THERE=1 --listen 127.0.0.1:8090 --data empty")
-    expect ended.exit_code == 2 and ended.stdout == "" and ended.stderr.contains("DATA_THERE")
-
-    start(["DATA_THERE=1", "--listen", "127.0.0.1:8090", "--data", "data"])
-    expect send("host", "ASK") == "OK 1\nINSTALL a newest"
-  })
-}
-
-test "on a full disk, a change is refused and hosts still get answers" {
-  with_server(() => {
-    make_changes(["APPROVE a"])
-    set_disk_fault(:full)
-    expect send("admin", "REVOKE a") == "ERR try_later"
-    expect send("host", "ASK") == "OK 1\nINSTALL a newest"
-
-    set_disk_fault(:ok)
-    make_changes(["REVOKE a"])
-    expect send("host", "ASK") == "OK 0"
-  })
-}
-
-// ## The consoles' own address
-
-pub const both_addresses: List<Text> = [
-  "--listen", "127.0.0.1:8090", "--admin-listen", "127.0.0.1:9000",
-]
-
-// The connection named "console" goes to the second address, and hasn't signed in.
-pub fn with_both_addresses(scenario: fn()) {
-  with_server(() => {
-    start(both_addresses)
-    connect_to("console", 9000)
-    scenario()
-  })
-}
-
-test "the server prints each address that it listens on, the hosts' first" {
-  with_server(() => {
-    expect Checkpoint {}.output() == "listening on 127.0.0.1:8090\n"
-    since = checkpoint()
-    start(both_addresses)
-    expect since.output()
-      == "listening on 127.0.0.1:8090\nlistening for consoles on 127.0.0.1:9000\n"
   })
 }
