@@ -3,7 +3,7 @@
 import net
 import tasks
 import server/listener
-import ../test/support/built
+import ../test/support/built { any_port, Setup }
 import ../test/support/bulk { make_changes }
 
 const package_count = 5_000
@@ -63,13 +63,11 @@ fn check_storms(port: net.Port) {
 }
 
 fn main() {
-  folder: Text = "data"
-  server = built.start_on_both_addresses(folder)
+  server = built.start(Setup { consoles_port: any_port })
   fill(server.hosts_port)
   check_storms(server.hosts_port)
-  bulk.stop_cleanly(take server.process)
+  server.stop_cleanly()
 
-  one_address = built.start(["--listen", "127.0.0.1:0", "--data", folder])
-  var output = built.read_stream(one_address, :output)
-  check_storms(built.ready_port(edit output, "listening on"))
+  one_address = built.start(Setup {})
+  check_storms(one_address.hosts_port)
 }

@@ -1,26 +1,17 @@
 // Kills the built server while consoles approve patches, and looks in its log for the author of
 // each one that it kept. A scene's log can't fall behind or fail, and here it does both.
-import exec
 import io
 import net
 import tasks
-import ./support/built { expect_reply, request }
+import ./support/built { expect_reply, request, Setup }
 
 const console_count = 20
 
 // Together, the consoles log several times what a pipe holds.
 const approvals_each = 200
 
-type Server { process: exec.Child, port: net.Port }
 type AdminConsole { id: Int, author: Text, socket: net.Conn }
 data Approval { author: Text, patch: Text }
-
-fn start_server(folder: Text, log: exec.Stdio) -> Server {
-  process = built.start(["--listen", "127.0.0.1:0", "--data", folder], exec.Start { error: log })
-  var output = built.read_stream(process, :output)
-  port = built.ready_port(edit output, "listening on")
-  Server { process, port }
-}
 
 fn sign_in_consoles(port: net.Port) -> List<AdminConsole> {
   var consoles = List<AdminConsole>()
@@ -51,20 +42,11 @@ fn approve_at_once(consoles: [AdminConsole]) -> List<Approval> {
   tasks.map(consoles, console => console.approve_new_patches()).flat_map(sent => sent)
 }
 
-fn kill(server: Server) {
-  _ = Exec.signal(server.process, :kill, false)
-  _ = Exec.wait_without_reaping(server.process)
-}
-
-fn Server.log_pipe(self) -> net.ConnId {
-  Exec.stream(@process, :error) else panic("the log isn't a pipe")
-}
-
 // Starts the server again, and returns how many of the approvals it kept.
 fn count_kept(folder: Text, sent: [Approval], log: [u8]) -> Int {
   lines = Set.of(log.utf8_lossy().lines().map(line => Text(line)))
-  server = start_server(folder, :discard)
-  console = built.sign_in(server.port)
+  server = built.start(Setup { folder })
+  console = built.sign_in(server.hosts_port)
   kept = sent.filter(approval => request(console, "SHOW {approval.patch}") != "ERR unknown_patch")
   for approval in kept {
     line = "admin {approval.author} asked for the change approve(\"{approval.patch}\")"
@@ -77,29 +59,29 @@ fn count_kept(folder: Text, sent: [Approval], log: [u8]) -> Int {
 }
 
 fn check_log_in_a_file() {
-  server = start_server("file", :file("file.log", :truncate))
-  consoles = sign_in_consoles(server.port)
-  watcher = built.sign_in(server.port)
+  server = built.start(Setup { folder: "file", log: :file("file.log", :truncate) })
+  consoles = sign_in_consoles(server.hosts_port)
+  watcher = built.sign_in(server.hosts_port)
   (sent, _) = tasks.all(
     () => approve_at_once(consoles),
     () => {
       while request(watcher, "SHOW p0-50") != "OK approved" {}
-      kill(server)
+      server.kill()
     },
   )
   if count_kept("file", sent, io.read("file.log")) <= 50 { panic("approvals were lost") }
 }
 
 fn check_log_that_nobody_reads() {
-  server = start_server("unread", :pipe)
-  sent = approve_at_once(sign_in_consoles(server.port))
+  server = built.start(Setup { folder: "unread", log: :pipe })
+  sent = approve_at_once(sign_in_consoles(server.hosts_port))
 
   // Hosts don't wait for the log.
-  if not request(net.connect("127.0.0.1", server.port), "ASK").starts_with("OK ") {
+  if not request(net.connect("127.0.0.1", server.hosts_port), "ASK").starts_with("OK ") {
     panic("a host got no answer")
   }
 
-  kill(server)
+  server.kill()
   var log = List<u8>()
   while Net.read(server.log_pipe(), edit log, 1 << 16) is :ok(_) {}
   if count_kept("unread", sent, log) == 0 { panic("nothing was approved") }
@@ -113,28 +95,28 @@ fn expect_no_changes(port: net.Port) {
 }
 
 fn check_log_on_a_full_disk() {
-  server = start_server("full", :file("/dev/full", :append))
-  expect_no_changes(server.port)
+  server = built.start(Setup { folder: "full", log: :file("/dev/full", :append) })
+  expect_no_changes(server.hosts_port)
 }
 
 fn check_log_whose_reader_is_gone() {
-  server = start_server("gone", :pipe)
+  server = built.start(Setup { folder: "gone", log: :pipe })
   _ = server.log_pipe().into_owner()
-  expect_no_changes(server.port)
+  expect_no_changes(server.hosts_port)
 }
 
 fn check_log_that_catches_up() {
-  server = start_server("slow", :pipe)
-  consoles = sign_in_consoles(server.port)
+  server = built.start(Setup { folder: "slow", log: :pipe })
+  consoles = sign_in_consoles(server.hosts_port)
   _ = approve_at_once(consoles)
-  expect_no_changes(server.port)
+  expect_no_changes(server.hosts_port)
 
   var log = List<u8>()
   (_, sent) = tasks.all(
     () => while Net.read(server.log_pipe(), edit log, 1 << 16) is :ok(_) {},
     () => {
       approvals = approve_at_once(consoles)
-      kill(server)
+      server.kill()
       approvals
     },
   )

@@ -2,13 +2,12 @@
 import exec
 import net
 import tasks
-import ./support/built { expect_reply, request, Server, sign_in }
+import ./support/built { any_port, expect_reply, request, Setup, sign_in }
 
 const console_count = 16
 
-fn start_server(descriptors: Int) -> Server {
-  files = exec.ResourceLimit { resource: :files, soft: descriptors, hard: descriptors }
-  built.start_on_both_addresses("data-{Random.below(1 << 60)}", exec.Start { limits: [files] })
+fn new_setup(descriptors: Int) -> Setup {
+  Setup { consoles_port: any_port, folder: "data-{Random.below(1 << 60)}", descriptors }
 }
 
 // Hosts ask and stay, until one is turned away.
@@ -28,7 +27,7 @@ fn sign_in_consoles(port: net.Port) -> List<net.Conn> {
 }
 
 fn check_hosts_that_stay(descriptors: Int) {
-  server = start_server(descriptors)
+  server = built.start(new_setup(descriptors))
   expect_reply(sign_in(server.hosts_port), "APPROVE a", "OK")
   hosts = take_every_place(server.hosts_port)
   consoles = sign_in_consoles(server.consoles_port)
@@ -61,7 +60,7 @@ fn arrive(port: net.Port, count: Int, opening: Str) -> List<net.Conn> {
 
 // More clients have come than the server has descriptors, and as many again come with the consoles.
 fn check_flood(descriptors: Int, opening: Str) {
-  server = start_server(descriptors)
+  server = built.start(new_setup(descriptors))
   expect_reply(sign_in(server.consoles_port), "APPROVE a", "OK")
   _early = arrive(server.hosts_port, descriptors + 1, opening)
   _ = tasks.all(
@@ -75,10 +74,10 @@ fn check_flood(descriptors: Int, opening: Str) {
 }
 
 fn check_address_in_use() {
-  server = start_server(1_024)
-  (used, free) = ("127.0.0.1:{server.hosts_port}", Text("127.0.0.1:0"))
-  for (first, second) in [(free, used), (used, free)] {
-    rival = built.start(["--listen", first, "--admin-listen", second])
+  server = built.start(new_setup(1_024))
+  used = server.hosts_port
+  for (hosts_port, consoles_port) in [(any_port, used), (used, any_port)] {
+    rival = built.launch(Setup { hosts_port, consoles_port })
     if exec.wait_for_end(rival) is not :exited(1) { panic("it didn't exit with 1") }
   }
 }

@@ -1,14 +1,11 @@
 // Fills the built server to its limits, with the longest names, and checks its answers before and
 // after it's killed or stopped. Half of the patches form one deep chain, and the rest stand alone.
-import exec
 import net
 import settings
 import tasks
 import server/listener
-import ./support/built
-import ./support/bulk {
-  expect_admin_reply, expect_reply, make_changes, name, names, start_server, stop_cleanly, token,
-}
+import ./support/built { Setup, token }
+import ./support/bulk { expect_admin_reply, expect_reply, make_changes, name, names }
 
 const patch_count = 50_000
 const record_count = 100_000
@@ -82,7 +79,8 @@ fn check_answers(port: net.Port, offer: Text) {
 
 fn main() {
   port = settings.port("PORT") else panic("PORT isn't set")
-  server = start_server(port)
+  setup = Setup { hosts_port: port }
+  server = built.start(setup)
   check_long_batch(port)
   fill(port)
   check_hosts_batch(port)
@@ -95,14 +93,14 @@ fn main() {
   expect_admin_reply(port, "SHOW {name(0)}", "OK approved superseded {name(chain_size - 1)}")
   expect_admin_reply(port, "REVOKE {name(chain_size - 1)}", "OK")
 
-  _ = exec.stop(server, :kill, 10s)
-  restarted = start_server(port)
+  server.kill()
+  restarted = built.start(setup)
   check_answers(port, "INSTALL {name(0)} fallback {name(1)}")
-  stop_cleanly(restarted)
+  restarted.stop_cleanly()
 
   // This start loads everything from a snapshot, and tests its chains.
-  reloaded = start_server(port)
+  reloaded = built.start(setup)
   check_limits(port)
   check_answers(port, "INSTALL {name(0)} fallback {name(1)}")
-  stop_cleanly(reloaded)
+  reloaded.stop_cleanly()
 }

@@ -1,12 +1,10 @@
 // Fills the built server with patches and records, with the longest names, and forgets the patches
 // that the most records name. The newer half of the patches replace "upper", which replaces
 // "lower", which replaces the older half. "side" is between the two halves too.
-import exec
 import net
 import settings
-import ./support/bulk {
-  expect_admin_reply, expect_reply, make_changes, name, names, start_server, stop_cleanly,
-}
+import ./support/built { Setup }
+import ./support/bulk { expect_admin_reply, expect_reply, make_changes, name, names }
 
 const half = 24_998
 const forgotten_count = 1_000
@@ -58,7 +56,8 @@ fn check_answers(port: net.Port) {
 
 fn main() {
   port = settings.port("PORT") else panic("PORT isn't set")
-  server = start_server(port)
+  setup = Setup { hosts_port: port }
+  server = built.start(setup)
   fill(port)
   check_freed_places(port)
   expect_admin_reply(port, "FORGET {name(half)}", "ERR holds_back")
@@ -68,12 +67,12 @@ fn main() {
   expect_admin_reply(port, "FORGET upper", "ERR too_many_records")
   make_changes(port, names(1, forgotten_count).map(patch => "FORGET {patch}"))
 
-  _ = exec.stop(server, :kill, 10s)
-  restarted = start_server(port)
+  server.kill()
+  restarted = built.start(setup)
   check_answers(port)
-  stop_cleanly(restarted)
+  restarted.stop_cleanly()
 
-  reloaded = start_server(port)
+  reloaded = built.start(setup)
   check_answers(port)
-  stop_cleanly(reloaded)
+  reloaded.stop_cleanly()
 }

@@ -1,12 +1,10 @@
 // Fills the built server with as many trials, groups and trials' records as it takes, with the
 // longest names, and then releases them all. Each trial replaces the one before it.
-import exec
 import net
 import settings
 import tasks
-import ./support/bulk {
-  expect_admin_reply, expect_reply, make_changes, name, names, start_server, stop_cleanly, token,
-}
+import ./support/built { Setup, token }
+import ./support/bulk { expect_admin_reply, expect_reply, make_changes, name, names }
 
 const trial_count = 1_000
 const approved_count = 50_000 - trial_count - 2
@@ -94,22 +92,23 @@ fn check_last_record(port: net.Port) {
 
 fn main() {
   port = settings.port("PORT") else panic("PORT isn't set")
-  server = start_server(port)
+  setup = Setup { hosts_port: port }
+  server = built.start(setup)
   fill(port)
   check_limits(port)
   check_longest_question(port)
 
-  _ = exec.stop(server, :kill, 10s)
-  restarted = start_server(port)
+  server.kill()
+  restarted = built.start(setup)
   check_answers(port)
-  stop_cleanly(restarted)
+  restarted.stop_cleanly()
 
   // This start loads everything from a snapshot, and searches it for cycles.
-  reloaded = start_server(port)
+  reloaded = built.start(setup)
   check_limits(port)
   check_answers(port)
   check_ending(port)
   make_changes(port, List.filled_by(trial_count, trial => "RELEASE {tried(trial)}"))
   check_last_record(port)
-  stop_cleanly(reloaded)
+  reloaded.stop_cleanly()
 }

@@ -1,12 +1,12 @@
-// Starts the built server with small memory limits. It has to refuse each, or else outlast hosts
-// that leave requests unfinished and hosts that hang up. It may not refuse 256M.
+// Starts the built server with small memory limits. It has to refuse those under 256M. At 256M it
+// has to outlast hosts that leave requests unfinished and hosts that hang up.
 import exec
 import io
 import net
 import tasks
-import ./support/built { expect_answer, expect_reply, Server, sign_in }
+import ./support/built { any_port, expect_answer, expect_reply, Server, Setup, sign_in }
 import ./support/bulk { name }
-import ./support/floods { start_server, unfinished_ask }
+import ./support/floods { unfinished_ask }
 
 const patch_count = 49_000
 
@@ -14,19 +14,18 @@ fn fill(server: Server) {
   bulk.make_changes(server.hosts_port, bulk.names(0, patch_count).map(patch => "APPROVE {patch}"))
 }
 
-fn is_refused(folder: Text, memory: Setting) -> Bool {
-  server = built.start(
-    ["--listen", "127.0.0.1:0", "--data", folder],
-    floods.with_memory(memory, log: :file("start.log", :truncate)),
-  )
-  if Exec.stream(server, :output)?.next() is not none {
-    bulk.stop_cleanly(server)
-    return false
+fn with_least_memory(folder: Text) -> Setup {
+  Setup { consoles_port: any_port, folder, memory: "256M" }
+}
+
+fn check_refusal(folder: Text, memory: Setting) {
+  process = built.launch(Setup { folder, log: :file("start.log", :truncate), memory })
+  if Exec.stream(process, :output)?.next() is not none {
+    panic("it started with too little memory")
   }
 
-  if exec.wait_for_end(server) is not :exited(1) { panic("it didn't exit with 1") }
+  if exec.wait_for_end(process) is not :exited(1) { panic("it didn't exit with 1") }
   if not io.read("start.log").contains("256M") { panic("it didn't say how much memory it needs") }
-  true
 }
 
 // The hosts stay until the result is dropped.
@@ -38,17 +37,17 @@ fn arrive(port: net.Port, count: Int, opening: Str) -> List<net.Conn> {
   })
 }
 
-fn check_unfinished_requests(memory: Setting, host_count: Int) {
-  server = start_server("unfinished-{Random.below(1 << 60)}", memory)
+fn check_unfinished_requests(host_count: Int) {
+  server = built.start(with_least_memory("unfinished-{host_count}"))
   fill(server)
   console = sign_in(server.consoles_port)
   _hosts = arrive(server.hosts_port, host_count, unfinished_ask(250_000))
   for number in 0..patch_count { expect_reply(console, "FORGET {name(number)}", "OK") }
-  bulk.stop_cleanly(take server.process)
+  server.stop_cleanly()
 }
 
-fn check_hosts_that_hang_up(folder: Text, memory: Setting) {
-  server = start_server(folder, memory)
+fn check_hosts_that_hang_up(folder: Text) {
+  server = built.start(with_least_memory(folder))
   console = sign_in(server.consoles_port)
   hosts = arrive(server.hosts_port, 100, "ASK\n")
   _ = tasks.sleep(3s)
@@ -56,16 +55,16 @@ fn check_hosts_that_hang_up(folder: Text, memory: Setting) {
   expect_reply(console, "REVOKE {name(0)}", "OK")
   expect_reply(sign_in(server.consoles_port), "REVOKE {name(0)}", "OK")
   expect_answer(server.hosts_port, "ASK", patch_count - 1)
-  bulk.stop_cleanly(take server.process)
+  server.stop_cleanly()
 }
 
 fn main() {
-  server = start_server("full", "256M")
+  server = built.start(with_least_memory("full"))
   fill(server)
-  bulk.stop_cleanly(take server.process)
+  server.stop_cleanly()
 
-  if not is_refused("full", "128M") { check_unfinished_requests("128M", 100) }
-  if not is_refused("full", "32M") { check_hosts_that_hang_up("full", "32M") }
-  check_hosts_that_hang_up("full", "256M")
-  for host_count in [100, 1_000] { check_unfinished_requests("256M", host_count) }
+  check_refusal("full", "128M")
+  check_refusal("full", "32M")
+  check_hosts_that_hang_up("full")
+  for host_count in [100, 1_000] { check_unfinished_requests(host_count) }
 }

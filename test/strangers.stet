@@ -3,7 +3,7 @@
 import io
 import net
 import tasks
-import ./support/built { expect_reply, request, sign_in }
+import ./support/built { any_port, expect_reply, request, Setup, sign_in }
 import ./support/bulk { make_changes, name, names }
 import ./support/floods { Flood, unfinished_ask }
 
@@ -70,7 +70,12 @@ fn check_log(flood: Int, lines: Str) {
 }
 
 fn main() {
-  server = floods.start_server("data", "256M", log: :file("server.log", :truncate))
+  server = built.start(Setup {
+    consoles_port: any_port,
+    log: :file("server.log", :truncate),
+    memory: "256M",
+  })
+
   fill(server.hosts_port)
   longest_ask = "ASKAS {name(0)} {names(50_000, 150_000).join(" ")}"
   built.expect_answer(server.hosts_port, longest_ask, 49_000)
@@ -86,5 +91,5 @@ fn main() {
   }
 
   expect_recovery(server.hosts_port, longest_ask)
-  bulk.stop_cleanly(take server.process)
+  server.stop_cleanly()
 }

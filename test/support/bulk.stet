@@ -1,28 +1,13 @@
-// Runs the built server for the scripts that fill it to its limits.
-import exec
+// Sends requests in bulk, for the scripts that fill the built server to its limits.
 import net
 import tasks
 import server/listener
+import ./built { token }
 
 const console_count = 100
-pub const token: Literal = "a-token-for-the-script"
 
 // Returns a name of the greatest length.
 pub fn name(number: Int) -> Text { "p{number.zero_pad(127)}" }
-
-pub fn start_server(port: net.Port) -> exec.Child {
-  program = Env.get("PROGRAM") else panic("PROGRAM isn't set")
-  command = exec.any_program(program, ["--listen", "127.0.0.1:{port}"])
-  tokens = exec.EnvVar { name: "ADMIN_TOKENS", value: "ann:{token}" }
-  :started(server) = exec.start(command, exec.Start { output: :pipe, settings: [tokens] })
-    else panic("the server didn't start")
-  if Exec.stream(server, :output)?.next() is none { panic("the server didn't start") }
-  server
-}
-
-pub fn stop_cleanly(take server: exec.Child) {
-  if exec.stop(server, :term, 30s) is not :exited(0) { panic("the server didn't stop cleanly") }
-}
 
 // Sends the requests on one new connection, and checks the first lines that come back.
 pub fn expect_reply(port: net.Port, requests: [Text], expected: [Text]) {

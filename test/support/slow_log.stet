@@ -1,7 +1,7 @@
 // Revokes a patch while hosts flood a server whose log is read at 100 KB a second.
 import net
 import tasks
-import ./built { expect_reply }
+import ./built { any_port, expect_reply, Setup }
 import ./floods { Flood }
 
 const asked: Text = `admin ann asked for the change revoke("bad")`
@@ -14,10 +14,9 @@ fn read_slowly(pipe: net.ConnId) -> Text {
 
 // The revocations come 5 s apart, and the first is 10 s into the flood.
 pub fn check_revocations(memory: Setting, flood: Flood, count: Int) {
-  server = floods.start_server("slow-log", memory, log: :pipe)
-  pipe = Exec.stream(server.process, :error) else panic("the log isn't a pipe")
+  server = built.start(Setup { consoles_port: any_port, folder: "slow-log", log: :pipe, memory })
   (log, _) = tasks.all(
-    () => read_slowly(pipe),
+    () => read_slowly(server.log_pipe()),
     () => {
       console = built.sign_in(server.consoles_port)
       expect_reply(console, "APPROVE bad", "OK")
@@ -30,7 +29,7 @@ pub fn check_revocations(memory: Setting, flood: Flood, count: Int) {
       })
 
       expect_reply(console, "SHOW bad", "OK revoked")
-      _ = Exec.signal(server.process, :kill, false)
+      server.kill()
     },
   )
   if log.count(asked) != count { panic("a revocation has no author in the log") }
