@@ -4,7 +4,7 @@ import net
 import tasks
 import server/listener
 import ../test/support/built { any_port, Setup }
-import ../test/support/bulk { make_changes }
+import ../test/support/clients { expect_answer, make_changes, read_answer }
 
 const package_count = 5_000
 const host_count = 14_000
@@ -37,7 +37,7 @@ fn ask_once(port: net.Port, patience: Duration) -> Bool {
   socket = net.connect("127.0.0.1", port)
   var connection = listener.wrap_outgoing(socket.id(), patience)
   connection.send("ASKAS canary\n")
-  built.read_answer(edit connection, package_count)
+  read_answer(edit connection, package_count)
 }
 
 fn ask_until_answered(port: net.Port, patience: Duration, deadline: MonotonicTime) -> Bool {
@@ -58,7 +58,7 @@ fn check_storms(port: net.Port) {
     answered = outcomes.count(is_answered => is_answered)
     Console.print("{answered} hosts were answered in {Clock.monotonic() - began}")
     if answered < host_count { panic("some hosts had no answer in two minutes") }
-    built.expect_answer(port, "ASK", package_count)
+    expect_answer(port, "ASK", package_count)
   }
 }
 

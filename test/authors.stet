@@ -3,7 +3,8 @@
 import io
 import net
 import tasks
-import ./support/built { expect_reply, request, Setup }
+import ./support/built { Setup }
+import ./support/clients { expect_reply, request, sign_in }
 
 const console_count = 20
 
@@ -46,7 +47,7 @@ fn approve_at_once(consoles: [AdminConsole]) -> List<Approval> {
 fn count_kept(folder: Text, sent: [Approval], log: [u8]) -> Int {
   lines = Set.of(log.utf8_lossy().lines().map(line => Text(line)))
   server = built.start(Setup { folder })
-  console = built.sign_in(server.hosts_port)
+  console = sign_in(server.hosts_port)
   kept = sent.filter(approval => request(console, "SHOW {approval.patch}") != "ERR unknown_patch")
   for approval in kept {
     line = "admin {approval.author} asked for the change approve(\"{approval.patch}\")"
@@ -61,7 +62,7 @@ fn count_kept(folder: Text, sent: [Approval], log: [u8]) -> Int {
 fn check_log_in_a_file() {
   server = built.start(Setup { folder: "file", log: :file("file.log", :truncate) })
   consoles = sign_in_consoles(server.hosts_port)
-  watcher = built.sign_in(server.hosts_port)
+  watcher = sign_in(server.hosts_port)
   (sent, _) = tasks.all(
     () => approve_at_once(consoles),
     () => {
@@ -89,7 +90,7 @@ fn check_log_that_nobody_reads() {
 
 // However the log fails, nothing changes without it, and the console is told so.
 fn expect_no_changes(port: net.Port) {
-  console = built.sign_in(port)
+  console = sign_in(port)
   expect_reply(console, "APPROVE unlogged", "ERR try_later")
   expect_reply(console, "SHOW unlogged", "ERR unknown_patch")
 }

@@ -2,7 +2,9 @@
 import exec
 import net
 import tasks
-import ./support/built { any_port, expect_reply, request, Setup, sign_in }
+import ./support/built { any_port, Setup }
+import ./support/clients { expect_reply, request, sign_in }
+import ./support/floods { arrive }
 
 const console_count = 16
 
@@ -46,25 +48,13 @@ const openings: List<Text> = [
   "REVOKE a\n",
 ]
 
-// Clients connect, and never read or hang up, even if they're turned away.
-fn arrive(port: net.Port, count: Int, opening: Str) -> List<net.Conn> {
-  var clients = List<net.Conn>()
-  for _ in 0..count {
-    client = net.connect("127.0.0.1", port)
-    _ = Net.write(client, opening)
-    clients.push(client)
-  }
-
-  clients
-}
-
 // More clients have come than the server has descriptors, and as many again come with the consoles.
 fn check_flood(descriptors: Int, opening: Str) {
   server = built.start(new_setup(descriptors))
   expect_reply(sign_in(server.consoles_port), "APPROVE a", "OK")
-  _early = arrive(server.hosts_port, descriptors + 1, opening)
+  _early = arrive(server.hosts_port, descriptors + 1, opening, at_once: 1)
   _ = tasks.all(
-    () => arrive(server.hosts_port, descriptors + 1, opening),
+    () => arrive(server.hosts_port, descriptors + 1, opening, at_once: 1),
     () => {
       consoles = sign_in_consoles(server.consoles_port)
       for console in consoles { expect_reply(console, "REVOKE a", "OK") }

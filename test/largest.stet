@@ -5,7 +5,8 @@ import settings
 import tasks
 import server/listener
 import ./support/built { Setup, token }
-import ./support/bulk { expect_admin_reply, expect_reply, make_changes, name, names }
+import ./support/clients { expect_admin_reply, expect_batch, make_changes, read_answer }
+import ./support/long_names { name, names }
 
 const patch_count = 50_000
 const record_count = 100_000
@@ -18,7 +19,7 @@ fn check_long_batch(port: net.Port) {
   expect_admin_reply(port, "SUPERSEDE {name(1)} {name(0)}", "OK")
   requests: List<Text> = ["AUTH {token}"] + List.filled(batch_size, "SHOW {name(0)}")
   replies: List<Text> = ["OK"] + List.filled(batch_size, "OK pending superseded {name(1)}")
-  expect_reply(port, requests, replies)
+  expect_batch(port, requests, replies)
 }
 
 // So does a host, and its first answers are more than they hold.
@@ -27,7 +28,7 @@ fn check_hosts_batch(port: net.Port) {
   var connection = listener.wrap_outgoing(socket.id(), 2m)
   connection.send("{"ASK\n".repeat(5)}{ask_with(0, batch_size)}\n")
   for count in List.filled(5, 1 + patch_count - chain_size) + [0] {
-    if not built.read_answer(edit connection, count) { panic("a host got try_later") }
+    if not read_answer(edit connection, count) { panic("a host got try_later") }
   }
 }
 
@@ -51,8 +52,8 @@ fn check_limits(port: net.Port) {
   expect_admin_reply(port, "SUPERSEDE {name(0)} {name(9)}", "ERR too_many_records")
   expect_admin_reply(port, "SUPERSEDE {name(0)} {name(0)}", "ERR cycle")
   expect_admin_reply(port, "SUPERSEDE {name(1)} {name(0)}", "OK")
-  expect_reply(port, ["ASK{" a".repeat(2 * patch_count + 1)}"], ["ERR too_long"])
-  expect_reply(port, ["{ask_with(0, 2 * patch_count)}x"], ["ERR too_long"])
+  expect_batch(port, ["ASK{" a".repeat(2 * patch_count + 1)}"], ["ERR too_long"])
+  expect_batch(port, ["{ask_with(0, 2 * patch_count)}x"], ["ERR too_long"])
 }
 
 // A removed record leaves room for just one more. It ends with the records that it began with.
@@ -70,10 +71,10 @@ fn ask_with(from: Int, to: Int) -> Text { "ASK {names(from, to).join(" ")}" }
 
 // `offer` is what the deep chain should offer.
 fn check_answers(port: net.Port, offer: Text) {
-  expect_reply(port, [ask_with(0, 2 * patch_count)], ["OK 0"])
-  expect_reply(port, [ask_with(chain_size, patch_count)], ["OK 1", offer])
+  expect_batch(port, [ask_with(0, 2 * patch_count)], ["OK 0"])
+  expect_batch(port, [ask_with(chain_size, patch_count)], ["OK 1", offer])
   _ = tasks.map_index(host_count, _ => {
-    expect_reply(port, ["ASK"], ["OK {1 + patch_count - chain_size}"])
+    expect_batch(port, ["ASK"], ["OK {1 + patch_count - chain_size}"])
   })
 }
 

@@ -4,7 +4,8 @@
 import net
 import settings
 import ./support/built { Setup }
-import ./support/bulk { expect_admin_reply, expect_reply, make_changes, name, names }
+import ./support/clients { expect_admin_reply, expect_batch, make_changes }
+import ./support/long_names { name, names }
 
 const half = 24_998
 const forgotten_count = 1_000
@@ -46,8 +47,8 @@ fn check_freed_places(port: net.Port) {
 }
 
 fn check_answers(port: net.Port) {
-  expect_reply(port, ["ASK"], ["OK 1"])
-  expect_reply(port, ["ASK {newer_half().join(" ")}"], ["OK 0"])
+  expect_batch(port, ["ASK"], ["OK 1"])
+  expect_batch(port, ["ASK {newer_half().join(" ")}"], ["OK 0"])
   expect_admin_reply(port, "SHOW lower", "ERR unknown_patch")
   expect_admin_reply(port, "SHOW {name(forgotten_count - 1)}", "ERR unknown_patch")
   expect_admin_reply(port, "UNSUPERSEDE upper {name(half - 1)}", "OK")

@@ -4,7 +4,8 @@ import net
 import settings
 import tasks
 import ./support/built { Setup, token }
-import ./support/bulk { expect_admin_reply, expect_reply, make_changes, name, names }
+import ./support/clients { expect_admin_reply, expect_batch, make_changes, make_changes_in_order }
+import ./support/long_names { name, names }
 
 const trial_count = 1_000
 const approved_count = 50_000 - trial_count - 2
@@ -20,10 +21,6 @@ fn olders(trial: Int) -> List<Text> {
 }
 
 fn with_records(trial: Int) -> Text { "TRIAL {tried(trial)} {name(0)} {olders(trial).join(" ")}" }
-
-fn make_changes_in_order(port: net.Port, changes: List<Text>) {
-  expect_reply(port, ["AUTH {token}"] + changes, List.filled(1 + changes.size, Text("OK")))
-}
 
 fn fill(port: net.Port) {
   make_changes(port, names(0, approved_count).map(patch => "APPROVE {patch}"))
@@ -49,25 +46,25 @@ fn check_limits(port: net.Port) {
 fn check_answers(port: net.Port) {
   newest = tried(trial_count - 1)
   _ = tasks.map_index(host_count, _ => {
-    expect_reply(port, ["ASKAS {name(15)}"], ["OK 1", "INSTALL {newest} newest trial"])
+    expect_batch(port, ["ASKAS {name(15)}"], ["OK 1", "INSTALL {newest} newest trial"])
   })
 
-  expect_reply(port, ["ASK"], ["OK {approved_count}"])
-  expect_reply(port, ["ASKAS other"], ["OK {approved_count}"])
+  expect_batch(port, ["ASK"], ["OK {approved_count}"])
+  expect_batch(port, ["ASKAS other"], ["OK {approved_count}"])
 
   listing = List.filled_by(trial_count, trial => {
     "TRIAL {tried(trial)} running {groups().join(",")} {olders(trial).join(",")}"
   })
 
   opening: List<Text> = ["OK", "OK {trial_count}"]
-  expect_reply(port, ["AUTH {token}", "TRIALS"], opening + listing)
+  expect_batch(port, ["AUTH {token}", "TRIALS"], opening + listing)
 }
 
 fn check_longest_question(port: net.Port) {
   longest = "ASKAS {name(15)} {names(0, 100_000).join(" ")}"
-  expect_reply(port, [longest], ["OK 0"])
-  expect_reply(port, ["{longest}x"], ["ERR too_long"])
-  expect_reply(port, ["ASKAS canary{" a".repeat(100_001)}"], ["ERR too_long"])
+  expect_batch(port, [longest], ["OK 0"])
+  expect_batch(port, ["{longest}x"], ["ERR too_long"])
+  expect_batch(port, ["ASKAS canary{" a".repeat(100_001)}"], ["ERR too_long"])
 }
 
 // A trial that ends leaves room for another, and for its records. This ends with the same records.
@@ -87,7 +84,7 @@ fn check_last_record(port: net.Port) {
   expect_admin_reply(port, "SUPERSEDE {tried(0)} {name(0)}", "ERR too_many_records")
   expect_admin_reply(port, "TRIAL after-last canary", "ERR too_many_patches")
   expect_admin_reply(port, "RELEASE last", "OK")
-  expect_reply(port, ["ASK"], ["OK 1", "INSTALL last newest"])
+  expect_batch(port, ["ASK"], ["OK 1", "INSTALL last newest"])
 }
 
 fn main() {

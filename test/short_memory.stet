@@ -4,14 +4,15 @@ import exec
 import io
 import net
 import tasks
-import ./support/built { any_port, expect_answer, expect_reply, Server, Setup, sign_in }
-import ./support/bulk { name }
-import ./support/floods { unfinished_ask }
+import ./support/built { any_port, Server, Setup }
+import ./support/clients { expect_answer, expect_reply, make_changes, sign_in }
+import ./support/floods { arrive, unfinished_ask }
+import ./support/long_names { name, names }
 
 const patch_count = 49_000
 
 fn fill(server: Server) {
-  bulk.make_changes(server.hosts_port, bulk.names(0, patch_count).map(patch => "APPROVE {patch}"))
+  make_changes(server.hosts_port, names(0, patch_count).map(patch => "APPROVE {patch}"))
 }
 
 fn with_least_memory(folder: Text) -> Setup {
@@ -26,15 +27,6 @@ fn check_refusal(folder: Text, memory: Setting) {
 
   if exec.wait_for_end(process) is not :exited(1) { panic("it didn't exit with 1") }
   if not io.read("start.log").contains("256M") { panic("it didn't say how much memory it needs") }
-}
-
-// The hosts stay until the result is dropped.
-fn arrive(port: net.Port, count: Int, opening: Str) -> List<net.Conn> {
-  tasks.map_index(count, _ => {
-    host = net.connect("127.0.0.1", port)
-    _ = tasks.limit_waits(10s, () => Net.write(host, opening))
-    host
-  })
 }
 
 fn check_unfinished_requests(host_count: Int) {

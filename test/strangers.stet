@@ -3,9 +3,10 @@
 import io
 import net
 import tasks
-import ./support/built { any_port, expect_reply, request, Setup, sign_in }
-import ./support/bulk { make_changes, name, names }
+import ./support/built { any_port, Setup }
+import ./support/clients { expect_answer, expect_reply, make_changes, request, sign_in }
 import ./support/floods { Flood, unfinished_ask }
+import ./support/long_names { name, names }
 
 const flood_time = 3s
 const console_count = 16
@@ -78,7 +79,7 @@ fn main() {
 
   fill(server.hosts_port)
   longest_ask = "ASKAS {name(0)} {names(50_000, 150_000).join(" ")}"
-  built.expect_answer(server.hosts_port, longest_ask, 49_000)
+  expect_answer(server.hosts_port, longest_ask, 49_000)
 
   for number, flood in all_floods() {
     log_start = io.read("server.log").size

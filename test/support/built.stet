@@ -1,4 +1,4 @@
-// Starts the built server for a script, and talks to it.
+// Starts and stops the built server for a script.
 import exec
 import net
 import server/listener
@@ -77,43 +77,4 @@ pub fn Server.kill(self) {
 
 pub fn Server.stop_cleanly(take self) {
   if exec.stop(@process, :term, 30s) is not :exited(0) { panic("the server didn't stop cleanly") }
-}
-
-// Returns the first line of the reply. Anything after that may be dropped.
-pub fn request(socket: net.Conn, line: Str) -> Text {
-  var connection = listener.wrap_outgoing(socket.id(), 2m)
-  connection.send("{line}\n")
-  connection.read_line(1_000).utf8_lossy()
-}
-
-pub fn expect_reply(socket: net.Conn, line: Str, expected: Str) {
-  received = request(socket, line)
-  if received != expected { panic("{line} should get {expected}, but got {received}") }
-}
-
-pub fn sign_in(port: net.Port) -> net.Conn {
-  socket = net.connect("127.0.0.1", port)
-  expect_reply(socket, "AUTH {token}", "OK")
-  socket
-}
-
-// Reads a whole answer, which has to have `count` offers. Returns false if it's try_later.
-pub fn read_answer(edit connection: listener.Connection, count: Int) -> Bool {
-  heading = connection.read_line(1_000).utf8_lossy()
-  if heading == "ERR try_later" { return false }
-  if heading != "OK {count}" { panic("a host should get OK {count}, but got {heading}") }
-  for _ in 0..count {
-    if not connection.read_line(1_000).starts_with("INSTALL ") { panic("that's not an offer") }
-  }
-
-  true
-}
-
-// Asks as a host that then closes its sending side.
-pub fn expect_answer(port: net.Port, line: Str, count: Int) {
-  socket = net.connect("127.0.0.1", port)
-  var connection = listener.wrap_outgoing(socket.id(), 2m)
-  connection.send("{line}\n")
-  Net.shutdown(socket)
-  if not read_answer(edit connection, count) { panic("a lone host got try_later") }
 }

@@ -1,4 +1,4 @@
-// Hosts that try to use up the built server's memory and its log.
+// Hosts that try to use up the built server's places, its memory and its log.
 import net
 import tasks
 
@@ -6,6 +6,21 @@ import tasks
 pub data Flood { opening: Text, per_second: Int, kept: Int }
 
 pub fn unfinished_ask(name_count: Int) -> Text { "ASK {"a ".repeat(name_count)}" }
+
+// `count` hosts connect and send `opening`, up to `at_once` at a time. They never read or hang up,
+// even if they're turned away, and stay until the result is dropped.
+pub fn arrive(
+  port: net.Port,
+  count: Int,
+  opening: Str,
+  at_once: Int = tasks.unlimited,
+) -> List<net.Conn> {
+  tasks.map_index(count, max_tasks: at_once, _ => {
+    host = net.connect("127.0.0.1", port)
+    _ = tasks.limit_waits(10s, () => Net.write(host, opening))
+    host
+  })
+}
 
 // Floods the port for as long as `work` runs.
 pub fn Flood.during<E>(self, port: net.Port, work: fn() fails E) fails E {

@@ -1,7 +1,8 @@
 // Revokes a patch while hosts flood a server whose log is read at 100 KB a second.
 import net
 import tasks
-import ./built { any_port, expect_reply, Setup }
+import ./built { any_port, Setup }
+import ./clients { expect_reply, sign_in }
 import ./floods { Flood }
 
 const asked: Text = `admin ann asked for the change revoke("bad")`
@@ -18,7 +19,7 @@ pub fn check_revocations(memory: Setting, flood: Flood, count: Int) {
   (log, _) = tasks.all(
     () => read_slowly(server.log_pipe()),
     () => {
-      console = built.sign_in(server.consoles_port)
+      console = sign_in(server.consoles_port)
       expect_reply(console, "APPROVE bad", "OK")
       flood.during(server.hosts_port, () => {
         _ = tasks.sleep(5s)
