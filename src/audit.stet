@@ -28,12 +28,12 @@ pub fn log_request(author: Admin, command: Command) -> Bool {
   wait_for_log() and runtime.read(:log_lost) == lost_before
 }
 
+// The log shows a command by its case's name, so renaming a case changes what operators read.
 pub fn describe(command: Command) -> LogLine {
-  match command {
-    :revoke_v2(name) => "revoke({quoted_line(name)})"
-    :forget_v2(name) => "forget({quoted_line(name)})"
-    :trial(name, group, olders) => describe_trial(name, group, olders)
-    else => "{command}"
+  if command is :trial(name, group, olders) {
+    describe_trial(name, group, olders)
+  } else {
+    "{command}"
   }
 }
 

@@ -1,5 +1,5 @@
 // All that the server knows and saves, and the rules for changing it.
-part forgetting, snapshot, trials, proofs/forgetting, proofs/trials
+part forgetting, old_builds, snapshot, trials, proofs/forgetting, proofs/trials
 
 import bytes { Bytes }
 import ./patch { Name, Patch, Status }
@@ -207,12 +207,6 @@ pub fn Catalog.revoke(edit self, name: Name) fails Refusal {
   if patch.status is :revoked { return }
   patch.is_revoked_unapproved = patch.status is :pending
   patch.status = :revoked
-}
-
-// Revokes as a build from before FORGET did, with no note of whether the patch was approved.
-pub fn Catalog.revoke_v1(edit self, name: Name) fails Refusal {
-  id = @id_of(name) else fail Refusal.unknown_patch
-  @patches[id].status = :revoked
 }
 
 // Gives a patch back the status that it had when it was revoked. That resumes any trial of it.

@@ -9,23 +9,28 @@ import ./catalog {
 import ./offers { Offer }
 import ./patch { Name }
 
-// These are what the log holds.
+// These are what the data folder holds, besides a snapshot.
 pub type Command =
   | approve(Name)
-  // Only a build from before FORGET logs this, and it runs again by that one's rule.
-  | revoke_v1(Name)
+  | revoke(Name)
   | reinstate(Name)
   | supersede(newer: Name, older: Name)
   | unsupersede(newer: Name, older: Name)
   | trial(name: Name, group: Name, olders: List<Name>)
   | end_trial(Name)
   | release(Name)
-  | revoke_v2(Name)
-  // Only a build from before `holds_back` logs this, and it too runs again by that one's rule.
-  | forget_v1(Name)
-  | forget_v2(Name)
+  | forget(Name)
+  // Only earlier builds saved these two. See old_builds.stet.
+  | revoke_as_if_approved(Name)
+  | forget_even_if_holding_back(Name)
 
-pub Command is Bytes { revoke_v1 as "revoke", forget_v1 as "forget" }
+// The earlier builds' commands had the plain names first, so on disk they keep them.
+pub Command is Bytes {
+  revoke as "revoke_v2",
+  forget as "forget_v2",
+  revoke_as_if_approved as "revoke",
+  forget_even_if_holding_back as "forget"
+}
 
 pub type Query = ask(group: Name?, installed: Set<Name>) | show(Name) | trials
 pub type QueryResult = offers(List<Offer>) | standing(Standing?) | trials(List<Trial>)
@@ -41,7 +46,7 @@ spec fn refusal_for(state: Catalog, command: Command) -> Refusal? {
       none if state.patches.size >= max_patches => :too_many_patches
       else => none
     }
-    :revoke_v1(name) | :revoke_v2(name) => if state.status_of(name) is none {
+    :revoke(name) | :revoke_as_if_approved(name) => if state.status_of(name) is none {
       :unknown_patch
     } else {
       none
@@ -68,8 +73,8 @@ spec fn refusal_for(state: Catalog, command: Command) -> Refusal? {
       if not state.is_on_trial(name) { return :no_trial }
       if state.status_of(name) == :revoked { :revoked } else { none }
     }
-    :forget_v1(name) => state.refusal_for_forgetting_v1(name)
-    :forget_v2(name) => state.refusal_for_forgetting(name)
+    :forget(name) => state.refusal_for_forgetting(name)
+    :forget_even_if_holding_back(name) => state.refusal_even_if_holding_back(name)
   }
 }
 
@@ -78,13 +83,13 @@ spec fn has_carried_out(after: Catalog, before: Catalog, command: Command) -> Bo
   match command {
     :approve(name) => after.has_only_set(before, name, :approved)
     :reinstate(name) => after.has_only_reinstated(before, name)
-    :revoke_v1(name) | :revoke_v2(name) => after.has_only_set(before, name, :revoked)
+    :revoke(name) | :revoke_as_if_approved(name) => after.has_only_set(before, name, :revoked)
     :supersede(newer, older) => after.has_only_recorded(before, newer, older)
     :unsupersede(newer, older) => after.has_only_removed(before, newer, older)
     :trial(name, group, olders) => after.has_only_widened(before, name, group, olders)
     :end_trial(name) => after.has_only_ended(before, name)
     :release(name) => after.has_only_released(before, name)
-    :forget_v1(name) | :forget_v2(name) => after.has_only_forgotten(before, name)
+    :forget(name) | :forget_even_if_holding_back(name) => after.has_only_forgotten(before, name)
   }
 }
 
@@ -92,10 +97,10 @@ spec fn has_carried_out(after: Catalog, before: Catalog, command: Command) -> Bo
 spec fn is_repeat(state: Catalog, command: Command) -> Bool {
   match command {
     :approve(name) => state.status_of(name) == :approved
-    :revoke_v1(name) | :revoke_v2(name) => state.status_of(name) == :revoked
+    :revoke(name) | :revoke_as_if_approved(name) => state.status_of(name) == :revoked
     // These are refused the second time.
     :reinstate(_) | :unsupersede(_, _) | :end_trial(_) | :release(_) => false
-    :forget_v1(_) | :forget_v2(_) => false
+    :forget(_) | :forget_even_if_holding_back(_) => false
     :supersede(newer, older) => state.replaces(newer, older)
     :trial(name, group, olders) =>
       state.status_of(name) != :revoked and state.has_in_trial(name, group, olders)
@@ -103,7 +108,7 @@ spec fn is_repeat(state: Catalog, command: Command) -> Bool {
 }
 
 spec fn forgets(command: Command, name: Name) -> Bool {
-  command == :forget_v1(name) or command == :forget_v2(name)
+  command == :forget(name) or command == :forget_even_if_holding_back(name)
 }
 
 pub fn execute(edit catalog: Catalog, command: Command) fails Refusal {
@@ -124,7 +129,8 @@ pub fn execute(edit catalog: Catalog, command: Command) fails Refusal {
 
   // A patch keeps its place in the order that answers follow. A new record's older patch goes
   // first.
-  claim command is :forget_v1(_) | :forget_v2(_) or catalog.has_kept_order(old catalog)
+  claim command is :forget(_) | :forget_even_if_holding_back(_)
+    or catalog.has_kept_order(old catalog)
   claim if succeeds and command is :supersede(newer, _) and (old catalog).status_of(newer) is none {
     catalog.id_of(newer) == catalog.patches.size - 1
   }
@@ -147,7 +153,9 @@ pub fn execute(edit catalog: Catalog, command: Command) fails Refusal {
   // However often a patch is revoked and reinstated, that gives it no approval and loses it none.
   claim every name: Name {
     is_approval = command == :approve(name) or command == :release(name)
-    if (old catalog).is_unapproved(name) and not is_approval and command != :revoke_v1(name) {
+    if (old catalog).is_unapproved(name)
+        and not is_approval
+        and command != :revoke_as_if_approved(name) {
       catalog.is_unapproved(name)
     }
   }
@@ -155,7 +163,7 @@ pub fn execute(edit catalog: Catalog, command: Command) fails Refusal {
   claim every name: Name {
     if (old catalog).has_approval(name)
         and not forgets(command, name)
-        and command != :revoke_v1(name) {
+        and command != :revoke_as_if_approved(name) {
       catalog.has_approval(name)
     }
   }
@@ -187,16 +195,16 @@ pub fn execute(edit catalog: Catalog, command: Command) fails Refusal {
 
   match command {
     :approve(name) => catalog.approve(name)
-    :revoke_v1(name) => catalog.revoke_v1(name)
-    :revoke_v2(name) => catalog.revoke(name)
+    :revoke(name) => catalog.revoke(name)
     :reinstate(name) => catalog.reinstate(name)
     :supersede(newer, older) => catalog.supersede(newer, older)
     :unsupersede(newer, older) => catalog.unsupersede(newer, older)
     :trial(name, group, olders) => catalog.start_or_widen_trial(name, group, olders)
     :end_trial(name) => catalog.end_trial(name)
     :release(name) => catalog.release(name)
-    :forget_v1(name) => catalog.forget_v1(name)
-    :forget_v2(name) => catalog.forget(name)
+    :forget(name) => catalog.forget(name)
+    :revoke_as_if_approved(name) => catalog.revoke_as_if_approved(name)
+    :forget_even_if_holding_back(name) => catalog.forget_even_if_holding_back(name)
   }
 }
 
@@ -253,16 +261,16 @@ pub proof fn release_changes_one_word(
 }
 
 // **Forgetting.** The patch is in no answer, and the others supersede one another as they did.
-// This asks only what the earlier rule did, so it covers both.
 pub proof fn forgetting_keeps_the_rest(
   after: Catalog,
   before: Catalog,
+  command: Command,
   name: Name,
   group: Name?,
   installed: Set<Name>,
 ) {
-  require refusal_for(before, :forget_v1(name)) is none,
-    has_carried_out(after, before, :forget_v1(name))
+  require forgets(command, name)
+  require refusal_for(before, command) is none, has_carried_out(after, before, command)
   claim if offers.choose(after, group, installed) returns now {
     every offer in now { offer.name != name and offer.reason != :fallback(name) }
   }
@@ -295,8 +303,7 @@ pub proof fn forgetting_lets_nothing_out(
   group: Name?,
   installed: Set<Name>,
 ) {
-  require refusal_for(before, :forget_v2(name)) is none,
-    has_carried_out(after, before, :forget_v2(name))
+  require refusal_for(before, :forget(name)) is none, has_carried_out(after, before, :forget(name))
   claim if offers.choose(after, group, installed) returns now {
     every offer in now {
       every newer: Name {
@@ -334,16 +341,13 @@ pub fn look_up(catalog: Catalog, query: Query) -> QueryResult {
 
 // When memory is short, only these are refused, so a bad patch can still be revoked.
 table may_grow(command: Command) -> Bool {
-  :approve(_) or :supersede(_, _) or :trial(_, _, _) => true
-  :revoke_v1(_) or :revoke_v2(_)                     => false
-  :reinstate(_) or :unsupersede(_, _)                => false
-  :end_trial(_) or :release(_)                       => false
-  :forget_v1(_) or :forget_v2(_)                     => false
+  :approve(_) or :supersede(_, _) or :trial(_, _, _)           => true
+  :revoke(_) or :reinstate(_) or :unsupersede(_, _)            => false
+  :end_trial(_) or :release(_) or :forget(_)                   => false
+  :revoke_as_if_approved(_) or :forget_even_if_holding_back(_) => false
 }
 
-claim every name: Name {
-  not may_grow(:revoke_v2(name)) and not may_grow(:release(name))
-}
+claim every name: Name { not may_grow(:revoke(name)) and not may_grow(:release(name)) }
 
 // Loads the catalog from `folder`, and takes calls for as long as `serve` runs.
 pub fn run(folder: Path, serve: concurrent fn() fails error.Error) {

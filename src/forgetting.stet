@@ -3,8 +3,10 @@ part of catalog
 
 // The refusal that a FORGET has to get, or none if it has to be accepted.
 pub spec fn Catalog.refusal_for_forgetting(self, name: Name) -> Refusal? {
-  if not @is_on_trial(name) and @is_last_to_hold_back(name) { return :holds_back }
-  @refusal_for_forgetting_v1(name)
+  id = @id_of(name) else return :unknown_patch
+  if @is_on_trial(name) { return :on_trial }
+  if @is_last_to_hold_back(name) { return :holds_back }
+  if @count_records_after_forgetting(id) > max_records { :too_many_records } else { none }
 }
 
 // Whether the patch isn't revoked and replaces another, and every patch that supersedes it by
@@ -15,13 +17,6 @@ pub spec fn Catalog.is_last_to_hold_back(self, name: Name) -> Bool {
     and every other in @patches {
       if @supersedes(other.name, name) { other.status is :revoked }
     }
-}
-
-// The refusal that a build from before `holds_back` gave.
-pub spec fn Catalog.refusal_for_forgetting_v1(self, name: Name) -> Refusal? {
-  id = @id_of(name) else return :unknown_patch
-  if @is_on_trial(name) { return :on_trial }
-  if @count_records_after_forgetting(id) > max_records { :too_many_records } else { none }
 }
 
 pub spec fn Catalog.count_records_after_forgetting(self, id: Size) -> Int {
@@ -81,32 +76,36 @@ pub fn Catalog.forget(edit self, name: Name) fails Refusal {
       or any record in old @supersedence.records { (old self).id_of(name) == record.newer }
   }
 
-  id = @id_of(name) else fail Refusal.unknown_patch
-  if @trials.has(id) { fail Refusal.on_trial }
+  id = @find_off_trial(name)
   if @patches[id].status is not :revoked
       and @supersedence.records.any(record => record.newer == id)
       and @find_blockers()[id] is none {
     fail Refusal.holds_back
   }
 
-  @forget_v1(name)
+  @splice_out(id)
 }
 
-// Forgets as a build from before `holds_back` did, even if that lets out an older patch.
-//
-// Each patch that replaced this one takes over what it replaced. Otherwise forgetting the middle of
-// a chain would let out its oldest patch, even to hosts that have the newest.
-pub fn Catalog.forget_v1(edit self, name: Name) fails Refusal {
-  claim if (old self).refusal_for_forgetting_v1(name) is some(due) {
-    fails refusal and refusal == due
+fn Catalog.find_off_trial(self, name: Name) -> Size fails Refusal {
+  id = @id_of(name) else fail Refusal.unknown_patch
+  if @trials.has(id) { fail Refusal.on_trial }
+  id
+}
+
+// Removes the patch, and each one that replaced it takes over what it replaced. Otherwise
+// forgetting the middle of a chain would let out its oldest patch, even to hosts that have the
+// newest.
+fn Catalog.splice_out(edit self, id: Size) fails Refusal {
+  proved require id < @patches.size and not @trials.has(id)
+
+  spec name = (old self).patches[id].name
+  claim if (old self).count_records_after_forgetting(id) > max_records {
+    fails refusal and refusal == :too_many_records
   } else {
     succeeds
   }
 
   claim if fails { identical(self, old self) } else { @has_only_forgotten(old self, name) }
-
-  id = @id_of(name) else fail Refusal.unknown_patch
-  if @trials.has(id) { fail Refusal.on_trial }
 
   // The patch has no trial, so only ordinary records lead down from it.
   olders = @find_replaced_by(id)

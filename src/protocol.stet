@@ -34,7 +34,7 @@ pub fn parse(line: [u8]) -> Request fails BadRequest {
     ["SHOW", name] => :query(:show(parse_name(name)))
     ["TRIALS"] => :query(:trials)
     ["APPROVE", name] => :command(:approve(parse_name(name)))
-    ["REVOKE", name] => :command(:revoke_v2(parse_name(name)))
+    ["REVOKE", name] => :command(:revoke(parse_name(name)))
     ["REINSTATE", name] => :command(:reinstate(parse_name(name)))
     ["SUPERSEDE", newer, older] => :command(:supersede(parse_name(newer), parse_name(older)))
     ["UNSUPERSEDE", newer, older] => :command(:unsupersede(parse_name(newer), parse_name(older)))
@@ -45,7 +45,7 @@ pub fn parse(line: [u8]) -> Request fails BadRequest {
     }
     ["ENDTRIAL", name] => :command(:end_trial(parse_name(name)))
     ["RELEASE", name] => :command(:release(parse_name(name)))
-    ["FORGET", name] => :command(:forget_v2(parse_name(name)))
+    ["FORGET", name] => :command(:forget(parse_name(name)))
     else => fail BadRequest.bad_request
   }
 }
