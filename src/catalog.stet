@@ -149,9 +149,9 @@ pub spec fn Catalog.has_only_removed(self, before: Catalog, newer: Name, older: 
     and @has_same_trials(before)
 }
 
-// Returns, for each patch, one that supersedes it and isn't revoked, if there is one.
-pub fn Catalog.find_blockers(self) -> List<Size?> {
-  @supersedence.find_superseders(@patches.map(patch => patch.status is not :revoked))
+// Returns, for each patch, whether it isn't revoked. Those patches hold back what they supersede.
+pub fn Catalog.find_unrevoked(self) -> List<Bool> {
+  @patches.map(patch => patch.status is not :revoked)
 }
 
 // What an administrator needs to know to tell why a patch is or isn't on offer.
@@ -173,7 +173,7 @@ pub fn Catalog.standing_of(self, name: Name) -> Standing? {
   }
 
   id = try @id_of(name)
-  blocker = @find_blockers()[id]
+  blocker = @supersedence.trace_superseder(@find_unrevoked(), id)
   Standing {
     status: @patches[id].status,
     is_on_trial: @trials.has(id),

@@ -79,7 +79,7 @@ pub fn Catalog.forget(edit self, name: Name) fails Refusal {
   id = @find_off_trial(name)
   if @patches[id].status is not :revoked
       and @supersedence.records.any(record => record.newer == id)
-      and @find_blockers()[id] is none {
+      and not @supersedence.find_superseded(@find_unrevoked())[id] {
     fail Refusal.holds_back
   }
 

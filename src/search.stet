@@ -1,4 +1,4 @@
-// Finds what follows from a list of records. Ordinary ones and trials' together are in no order.
+// Finds which patches are superseded or replaced, and by which.
 part of supersedence
 
 // Whether a patch that `counts` supersedes `older`, directly or through others.
@@ -15,7 +15,7 @@ pub fn Supersedence.find_superseded(self, counts: [Bool]) -> List<Bool> {
   var found = List.filled(counts.size, false)
   for at, record in @records {
     // The records' order means that no later one can change what an earlier one passed down.
-    invariant is_complete(@records[..at], counts, found)
+    invariant is_passed_down(@records[..at], counts, found)
     invariant every id, is_found in found {
       if is_found { is_superseded(@records, counts, id) }
     }
@@ -30,8 +30,43 @@ pub fn Supersedence.find_superseded(self, counts: [Bool]) -> List<Bool> {
   found
 }
 
-// The same, for records in any order.
-pub fn search_superseded(records: [Record], counts: [Bool]) -> List<Bool> {
+// Returns a patch that `counts` and supersedes `older`, if there is one. It follows the last record
+// that leads to such a patch at each step, which decides the one that SHOW names.
+pub fn Supersedence.trace_superseder(self, counts: [Bool], older: Size) -> Size? {
+  require counts.size == @patch_count() and older < counts.size
+  claim if result is some(newer) {
+    newer < counts.size and counts[newer] and supersedes(@records, newer, older)
+  } else {
+    not is_superseded(@records, counts, older)
+  }
+
+  is_below = @find_superseded(counts)
+  if not is_below[older] { return none }
+
+  // The records that replace a patch come before its own, so one pass backward reaches the top.
+  var reached = older
+  for at, record in reverse @records {
+    invariant reached < counts.size and is_below[reached] and leads_to(@records, reached, older)
+    invariant every later in @records[at..] {
+      if later.older == reached { not counts[later.newer] and not is_below[later.newer] }
+    }
+
+    if record.older == reached {
+      proof record_supersedes(@records, record)
+      proof superseding_leads_on(@records, @records, record.newer, reached, older)
+      if counts[record.newer] { return record.newer }
+      if is_below[record.newer] { reached = record.newer }
+    }
+  }
+
+  // Some record leads up from each patch that's reached, so the loop has returned by now.
+  proof superseded_has_record(@records, counts, reached)
+  none
+}
+
+// As `find_superseded`, for ordinary records and trials' together, which are in no order. It has to
+// build a graph, which is several times slower, so use it only where a trial's record counts.
+pub fn find_superseded_in_any_order(records: [Record], counts: [Bool]) -> List<Bool> {
   require records.all(record => record.newer < counts.size and record.older < counts.size)
   claim result.size == counts.size
   claim every older, is_found in result { is_found == is_superseded(records, counts, older) }
@@ -70,7 +105,7 @@ pub fn any_supersedes(records: [Record], patch_count: Size, tops: [Size], bottom
 
   // Nothing has replaced the newest patch of a chain, so most new records need no search.
   records.any(record => record.older == bottom)
-    and search_superseded(records, flags_for(tops, patch_count))[bottom]
+    and find_superseded_in_any_order(records, flags_for(tops, patch_count))[bottom]
 }
 
 // Returns a label for each patch. Two have the same one just when records connect them.

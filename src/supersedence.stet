@@ -195,56 +195,15 @@ pub fn Supersedence.add_patch(edit self) {
   @chain_of.push(@chain_of.size)
 }
 
-// Returns, for each patch, one that `counts` and supersedes it, directly or through others. It has
-// none for a patch if there's no such one.
-pub fn Supersedence.find_superseders(self, counts: [Bool]) -> List<Size?> {
-  require counts.size == @patch_count()
-  claim result.size == counts.size
-  claim every older, superseder in result {
-    if superseder is some(newer) {
-      newer < counts.size and counts[newer] and supersedes(@records, newer, older)
-    }
-  }
-
-  claim every older in 0..counts.size {
-    every newer in 0..counts.size {
-      if counts[newer] and supersedes(@records, newer, older) { result[older] is not none }
-    }
-  }
-
-  var found = List<Size?>.filled(counts.size, none)
-  for at, record in @records {
-    // The records' order means that no later one can change what an earlier one passed down.
-    invariant is_passed_down(@records[..at], counts, found)
-
-    if counts[record.newer] {
-      proof record_supersedes(@records, record)
-      found[record.older] = record.newer
-    } else if found[record.newer] is some(superseder) {
-      proof record_extends_path(@records, superseder, record)
-      found[record.older] = superseder
-    }
-  }
-
-  prove every older in 0..counts.size {
-    every newer in 0..counts.size {
-      if counts[newer] and supersedes(@records, newer, older) { found[older] is not none }
-    }
-  } by {
-    superseder_is_found(@records, counts, found, newer, older)
-  }
-
-  found
-}
-
 // Returns, for each patch, whether it's `top` or one that `top` supersedes.
 fn Supersedence.at_or_below(self, top: Size) -> List<Bool> {
   require top < @patch_count()
   claim result.size == @patch_count()
   claim every id, is_below in result { is_below == (id == top or supersedes(@records, top, id)) }
 
-  found = @find_superseders(List.filled_by(@patch_count(), id => id == top))
-  List.filled_by(@patch_count(), id => id == top or found[id] is not none)
+  var is_below = @find_superseded(flags_for([top], @patch_count()))
+  is_below[top] = true
+  is_below
 }
 
 pub fn Supersedence.add_record(edit self, record: Record) fails Cycle {

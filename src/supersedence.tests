@@ -5,12 +5,23 @@ fn build(patch_count: Size, records: [(Size, Size)]) -> Supersedence {
   built
 }
 
+fn Supersedence.superseders(self, counts: [Bool]) -> List<Size?> {
+  List.filled_by(counts.size, older => @trace_superseder(counts, older))
+}
+
 test "a superseder is found through other patches, in whatever order they were recorded" {
   records: List<(Size, Size)> =
     each([(1, 0), (2, 1), (3, 2)], [(3, 2), (2, 1), (1, 0)], [(1, 0), (3, 2), (2, 1)])
   built = build(5, records)
-  expect built.find_superseders([false, false, false, true, true]) == [3, 3, 3, none, none]
-  expect built.find_superseders([true, true, false, false, true]) == [1, none, none, none, none]
+  expect built.superseders([false, false, false, true, true]) == [3, 3, 3, none, none]
+  expect built.superseders([true, true, false, false, true]) == [1, none, none, none, none]
+}
+
+test "of several superseders, the one that the last record leads to is named" {
+  built = build(5, [(1, 0), (2, 0), (3, 1), (4, 2)])
+  expect built.trace_superseder([false, true, true, true, true], 0) == 2
+  expect built.trace_superseder([false, true, false, true, true], 0) == 4
+  expect built.trace_superseder([false, false, false, true, false], 0) == 3
 }
 
 test "a cycle of any length is refused, and a shortcut isn't one" {
@@ -31,7 +42,7 @@ test "removing a record splits its chain, unless other records still connect it"
   expect built.chain_of == [0, 0, 0, 3, 3]
   built.remove_record(Record { newer: 1, older: 0 })
   expect built.chain_of == [0, 1, 1, 3, 3]
-  expect built.find_superseders([true; 5]) == [none, 2, none, 4, none]
+  expect built.superseders([true; 5]) == [none, 2, none, 4, none]
   built.add_record(Record { newer: 0, older: 2 })
 }
 
@@ -64,8 +75,8 @@ test "a search of records in any order finds what a pass over the ordered ones d
     as_given.push(Record { newer, older })
   }
 
-  expected = built.find_superseders(counts).map(superseder => superseder is not none)
-  expect search_superseded(as_given, counts) == expected
+  expected = built.superseders(counts).map(superseder => superseder is not none)
+  expect find_superseded_in_any_order(as_given, counts) == expected
   expect built.find_superseded(counts) == expected
 }
 
@@ -80,6 +91,6 @@ test "records that are added together leave each patch's replacements in their o
   var built = build(4, [(1, 0), (2, 0)])
   built.add_records([Record { newer: 3, older: 1 }])
   expect find_last_replacers(built.records, 4) == [2, 3, none, none]
-  expect built.find_superseders([false, false, false, true]) == [3, 3, none, none]
+  expect built.superseders([false, false, false, true]) == [3, 3, none, none]
   expect built.chain_of == [0, 0, 0, 0]
 }

@@ -38,7 +38,7 @@ pub fn View.of(catalog: Catalog, group: Name?) -> View {
 
   count = catalog.patches.size
   ordinary = catalog.supersedence
-  is_unrevoked = catalog.patches.map(patch => patch.status is not :revoked)
+  is_unrevoked = catalog.find_unrevoked()
   is_tried = supersedence.flags_for(catalog.find_trials_in(group), count)
   tried_records = catalog.trial_records.filter(record => is_tried[record.newer])
   prove applying == ordinary.records + tried_records
@@ -57,7 +57,7 @@ pub fn View.of(catalog: Catalog, group: Name?) -> View {
   records = ordinary.records + tried_records
   View {
     is_tried,
-    is_held_back: supersedence.search_superseded(records, is_unrevoked),
+    is_held_back: supersedence.find_superseded_in_any_order(records, is_unrevoked),
     chain_of: supersedence.label_chains(records, count),
     replacers: supersedence.find_last_replacers(records, count),
   }

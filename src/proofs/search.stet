@@ -15,7 +15,7 @@ spec fn is_led_to(records: [Record], counts: [Bool], reached: [u32], at: Int) ->
 }
 
 // Whether `found` has been passed down along each of the records.
-spec fn is_complete(records: [Record], counts: [Bool], found: [Bool]) -> Bool {
+spec fn is_passed_down(records: [Record], counts: [Bool], found: [Bool]) -> Bool {
   found.size == counts.size and every record in records {
     record.newer < counts.size
       and record.older < counts.size
@@ -56,19 +56,78 @@ proof fn reached_is_superseded(records: [Record], counts: [Bool], reached: [u32]
   }
 }
 
+proof fn path_is_found(
+  records: [Record],
+  counts: [Bool],
+  found: [Bool],
+  newer: Int,
+  older: Int,
+  steps: Int,
+) {
+  require is_passed_down(records, counts, found), 0 <= newer < counts.size, counts[newer]
+  require has_path(records, newer, older, steps)
+  claim 0 <= older < found.size and found[older]
+  decreases steps
+
+  prove every record in records {
+    if has_path(records, newer, record.newer, steps - 1) { found[record.newer] }
+  } by {
+    path_is_found(records, counts, found, newer, record.newer, steps - 1)
+  }
+}
+
+proof fn superseder_is_found(
+  records: [Record],
+  counts: [Bool],
+  found: [Bool],
+  newer: Int,
+  older: Int,
+) {
+  require is_passed_down(records, counts, found), 0 <= newer < counts.size, counts[newer]
+  require supersedes(records, newer, older)
+  claim 0 <= older < found.size and found[older]
+
+  prove every steps: Steps {
+    if has_path(records, newer, older, steps.count) { 0 <= older < found.size and found[older] }
+  } by {
+    path_is_found(records, counts, found, newer, older, steps.count)
+  }
+}
+
 proof fn superseded_are_found(records: [Record], counts: [Bool], found: [Bool]) {
-  require is_complete(records, counts, found)
+  require is_passed_down(records, counts, found)
   claim every older, is_found in found {
     if is_superseded(records, counts, older) { is_found }
   }
 
-  marks: [Size?] = found.map(is_found => if is_found { some(0) } else { none })
   prove every older in 0..counts.size {
     every newer in 0..counts.size {
       if counts[newer] and supersedes(records, newer, older) { found[older] }
     }
   } by {
-    superseder_is_found(records, counts, marks, newer, older)
+    superseder_is_found(records, counts, found, newer, older)
+  }
+}
+
+// The last record of a path leads from a patch that counts, or from one that's superseded too.
+proof fn superseded_has_record(records: [Record], counts: [Bool], older: Int) {
+  require is_superseded(records, counts, older)
+  claim any record in records {
+    record.older == older
+      and ((record.newer < counts.size and counts[record.newer])
+        or is_superseded(records, counts, record.newer))
+  }
+
+  prove every top in 0..counts.size {
+    every steps: Steps {
+      every record in records {
+        if has_path(records, top, record.newer, steps.count - 1) {
+          supersedes(records, top, record.newer)
+        }
+      }
+    }
+  } by {
+    path_supersedes(records, top, record.newer, Steps { count: steps.count - 1 })
   }
 }
 

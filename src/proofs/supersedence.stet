@@ -62,57 +62,6 @@ proof fn superseding_runs_forward(records: [Record], newer: Int, older: Int) {
   }
 }
 
-// Whether `found` has been passed down along each of the records.
-spec fn is_passed_down(records: [Record], counts: [Bool], found: [Size?]) -> Bool {
-  found.size == counts.size and every record in records {
-    record.newer < counts.size
-      and record.older < counts.size
-      and if counts[record.newer] or found[record.newer] is not none {
-        found[record.older] is not none
-      }
-  }
-}
-
-proof fn path_is_found(
-  records: [Record],
-  counts: [Bool],
-  found: [Size?],
-  newer: Int,
-  older: Int,
-  steps: Int,
-) {
-  require is_passed_down(records, counts, found), 0 <= newer < counts.size, counts[newer]
-  require has_path(records, newer, older, steps)
-  claim 0 <= older < found.size and found[older] is not none
-  decreases steps
-
-  prove every record in records {
-    if has_path(records, newer, record.newer, steps - 1) { found[record.newer] is not none }
-  } by {
-    path_is_found(records, counts, found, newer, record.newer, steps - 1)
-  }
-}
-
-proof fn superseder_is_found(
-  records: [Record],
-  counts: [Bool],
-  found: [Size?],
-  newer: Int,
-  older: Int,
-) {
-  require is_passed_down(records, counts, found), 0 <= newer < counts.size, counts[newer]
-  require supersedes(records, newer, older)
-  claim 0 <= older < found.size and found[older] is not none
-
-  prove every steps: Steps {
-    if has_path(records, newer, older, steps.count) {
-      0 <= older < found.size and found[older] is not none
-    }
-  } by {
-    path_is_found(records, counts, found, newer, older, steps.count)
-  }
-}
-
 pub proof fn superseding_is_in_range(graph: Supersedence, newer: Int, older: Int) {
   claim if supersedes(graph.records, newer, older) {
     0 <= newer < graph.chain_of.size and 0 <= older < graph.chain_of.size
