@@ -108,19 +108,6 @@ pub fn any_supersedes(records: [Record], patch_count: Size, tops: [Size], bottom
     and find_superseded_in_any_order(records, flags_for(tops, patch_count))[bottom]
 }
 
-// Returns a label for each patch. Two have the same one just when records connect them.
-pub fn label_chains(records: [Record], patch_count: Size) -> List<Size> {
-  require records.all(record => record.newer < patch_count and record.older < patch_count)
-  claim result.size == patch_count and every label in result { label < patch_count }
-  claim every a, a_label in result {
-    every b, b_label in result { (a_label == b_label) == are_connected(records, a, b) }
-  } by {
-    labels_tell_chains(records, result, a, b)
-  }
-
-  find_chains(records, patch_count)
-}
-
 // The newer patch of the last record that replaces `older`, if there is one.
 pub spec fn last_replacer(records: [Record], older: Int) -> Size? {
   claim if result is some(newer) {

@@ -81,10 +81,17 @@ spec fn is_named_from_within(records: [Record], chain_of: [Size]) -> Bool {
 }
 
 // Works out each patch's chain from the records alone, and names it by its first patch.
-fn find_chains(records: [Record], patch_count: Size) -> List<Size> {
+pub fn find_chains(records: [Record], patch_count: Size) -> List<Size> {
   require records.all(record => record.newer < patch_count and record.older < patch_count)
   claim result.size == patch_count and every chain in result { chain < patch_count }
   claim follows_records(records, result) and is_named_from_within(records, result)
+
+  // Two patches get the same name just when records connect them.
+  claim every a, a_chain in result {
+    every b, b_chain in result { (a_chain == b_chain) == are_connected(records, a, b) }
+  } by {
+    labels_tell_chains(records, result, a, b)
+  }
 
   var sets = UnionFind.new()
   for at, record in records {
@@ -116,12 +123,6 @@ fn check_named_from_within(records: [Record], chain_of: [Size]) -> Bool {
   claim result == is_named_from_within(records, chain_of)
 
   roots = find_chains(records, chain_of.size)
-  prove every id, chain in chain_of {
-    (roots[id] == roots[chain]) == are_connected(records, id, chain)
-  } by {
-    labels_tell_chains(records, roots, id, chain)
-  }
-
   for id, chain in chain_of {
     if roots[id] != roots[chain] { return false }
   }

@@ -58,7 +58,7 @@ pub fn View.of(catalog: Catalog, group: Name?) -> View {
   View {
     is_tried,
     is_held_back: supersedence.find_superseded_in_any_order(records, is_unrevoked),
-    chain_of: supersedence.label_chains(records, count),
+    chain_of: supersedence.find_chains(records, count),
     replacers: supersedence.find_last_replacers(records, count),
   }
 }
