@@ -1,5 +1,5 @@
 // All that the server knows and saves, and the rules for changing it.
-part forgetting, old_builds, snapshot, trials, proofs/forgetting, proofs/trials
+part forgetting, old_builds, records, snapshot, trials, proofs/forgetting, proofs/trials
 
 import bytes { Bytes }
 import ./patch { Name, Patch, Status }
@@ -88,18 +88,56 @@ pub spec fn Catalog.has_kept_order(self, before: Catalog) -> Bool {
   every id, patch in before.patches { @id_of(patch.name) == id }
 }
 
-// Whether `newer` supersedes `older`, directly or through other patches.
+// The ordinary records and all the trials'. A pair that's both is here twice.
+pub spec fn Catalog.all_records(self) -> [Record] { @supersedence.records + @trial_records }
+
+fn Catalog.record_count(self) -> Int { @supersedence.records.size + @trial_records.size }
+
+// Whether `newer` supersedes `older` by ordinary records, directly or through other patches.
 pub spec fn Catalog.supersedes(self, newer: Name, older: Name) -> Bool {
   @id_of(newer) is some(newer_id)
     and @id_of(older) is some(older_id)
     and supersedence.supersedes(@supersedence.records, newer_id, older_id)
 }
 
-// Whether a record says that `newer` replaces `older`, with no patch between them.
+// Whether `newer` supersedes `older` by all the records together, whatever their groups.
+pub spec fn Catalog.supersedes_by_all(self, newer: Name, older: Name) -> Bool {
+  @id_of(newer) is some(newer_id)
+    and @id_of(older) is some(older_id)
+    and supersedence.supersedes(@all_records(), newer_id, older_id)
+}
+
+// Whether an ordinary record says that `newer` replaces `older`, with no patch between them.
 pub spec fn Catalog.replaces(self, newer: Name, older: Name) -> Bool {
   any record in @supersedence.records {
     @id_of(newer) == record.newer and @id_of(older) == record.older
   }
+}
+
+// The records that apply to a host in the group.
+pub spec fn Catalog.records_for(self, group: Name?) -> [Record] {
+  @supersedence.records + @trial_records.filter(record => @is_tried_in(group, record.newer))
+}
+
+// Whether the patch is approved, or counts as approved in the group since it's on trial there.
+pub spec fn Catalog.is_approved_for(self, group: Name?, name: Name) -> Bool {
+  @id_of(name) is some(id)
+    and (@patches[id].status is :approved
+      or (@is_tried_in(group, id) and @patches[id].status is not :revoked))
+}
+
+// Whether `newer` supersedes `older` by the records that apply in the group.
+pub spec fn Catalog.supersedes_for(self, group: Name?, newer: Name, older: Name) -> Bool {
+  @id_of(newer) is some(newer_id)
+    and @id_of(older) is some(older_id)
+    and supersedence.supersedes(@records_for(group), newer_id, older_id)
+}
+
+// Whether those records connect the two patches, in either direction, or they're the same patch.
+pub spec fn Catalog.are_in_one_chain(self, group: Name?, first: Name, second: Name) -> Bool {
+  @id_of(first) is some(first_id)
+    and @id_of(second) is some(second_id)
+    and supersedence.are_connected(@records_for(group), first_id, second_id)
 }
 
 // Whether there's room for those of the patches that the server hasn't heard of.
@@ -121,32 +159,6 @@ pub spec fn Catalog.has_only_set(self, before: Catalog, name: Name, status: Stat
 pub spec fn Catalog.has_only_reinstated(self, before: Catalog, name: Name) -> Bool {
   is_pending = before.is_on_trial(name) or before.is_revoked_unapproved(name)
   @has_only_set(before, name, if is_pending { :pending } else { :approved })
-}
-
-// Whether the record is there now, with any new patch pending, and all else is as it was `before`.
-pub spec fn Catalog.has_only_recorded(self, before: Catalog, newer: Name, older: Name) -> Bool {
-  has_one_more_record = every first: Name, second: Name {
-    is_new = first == newer and second == older
-    @replaces(first, second) == (is_new or before.replaces(first, second))
-  }
-
-  has_one_more_record and @has_same_trials(before) and every name: Name {
-    is_added = before.status_of(name) is none and (name == newer or name == older)
-    @status_of(name) == if is_added { :pending } else { before.status_of(name) }
-  }
-}
-
-// Whether the record is gone and its place is free, and all else is as it was `before`.
-pub spec fn Catalog.has_only_removed(self, before: Catalog, newer: Name, older: Name) -> Bool {
-  has_one_less_record = every first: Name, second: Name {
-    is_removed = first == newer and second == older
-    @replaces(first, second) == (before.replaces(first, second) and not is_removed)
-  }
-
-  has_one_less_record
-    and @supersedence.records.size < before.supersedence.records.size
-    and @patches == before.patches
-    and @has_same_trials(before)
 }
 
 // Returns, for each patch, whether it isn't revoked. Those patches hold back what they supersede.
@@ -219,88 +231,6 @@ pub fn Catalog.reinstate(edit self, name: Name) fails Refusal {
   if patch.status is not :revoked { fail Refusal.not_revoked }
   patch.status = if patch.is_revoked_unapproved or @trials.has(id) { :pending } else { :approved }
   patch.is_revoked_unapproved = false
-}
-
-// Records that `newer` replaces `older`. A patch that's new to the catalog is added as pending.
-pub fn Catalog.supersede(edit self, newer: Name, older: Name) fails Refusal {
-  spec is_cycle = newer == older or (old self).supersedes_by_all(older, newer)
-  spec has_room =
-    (old self).has_room_for(newer, older) and (old self).all_records().size < max_records
-  claim succeeds == (not is_cycle and (has_room or (old self).replaces(newer, older)))
-  claim if fails { identical(self, old self) } else { @supersedes(newer, older) }
-  claim if succeeds { @has_only_recorded(old self, newer, older) }
-
-  // No decision or earlier record is lost, and a record approves nothing.
-  claim @patches[..old @patches.size] == old @patches
-  claim every patch in @patches[old @patches.size..] { patch.status is :pending }
-  claim every record in old @supersedence.records { @supersedence.records.has(record) }
-
-  // No other record appears.
-  claim every record in @supersedence.records {
-    (old @supersedence.records).has(record)
-      or (@id_of(newer) == record.newer and @id_of(older) == record.older)
-  }
-
-  if newer == older { fail Refusal.cycle }
-  if @has_record(newer, older) {
-    proof if @id_of(newer) is some(newer_id) and @id_of(older) is some(older_id) {
-      known = Record { newer: newer_id, older: older_id }
-      supersedence.record_leads_one_way(@all_records(), known)
-    }
-
-    return
-  }
-
-  if @record_count() >= max_records { fail Refusal.too_many_records }
-  new_count = [newer, older].count(name => not @ids.has(name))
-  if @patches.size + new_count > max_patches { fail Refusal.too_many_patches }
-
-  if @closes_cycle_through_trials(newer, older) { fail Refusal.cycle }
-
-  // A patch that's added here can't be part of a cycle, so a refusal leaves nothing behind.
-  older_id = @find_or_add(older)
-  newer_id = @find_or_add(newer)
-  record = Record { newer: newer_id, older: older_id }
-  proof supersedence.superseding_is_in_range((old self).supersedence, older_id, newer_id)
-  proof supersedence.superseding_has_ends(@all_records(), older_id, newer_id)
-  @add_record(record) catch _ { fail Refusal.cycle }
-  proof supersedence.record_supersedes(@supersedence.records, record)
-}
-
-fn Catalog.add_record(edit self, record: Record) fails supersedence.Cycle {
-  proved require record.newer < @patches.size and record.older < @patches.size
-  proved require if supersedence.supersedes(@all_records(), record.older, record.newer) {
-    supersedence.supersedes(@supersedence.records, record.older, record.newer)
-  }
-
-  @supersedence.add_record(record)
-  proof supersedence.more_stay_acyclic(
-    (old self).all_records(),
-    @supersedence.records + @trial_records,
-    record.newer,
-  )
-}
-
-// Removes the one record that `supersede` made of these names.
-pub fn Catalog.unsupersede(edit self, newer: Name, older: Name) fails Refusal {
-  claim succeeds == (old self).replaces(newer, older)
-  claim if fails { identical(self, old self) } else { @has_only_removed(old self, newer, older) }
-
-  newer_id = @id_of(newer) else fail Refusal.unknown_patch
-  older_id = @id_of(older) else fail Refusal.unknown_patch
-  record = Record { newer: newer_id, older: older_id }
-  if not @supersedence.records.has(record) { fail Refusal.no_such_record }
-  @supersedence.remove_record(record)
-  proof supersedence.fewer_stay_acyclic(
-    @supersedence.records + @trial_records,
-    (old self).all_records(),
-  )
-}
-
-fn Catalog.has_record(self, newer: Name, older: Name) -> Bool {
-  newer_id = @id_of(newer) else return false
-  older_id = @id_of(older) else return false
-  @supersedence.records.has(Record { newer: newer_id, older: older_id })
 }
 
 fn Catalog.find_or_add(edit self, name: Name) -> Size {

@@ -4,9 +4,6 @@ part of catalog
 pub const max_trials = 1_000
 pub const max_groups = 16  // in one trial
 
-// The ordinary records and all the trials'. A pair that's both is here twice.
-pub spec fn Catalog.all_records(self) -> [Record] { @supersedence.records + @trial_records }
-
 pub spec fn Catalog.is_on_trial(self, name: Name) -> Bool {
   @id_of(name) is some(id) and @trials.has(id)
 }
@@ -27,13 +24,6 @@ pub spec fn Catalog.replaces_on_trial(self, newer: Name, older: Name) -> Bool {
   }
 }
 
-// Whether `newer` supersedes `older` by all the records together, whatever their groups.
-pub spec fn Catalog.supersedes_by_all(self, newer: Name, older: Name) -> Bool {
-  @id_of(newer) is some(newer_id)
-    and @id_of(older) is some(older_id)
-    and supersedence.supersedes(@all_records(), newer_id, older_id)
-}
-
 // Whether the patch with this id is on trial in the group. A host that sends ASK has none for a
 // group.
 pub spec fn Catalog.is_tried_in(self, group: Name?, id: Size) -> Bool {
@@ -43,32 +33,6 @@ pub spec fn Catalog.is_tried_in(self, group: Name?, id: Size) -> Bool {
 // The same, by the patch's name.
 pub spec fn Catalog.is_in_trial_of(self, name: Name, group: Name?) -> Bool {
   @id_of(name) is some(id) and @is_tried_in(group, id)
-}
-
-// The records that apply to a host in the group.
-pub spec fn Catalog.records_for(self, group: Name?) -> [Record] {
-  @supersedence.records + @trial_records.filter(record => @is_tried_in(group, record.newer))
-}
-
-// Whether the patch is approved, or counts as approved in the group since it's on trial there.
-pub spec fn Catalog.is_approved_for(self, group: Name?, name: Name) -> Bool {
-  @id_of(name) is some(id)
-    and (@patches[id].status is :approved
-      or (@is_tried_in(group, id) and @patches[id].status is not :revoked))
-}
-
-// Whether `newer` supersedes `older` by the records that apply in the group.
-pub spec fn Catalog.supersedes_for(self, group: Name?, newer: Name, older: Name) -> Bool {
-  @id_of(newer) is some(newer_id)
-    and @id_of(older) is some(older_id)
-    and supersedence.supersedes(@records_for(group), newer_id, older_id)
-}
-
-// Whether those records connect the two patches, in either direction, or they're the same patch.
-pub spec fn Catalog.are_in_one_chain(self, group: Name?, first: Name, second: Name) -> Bool {
-  @id_of(first) is some(first_id)
-    and @id_of(second) is some(second_id)
-    and supersedence.are_connected(@records_for(group), first_id, second_id)
 }
 
 // How many different patches among `olders` the trial of `name` has no record for.
@@ -177,8 +141,6 @@ pub spec fn Catalog.has_only_released(self, before: Catalog, name: Name) -> Bool
     @status_of(other) == if other == name { :approved } else { before.status_of(other) }
   }
 }
-
-fn Catalog.record_count(self) -> Int { @supersedence.records.size + @trial_records.size }
 
 // Returns the ids of the patches that are on trial in the group.
 pub fn Catalog.find_trials_in(self, group: Name?) -> List<Size> {
@@ -367,51 +329,6 @@ fn Catalog.find_new_olders(self, name: Name, olders: [Name]) -> List<Size> {
   is_recorded = supersedence.flags_for(recorded, @patches.size)
   prove every older in olders { is_recorded[@ids[older]] == @replaces_on_trial(name, older) }
   Set.of(olders.filter(older => not is_recorded[@ids[older]])).map(older => @ids[older])
-}
-
-// Finds the cycles that `Supersedence.add_record` would miss, and may leave it the others.
-fn Catalog.closes_cycle_through_trials(self, newer: Name, older: Name) -> Bool {
-  proved require newer != older
-  claim @supersedes_by_all(older, newer) == (result or @supersedes(older, newer))
-
-  newer_id = @id_of(newer) else return false
-  older_id = @id_of(older) else return false
-  proof supersedence.superseding_leads_on(
-    @supersedence.records,
-    @all_records(),
-    older_id,
-    older_id,
-    newer_id,
-  )
-
-  // A path that the ordinary records lack has to reach a trial by them first.
-  proof supersedence.new_path_has_new_record(
-    @supersedence.records,
-    @all_records(),
-    older_id,
-    newer_id,
-  )
-  @may_lead_to_a_trial(older_id) and @would_form_cycle(newer_id, [older_id])
-}
-
-// This is much faster than a search, and is nearly always false.
-fn Catalog.may_lead_to_a_trial(self, id: Size) -> Bool {
-  claim result or every record in @trial_records {
-    not supersedence.leads_to(@supersedence.records, id, record.newer)
-  }
-
-  if @trial_records.is_empty() { return false }
-  is_on_trial = supersedence.flags_for(@trials.keys(), @patches.size)
-  @trials.has(id) or @supersedence.records.any(record => is_on_trial[record.older])
-}
-
-// Whether records that `newer` replaces `olders` would form a cycle with all the others.
-fn Catalog.would_form_cycle(self, newer: Size, olders: [Size]) -> Bool {
-  require newer < @patches.size and olders.all(older => older < @patches.size)
-  claim result == any older in olders { supersedence.leads_to(@all_records(), older, newer) }
-
-  records = @supersedence.records + @trial_records
-  olders.has(newer) or supersedence.any_supersedes(records, @patches.size, olders, newer)
 }
 
 // What an administrator is told of a trial. The lists are in the order in which they were added.
