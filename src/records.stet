@@ -35,25 +35,18 @@ pub fn Catalog.supersede(edit self, newer: Name, older: Name) fails Refusal {
   claim succeeds == (not is_cycle and (has_room or (old self).replaces(newer, older)))
   claim if fails { identical(self, old self) } else { @supersedes(newer, older) }
   claim if succeeds { @has_only_recorded(old self, newer, older) }
+  claim if (old self).replaces(newer, older) { succeeds and identical(self, old self) }
+  claim @patches.size <= max(old @patches.size, max_patches)
+  claim @all_records().size <= max((old self).all_records().size, max_records)
 
-  // No decision or earlier record is lost, and a record approves nothing.
+  // No decision is lost, and a record approves nothing.
   claim @patches[..old @patches.size] == old @patches
   claim every patch in @patches[old @patches.size..] { patch.status is :pending }
-  claim every record in old @supersedence.records { @supersedence.records.has(record) }
-
-  // No other record appears.
-  claim every record in @supersedence.records {
-    (old @supersedence.records).has(record)
-      or (@id_of(newer) == record.newer and @id_of(older) == record.older)
-  }
 
   if newer == older { fail Refusal.cycle }
-  if @has_record(newer, older) {
-    proof if @id_of(newer) is some(newer_id) and @id_of(older) is some(older_id) {
-      known = Record { newer: newer_id, older: older_id }
-      supersedence.record_leads_one_way(@all_records(), known)
-    }
-
+  known = @record_between(newer, older)
+  if known is some(record) and @supersedence.records.has(record) {
+    proof supersedence.record_leads_one_way(@all_records(), record)
     return
   }
 
@@ -61,80 +54,34 @@ pub fn Catalog.supersede(edit self, newer: Name, older: Name) fails Refusal {
   new_count = [newer, older].count(name => not @ids.has(name))
   if @patches.size + new_count > max_patches { fail Refusal.too_many_patches }
 
-  if @closes_cycle_through_trials(newer, older) { fail Refusal.cycle }
+  // A cycle is found in one of two ways. If it may run through a trial's record, that takes a slow
+  // search of all the records. A patch that's new can't be part of one.
+  if known is some(record) {
+    proof path_is_ordinary_or_leads_to_trial(self, record.older, record.newer)
+    if @may_lead_to_a_trial(record.older) and @would_form_cycle(record.newer, [record.older]) {
+      fail Refusal.cycle
+    }
+  }
 
-  // A patch that's added here can't be part of a cycle, so a refusal leaves nothing behind.
   older_id = @find_or_add(older)
   newer_id = @find_or_add(newer)
   record = Record { newer: newer_id, older: older_id }
   proof supersedence.superseding_is_in_range((old self).supersedence, older_id, newer_id)
   proof supersedence.superseding_has_ends(@all_records(), older_id, newer_id)
-  @add_record(record) catch _ { fail Refusal.cycle }
-  proof supersedence.record_supersedes(@supersedence.records, record)
-}
 
-fn Catalog.add_record(edit self, record: Record) fails supersedence.Cycle {
-  proved require record.newer < @patches.size and record.older < @patches.size
-  proved require if supersedence.supersedes(@all_records(), record.older, record.newer) {
-    supersedence.supersedes(@supersedence.records, record.older, record.newer)
-  }
-
-  @supersedence.add_record(record)
+  // Any other cycle is among the ordinary records, which find it as they look for the record's
+  // place. Both patches were known then, so the refusal leaves nothing behind.
+  @supersedence.add_record(record) catch _ { fail Refusal.cycle }
   proof supersedence.more_stay_acyclic(
     (old self).all_records(),
     @supersedence.records + @trial_records,
     record.newer,
   )
+  proof supersedence.record_supersedes(@supersedence.records, record)
 }
 
-// Removes the one record that `supersede` made of these names.
-pub fn Catalog.unsupersede(edit self, newer: Name, older: Name) fails Refusal {
-  claim succeeds == (old self).replaces(newer, older)
-  claim if fails { identical(self, old self) } else { @has_only_removed(old self, newer, older) }
-
-  newer_id = @id_of(newer) else fail Refusal.unknown_patch
-  older_id = @id_of(older) else fail Refusal.unknown_patch
-  record = Record { newer: newer_id, older: older_id }
-  if not @supersedence.records.has(record) { fail Refusal.no_such_record }
-  @supersedence.remove_record(record)
-  proof supersedence.fewer_stay_acyclic(
-    @supersedence.records + @trial_records,
-    (old self).all_records(),
-  )
-}
-
-fn Catalog.has_record(self, newer: Name, older: Name) -> Bool {
-  newer_id = @id_of(newer) else return false
-  older_id = @id_of(older) else return false
-  @supersedence.records.has(Record { newer: newer_id, older: older_id })
-}
-
-// Finds the cycles that `Supersedence.add_record` would miss, and may leave it the others.
-fn Catalog.closes_cycle_through_trials(self, newer: Name, older: Name) -> Bool {
-  proved require newer != older
-  claim @supersedes_by_all(older, newer) == (result or @supersedes(older, newer))
-
-  newer_id = @id_of(newer) else return false
-  older_id = @id_of(older) else return false
-  proof supersedence.superseding_leads_on(
-    @supersedence.records,
-    @all_records(),
-    older_id,
-    older_id,
-    newer_id,
-  )
-
-  // A path that the ordinary records lack has to reach a trial by them first.
-  proof supersedence.new_path_has_new_record(
-    @supersedence.records,
-    @all_records(),
-    older_id,
-    newer_id,
-  )
-  @may_lead_to_a_trial(older_id) and @would_form_cycle(newer_id, [older_id])
-}
-
-// This is much faster than a search, and is nearly always false.
+// Returns false if no ordinary records lead from this patch to one that has a trial's record.
+// That's nearly always so, and this is much faster than a search.
 fn Catalog.may_lead_to_a_trial(self, id: Size) -> Bool {
   claim result or every record in @trial_records {
     not supersedence.leads_to(@supersedence.records, id, record.newer)
@@ -152,4 +99,23 @@ fn Catalog.would_form_cycle(self, newer: Size, olders: [Size]) -> Bool {
 
   records = @supersedence.records + @trial_records
   olders.has(newer) or supersedence.any_supersedes(records, @patches.size, olders, newer)
+}
+
+// Removes the one record that `supersede` made of these names.
+pub fn Catalog.unsupersede(edit self, newer: Name, older: Name) fails Refusal {
+  claim succeeds == (old self).replaces(newer, older)
+  claim if fails { identical(self, old self) } else { @has_only_removed(old self, newer, older) }
+
+  record = @record_between(newer, older) else fail Refusal.unknown_patch
+  if not @supersedence.records.has(record) { fail Refusal.no_such_record }
+  @supersedence.remove_record(record)
+  proof supersedence.fewer_stay_acyclic(
+    @supersedence.records + @trial_records,
+    (old self).all_records(),
+  )
+}
+
+// Returns the record that these names would make, or none if either is unknown.
+fn Catalog.record_between(self, newer: Name, older: Name) -> Record? {
+  Record { newer: try @id_of(newer), older: try @id_of(older) }
 }
