@@ -1,5 +1,12 @@
 // All that the server knows and saves, and the rules for changing it.
-part forgetting, old_builds, records, snapshot, trials, proofs/forgetting, proofs/trials
+part forgetting
+part old_builds
+part records
+part snapshot
+part trials
+part proofs/forgetting
+part proofs/records
+part proofs/trials
 
 import bytes { Bytes }
 import ./patch { Name, Patch, Status }

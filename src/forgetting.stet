@@ -155,11 +155,7 @@ fn Catalog.add_shortcuts(edit self, middle: Size, ordinary: [Record], tried: [Re
 
   if not ordinary.is_empty() { @supersedence.add_records(ordinary) }
   @trial_records.extend(tried)
-  proof supersedence.shortcuts_stay_acyclic(
-    (old self).all_records(),
-    @supersedence.records + @trial_records,
-    middle,
-  )
+  proof shortcuts_stay_acyclic(old self, @supersedence, @trial_records, middle)
 }
 
 fn Catalog.remove_patch(edit self, gone: Size) {
@@ -173,11 +169,7 @@ fn Catalog.remove_patch(edit self, gone: Size) {
   @trial_records = supersedence.without_patch(@trial_records, gone)
 
   @trials = renumber_trials(@trials, gone)
-  proof supersedence.renumbered_stay_acyclic(
-    @supersedence.records + @trial_records,
-    (old self).all_records(),
-    gone,
-  )
+  proof renumbered_stay_acyclic(old self, @supersedence, @trial_records, gone)
 }
 
 fn renumber_trials(trials: Map<Size, List<Name>>, gone: Size) -> Map<Size, List<Name>> {

@@ -72,11 +72,7 @@ pub fn Catalog.supersede(edit self, newer: Name, older: Name) fails Refusal {
   // Any other cycle is among the ordinary records, which find it as they look for the record's
   // place. Both patches were known then, so the refusal leaves nothing behind.
   @supersedence.add_record(record) catch _ { fail Refusal.cycle }
-  proof supersedence.more_stay_acyclic(
-    (old self).all_records(),
-    @supersedence.records + @trial_records,
-    record.newer,
-  )
+  proof more_stay_acyclic(old self, @supersedence, @trial_records, record.newer)
   proof supersedence.record_supersedes(@supersedence.records, record)
 }
 
@@ -109,10 +105,7 @@ pub fn Catalog.unsupersede(edit self, newer: Name, older: Name) fails Refusal {
   record = @record_between(newer, older) else fail Refusal.unknown_patch
   if not @supersedence.records.has(record) { fail Refusal.no_such_record }
   @supersedence.remove_record(record)
-  proof supersedence.fewer_stay_acyclic(
-    @supersedence.records + @trial_records,
-    (old self).all_records(),
-  )
+  proof fewer_stay_acyclic(old self, @supersedence, @trial_records)
 }
 
 // Returns the record that these names would make, or none if either is unknown.

@@ -237,11 +237,7 @@ fn Catalog.add_to_trial(edit self, newer: Size, group: Name, olders: [Size]) {
 
   @trials.get_or_insert(newer, []).push_unique(group)
   @trial_records.append(olders.map(older => Record { newer, older }))
-  proof supersedence.more_stay_acyclic(
-    (old self).all_records(),
-    @supersedence.records + @trial_records,
-    newer,
-  )
+  proof more_stay_acyclic(old self, @supersedence, @trial_records, newer)
 }
 
 // Approves the patch for everyone, makes its trial's records ordinary, and ends the trial.
@@ -288,10 +284,7 @@ pub fn Catalog.release(edit self, name: Name) fails Refusal {
   @drop_trial(id)
   @supersedence.add_records(added)
   @patches[id].status = :approved
-  proof supersedence.fewer_stay_acyclic(
-    @supersedence.records + @trial_records,
-    (old self).all_records(),
-  )
+  proof fewer_stay_acyclic(old self, @supersedence, @trial_records)
 }
 
 // Drops the patch's trial and its records. The patch stays pending or revoked.
@@ -309,10 +302,7 @@ fn Catalog.find_trial(self, name: Name) -> Size fails Refusal {
 fn Catalog.drop_trial(edit self, id: Size) {
   @trial_records.retain(record => record.newer != id)
   @trials.swap_remove(id)
-  proof supersedence.fewer_stay_acyclic(
-    @supersedence.records + @trial_records,
-    (old self).all_records(),
-  )
+  proof fewer_stay_acyclic(old self, @supersedence, @trial_records)
 }
 
 // Returns the ids of those `olders` that the trial of `name` has no record for, each once.

@@ -169,15 +169,6 @@ pub proof fn new_path_has_new_record(records: [Record], more: [Record], newer: I
   }
 }
 
-pub proof fn fewer_stay_acyclic(records: [Record], more: [Record]) {
-  require are_among(records, more), is_acyclic(more)
-  claim is_acyclic(records)
-
-  prove every id: Size { not supersedes(records, id, id) } by {
-    superseding_leads_on(records, more, id, id, id)
-  }
-}
-
 // A new cycle has to lead back around one of the new records.
 pub proof fn new_cycle_has_new_record(records: [Record], more: [Record]) {
   require are_among(records, more), is_acyclic(records)
@@ -195,24 +186,6 @@ pub proof fn new_cycle_has_new_record(records: [Record], more: [Record]) {
       superseding_leads_on(records, more, first.older, id, first.newer)
     }
   }
-}
-
-// Adds records of `newer` alone, none of whose older patches lead back to it.
-pub proof fn more_stay_acyclic(records: [Record], more: [Record], newer: Int) {
-  require are_among(records, more), is_acyclic(records)
-  require every record in more {
-    records.has(record) or (record.newer == newer and not leads_to(records, record.older, newer))
-  }
-
-  claim is_acyclic(more)
-
-  prove every record in more {
-    if not records.has(record) { not leads_to(more, record.older, newer) }
-  } by {
-    new_path_has_new_record(records, more, record.older, newer)
-  }
-
-  new_cycle_has_new_record(records, more)
 }
 
 pub proof fn record_leads_one_way(records: [Record], record: Record) {

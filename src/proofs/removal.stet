@@ -93,18 +93,6 @@ pub proof fn shortcut_is_implied(records: [Record], middle: Size, record: Record
   }
 }
 
-pub proof fn shortcuts_stay_acyclic(records: [Record], more: [Record], middle: Size) {
-  require is_acyclic(records)
-  require every record in more { records.has(record) or is_shortcut(records, middle, record) }
-  claim is_acyclic(more)
-
-  prove every record in more { supersedes(records, record.newer, record.older) }
-
-  prove every id: Size { not supersedes(more, id, id) } by {
-    superseding_is_implied(more, records, same => same, id, id)
-  }
-}
-
 // No shortcut leads to another, which is what `add_records` asks.
 pub proof fn shortcuts_are_apart(graph: Supersedence, middle: Size, first: Record, second: Record) {
   require is_shortcut(graph.records, middle, first), is_shortcut(graph.records, middle, second)
@@ -121,19 +109,6 @@ pub proof fn shortcuts_are_apart(graph: Supersedence, middle: Size, first: Recor
 pub spec fn was(record: Record, earlier: Record, gone: Int) -> Bool {
   earlier.newer == earlier_id(record.newer, gone)
     and earlier.older == earlier_id(record.older, gone)
-}
-
-pub proof fn renumbered_stay_acyclic(records: [Record], before: [Record], gone: Size) {
-  require is_acyclic(before)
-  require every record in records {
-    any earlier in before { was(record, earlier, gone) }
-  }
-
-  claim is_acyclic(records)
-
-  prove every id: Size { not supersedes(records, id, id) } by {
-    superseding_is_implied(records, before, other => earlier_id(other, gone), id, id)
-  }
 }
 
 // Whether `records` are those of `before` that don't name `gone`, and the shortcuts past it.

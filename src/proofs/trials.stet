@@ -1,4 +1,4 @@
-// Lemmas about which hosts a change to a trial leaves alone, and about paths through trials.
+// Lemmas about which hosts a change to a trial leaves alone.
 part of catalog
 
 pub spec fn Catalog.status_at(self, id: Int) -> Status? { @patches.get(id)?.status }
@@ -139,17 +139,4 @@ pub proof fn release_leaves_alone(after: Catalog, before: Catalog, name: Name, g
   prove every record in before.trial_records {
     if record.newer == id { before.records_for(group).has(record) }
   }
-}
-
-// A path that the ordinary records lack has to reach a trial's record by them first.
-proof fn path_is_ordinary_or_leads_to_trial(state: Catalog, newer: Size, older: Size) {
-  spec ordinary = state.supersedence.records
-  claim if supersedence.supersedes(ordinary, newer, older) {
-    supersedence.supersedes(state.all_records(), newer, older)
-  } else if supersedence.supersedes(state.all_records(), newer, older) {
-    any record in state.trial_records { supersedence.leads_to(ordinary, newer, record.newer) }
-  }
-
-  supersedence.superseding_leads_on(ordinary, state.all_records(), newer, newer, older)
-  supersedence.new_path_has_new_record(ordinary, state.all_records(), newer, older)
 }
