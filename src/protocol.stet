@@ -1,5 +1,5 @@
 // Reads requests and writes replies. README.md describes them.
-import ./catalog { max_patches, Standing, Trial }
+import ./catalog { max_patches, Refusal, Standing, Trial }
 import ./engine { Command, Query, QueryResult }
 import ./offers { Offer }
 import ./patch { max_name_size, Name }
@@ -16,15 +16,22 @@ pub const max_line_size = "ASKAS".size + (1 + max_installed) * (1 + max_name_siz
 
 pub type Request = sign_in(token: Text) | query(Query) | command(Command)
 
-// Why a line wasn't understood. The client gets "ERR" and the case's name.
-pub type BadRequest = bad_request | bad_name | too_long
+// Why a request failed, unless the catalog refused it. The client gets "ERR" and the case's name.
+pub type Failure =
+  | bad_request  // The line isn't a request.
+  | bad_name     // A patch or a group has an ill-formed name.
+  | too_long     // The line has too many bytes or names.
+  | bad_token    // No administrator has that token.
+  | not_admin    // The connection has to sign in first.
+  | try_later    // Nothing was done, because something is full or failing.
+  | maybe_saved  // The change may or may not have been made.
 
-pub fn parse(line: [u8]) -> Request fails BadRequest {
+pub fn parse(line: [u8]) -> Request fails Failure {
   has_group = line.words().first() == "ASKAS".bytes
-  if not has_group and line.size > max_ask_size { fail BadRequest.too_long }
-  text = line.utf8() else fail BadRequest.bad_request
+  if not has_group and line.size > max_ask_size { fail Failure.too_long }
+  text = line.utf8() else fail Failure.bad_request
   max_words = max_installed + if has_group { 2 } else { 1 }
-  if text.words().count() > max_words { fail BadRequest.too_long }
+  if text.words().count() > max_words { fail Failure.too_long }
   words = text.words().list()
   match words[..] {
     ["ASK", ..] => :query(:ask(none, parse_names(words[1..])))
@@ -40,17 +47,17 @@ pub fn parse(line: [u8]) -> Request fails BadRequest {
     ["UNSUPERSEDE", newer, older] => :command(:unsupersede(parse_name(newer), parse_name(older)))
     ["TRIAL", name, group, ..] => {
       olders = words[3..]
-      if olders.size > max_olders { fail BadRequest.too_long }
+      if olders.size > max_olders { fail Failure.too_long }
       :command(:trial(parse_name(name), parse_name(group), olders.map(parse_name)))
     }
     ["ENDTRIAL", name] => :command(:end_trial(parse_name(name)))
     ["RELEASE", name] => :command(:release(parse_name(name)))
     ["FORGET", name] => :command(:forget(parse_name(name)))
-    else => fail BadRequest.bad_request
+    else => fail Failure.bad_request
   }
 }
 
-fn parse_name(word: Str) -> Name { Name.of(word) else fail BadRequest.bad_name }
+fn parse_name(word: Str) -> Name { Name.of(word) else fail Failure.bad_name }
 
 fn parse_names(words: [Str]) -> Set<Name> {
   var names = Set<Name>()
@@ -58,10 +65,17 @@ fn parse_names(words: [Str]) -> Set<Name> {
   names
 }
 
+// The reply to a sign-in or a change that succeeded.
+pub const ok = "OK\n"
+
+pub fn format_failure(failure: Failure) -> Text { "ERR {failure.name}\n" }
+
+pub fn format_refusal(refusal: Refusal) -> Text { "ERR {refusal.name}\n" }
+
 pub fn format(found: QueryResult) -> Text {
   match found {
     :offers(offers) => listing(offers.map(format_offer))
-    :standing(none) => "ERR unknown_patch\n"
+    :standing(none) => format_refusal(:unknown_patch)
     :standing(some(standing)) => format_standing(standing)
     :trials(trials) => listing(trials.map(format_trial))
   }

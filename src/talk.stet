@@ -10,7 +10,7 @@ import ./audit { AuditLog }
 import ./catalog { Catalog, Refusal }
 import ./engine { Command, Engine, Query }
 import ./memory
-import ./protocol
+import ./protocol { format_failure }
 import ./strangers
 import ./turns
 
@@ -63,26 +63,27 @@ pub fn handle_connection(
 
     // A bad line closes the connection, since the client may be speaking some other protocol.
     request = protocol.parse(line) catch e {
-      return reply(edit connection, is_stranger, "ERR {e.name}\n")
+      return reply(edit connection, is_stranger, format_failure(e))
     }
 
     match take request {
       :sign_in(token) => {
         signed_in = admin.sign_in(connection.socket, token, tokens) catch e {
-          return reply(edit connection, is_stranger, "ERR {e.name}\n")
+          return reply(edit connection, is_stranger, format_failure(e))
         }
 
-        reply(edit connection, is_stranger, "OK\n")
+        reply(edit connection, is_stranger, protocol.ok)
       }
       :query(query) => {
         if needs_admin(query) and signed_in is none {
-          return reply(edit connection, is_stranger, "ERR not_admin\n")
+          return reply(edit connection, is_stranger, format_failure(:not_admin))
         }
 
         reply(edit connection, is_stranger, answer(query))
       }
       :command(command) => {
-        author = signed_in else return reply(edit connection, is_stranger, "ERR not_admin\n")
+        author =
+          signed_in else return reply(edit connection, is_stranger, format_failure(:not_admin))
         reply(edit connection, is_stranger, change(author, command))
       }
     }
@@ -104,7 +105,7 @@ table needs_admin(query: Query) -> Bool {
 fn answer(take query: Query) -> Text {
   answer_in_turn(query) catch e {
     Log.line("can't answer a request: {e}")
-    "ERR try_later\n"
+    format_failure(:try_later)
   }
 }
 
@@ -127,28 +128,28 @@ fn change(author: Admin, command: Command) -> Text {
   // A kill can come at any time after the save, so the author is logged before it.
   claim before state_machine.execute { audit.log_request(author, command) returned true }
 
-  if not audit.log_request(author, command) { return "ERR try_later\n" }
+  if not audit.log_request(author, command) { return format_failure(:try_later) }
   state_machine.execute(Engine, command) catch e {
     match e {
-      Refusal(refusal) => return "ERR {refusal.name}\n"
+      Refusal(refusal) => return protocol.format_refusal(refusal)
       error.Error(failure) => {
         AuditLog.line(
           "can't save admin {author.name}'s change {audit.describe(command)}: {failure}"
         )
-        return if failure.had_no_effect() { "ERR try_later\n" } else { "ERR maybe_saved\n" }
+        return format_failure(if failure.had_no_effect() { :try_later } else { :maybe_saved })
       }
     }
   }
 
   AuditLog.line("admin {author.name} made the change {audit.describe(command)}")
-  "OK\n"
+  protocol.ok
 }
 
 // The listener calls this whenever a connection ends, unless handle_connection returned normally.
 pub fn send_goodbye(socket: net.Conn, reason: listener.EndReason) {
   match reason {
-    :full => _ = Net.write(socket, "ERR try_later\n")
-    :too_long => _ = Net.write(socket, "ERR too_long\n")
+    :full => _ = Net.write(socket, format_failure(:try_later))
+    :too_long => _ = Net.write(socket, format_failure(:too_long))
     // A client between requests would take a line for part of its last reply.
     :idle | :draining | :stopped(_) | :closed | :aborted => {}
   }
