@@ -9,6 +9,7 @@ import server/auth_throttle
 import server/config
 import server/listener
 import server/state_machine
+import ./audience { Audience }
 import ./audit { AuditLog, WholeLog }
 import ./catalog { Catalog }
 import ./engine { Command, Engine, Query }
@@ -47,7 +48,7 @@ data Options is cli.Cli {
   data: cli.File?,             // the folder that holds the saved changes (data by default)
 }
 
-fn listen(address: net.Address, audience: talk.Audience, banner: LogLine, tokens: config.Tokens) {
+fn listen(address: net.Address, audience: Audience, banner: LogLine, tokens: config.Tokens) {
   has_listened = listener.serve(
     address.host,
     address.port,
@@ -76,6 +77,9 @@ fn main() {
   memory.check_limit()
   folder: Path = options.data?.path() else "data"
   max_turns = min(max_asks_ahead, memory.max_large_users())
+
+  // AuditLog has to be provided outside the `with Log`. It then writes to the real log, and the
+  // limit on other lines can't leave out the author of a change.
   with Engine = state_machine.new(), Turns = Line.new(max_turns), AuditLog = WholeLog {} {
     engine.run(folder, () => with Log = LimitedLog.new() { serve(options, tokens) })
   }

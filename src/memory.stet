@@ -21,11 +21,14 @@ pub table Need       | parts: Int {
   answer             | 11
 }
 
-pub fn has_room_for(need: Need) -> Bool {
+fn has_room_for(need: Need) -> Bool {
   limit = runtime.read(:memory_limit) else return true
   used = runtime.read(:memory) else return true
   used <= limit / 32 * need.parts
 }
+
+// Whether any host would now have to wait for memory. An unfinished request is the first to.
+pub fn is_short() -> Bool { not has_room_for(:unfinished_request) }
 
 pub data NoRoom {}
 

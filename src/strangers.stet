@@ -8,7 +8,8 @@ import ./protocol
 // A request of this size takes less memory than its connection does, even once it's parsed.
 const short_request_size = 256
 
-// When memory is short, a client that reads none of its reply for this long is dropped.
+// When memory is short, a client that reads none of its reply for this long is dropped, since the
+// reply takes room that other hosts are waiting for.
 const hurried_write_timeout = 2s
 
 // Fails with `:full` if there's no memory to read the line, or to parse it.
@@ -41,16 +42,14 @@ fn need_of(connection: listener.Connection, is_whole: Bool) -> Need {
 }
 
 // Nothing can check memory while the library reads ahead, so only some clients at a time get that.
-pub fn reply(edit connection: listener.Connection, text: Str) {
-  if not memory.has_room_for(:unfinished_request) {
-    connection.write_timeout = hurried_write_timeout
-  }
+pub fn send(edit connection: listener.Connection, reply: Str) {
+  if memory.is_short() { connection.write_timeout = hurried_write_timeout }
 
   readers = slots.Limit { name: "reading ahead", max_per_key: memory.max_large_users() }
   sent = slots.try_run(readers, "", () => {
-    connection.send_while_reading(text, max_buffered: protocol.max_line_size)
+    connection.send_while_reading(reply, max_buffered: protocol.max_line_size)
   })
 
-  if sent is none { connection.send_while_reading(text, max_buffered: 0) }
+  if sent is none { connection.send_while_reading(reply, max_buffered: 0) }
   connection.write_timeout = none
 }

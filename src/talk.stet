@@ -6,43 +6,13 @@ import server/config
 import server/listener
 import server/state_machine
 import ./admin { Admin }
+import ./audience { Audience }
 import ./audit { AuditLog }
 import ./catalog { Catalog, Refusal }
 import ./engine { Command, Engine, Query }
 import ./memory
-import ./protocol { format_failure }
-import ./strangers
+import ./protocol { Failure, format_failure }
 import ./turns
-
-const host_options: listener.Options = listener.Options {
-  idle_timeout: 5m,
-  request_read_timeout: 1m,
-  shutdown_timeout: 4s,
-  files_per_connection: 0,
-  // The listener fits these into half of the limit. An idle connection really takes a fifth of
-  // this, so they can't have more than a tenth.
-  memory_per_connection: 128 << 10,
-}
-
-// For the consoles' own address. The library takes these places out of the hosts' share, and may
-// let one Internet address have only half of them. A console isn't held back or turned away because
-// hosts are keeping the core busy.
-const console_options: listener.Options = listener.Options {
-  ..host_options,
-  max_connections: 64,
-  queues_new_callers: false,
-  accept_queue_timeout: forever,
-}
-
-// Whom an address is meant for.
-pub type Audience = hosts | consoles
-
-pub fn Audience.options(self) -> listener.Options {
-  match self {
-    :hosts => host_options
-    :consoles => console_options
-  }
-}
 
 pub fn handle_connection(
   edit connection: listener.Connection,
@@ -54,47 +24,32 @@ pub fn handle_connection(
     invariant signed_in is none or auth_throttle.verify_token_text returned :valid(_)
 
     connection.mark_idle()  // A shutdown doesn't wait for a connection that is between requests.
-    is_stranger = audience is :hosts and signed_in is none
-    line = if is_stranger {
-      strangers.read_line(edit connection)
-    } else {
-      connection.read_line(protocol.max_line_size)
+    client = audience.client(is_signed_in: signed_in is not none)
+    line = client.read_line(edit connection)
+    reply = respond(line, edit signed_in, connection.socket, tokens) catch failure {
+      return client.send(edit connection, format_failure(failure))
     }
 
-    // A bad line closes the connection, since the client may be speaking some other protocol.
-    request = protocol.parse(line) catch e {
-      return reply(edit connection, is_stranger, format_failure(e))
-    }
-
-    match take request {
-      :sign_in(token) => {
-        signed_in = admin.sign_in(connection.socket, token, tokens) catch e {
-          return reply(edit connection, is_stranger, format_failure(e))
-        }
-
-        reply(edit connection, is_stranger, protocol.ok)
-      }
-      :query(query) => {
-        if needs_admin(query) and signed_in is none {
-          return reply(edit connection, is_stranger, format_failure(:not_admin))
-        }
-
-        reply(edit connection, is_stranger, answer(query))
-      }
-      :command(command) => {
-        author =
-          signed_in else return reply(edit connection, is_stranger, format_failure(:not_admin))
-        reply(edit connection, is_stranger, change(author, command))
-      }
-    }
+    client.send(edit connection, reply)
   }
 }
 
-// Sends at once, and keeps reading meanwhile, since a client may send a whole batch before it
-// reads. The limit lets a client buffer no more than it can with one long line.
-fn reply(edit connection: listener.Connection, is_stranger: Bool, text: Str) {
-  if is_stranger { return strangers.reply(edit connection, text) }
-  connection.send_while_reading(text, max_buffered: protocol.max_line_size)
+// Returns the reply to a line, or fails if the connection has to be closed. After a bad line it
+// does, since the client may be speaking some other protocol.
+fn respond(line: [u8], edit signed_in: Admin?, socket: net.Conn, tokens: config.Tokens) -> Text
+    fails Failure {
+  request = protocol.parse(line)
+  match take request {
+    :sign_in(token) => {
+      signed_in = admin.sign_in(socket, token, tokens)
+      protocol.ok
+    }
+    :query(query) => {
+      if needs_admin(query) and signed_in is none { fail Failure.not_admin }
+      answer(query)
+    }
+    :command(command) => change(signed_in else fail Failure.not_admin, command)
+  }
 }
 
 table needs_admin(query: Query) -> Bool {
@@ -109,10 +64,15 @@ fn answer(take query: Query) -> Text {
   }
 }
 
-// An ASK or ASKAS waits outside the engine, so a change can pass it. Its turn lasts until the reply
-// has been put into words, which is when it takes the most memory.
+// Hosts' questions wait outside the engine, so a change or a console's question can pass them.
+table waits_for_turn(query: Query) -> Bool {
+  :ask(_, _)          => true
+  :show(_) or :trials => false
+}
+
+// A turn lasts until the reply has been put into words, which is when it takes the most memory.
 fn answer_in_turn(take query: Query) -> Text {
-  if needs_admin(query) { return protocol.format(state_machine.look_up(Engine, query)) }
+  if not waits_for_turn(query) { return protocol.format(state_machine.look_up(Engine, query)) }
   turns.with_turn(() => {
     memory.wait_for_room(() => :answer)
     protocol.format(state_machine.look_up(Engine, query))
