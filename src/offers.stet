@@ -155,6 +155,7 @@ fn choose_ids(can_offer: [Bool], chain_of: [Size]) -> List<Size> {
 
   var chosen = List<Size>()
   for id, chain in chain_of {
+    // Only a chain's choice is picked, so no chain is picked twice.
     invariant every picked in chosen {
       picked < id and choice_for_chain[chain_of[picked]] == picked
     }

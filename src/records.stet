@@ -45,10 +45,7 @@ pub fn Catalog.supersede(edit self, newer: Name, older: Name) fails Refusal {
 
   if newer == older { fail Refusal.cycle }
   known = @record_between(newer, older)
-  if known is some(record) and @supersedence.records.has(record) {
-    proof supersedence.record_leads_one_way(@all_records(), record)
-    return
-  }
+  if known is some(record) and @supersedence.records.has(record) { return }
 
   if @record_count() >= max_records { fail Refusal.too_many_records }
   new_count = [newer, older].count(name => not @ids.has(name))
@@ -66,7 +63,6 @@ pub fn Catalog.supersede(edit self, newer: Name, older: Name) fails Refusal {
   older_id = @find_or_add(older)
   newer_id = @find_or_add(newer)
   record = Record { newer: newer_id, older: older_id }
-  proof supersedence.superseding_is_in_range((old self).supersedence, older_id, newer_id)
   proof supersedence.superseding_has_ends(@all_records(), older_id, newer_id)
 
   // Any other cycle is among the ordinary records, which find it as they look for the record's

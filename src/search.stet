@@ -52,7 +52,6 @@ pub fn Supersedence.trace_superseder(self, counts: [Bool], older: Size) -> Size?
     }
 
     if record.older == reached {
-      proof record_supersedes(@records, record)
       proof superseding_leads_on(@records, @records, record.newer, reached, older)
       if counts[record.newer] { return record.newer }
       if is_below[record.newer] { reached = record.newer }

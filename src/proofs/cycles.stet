@@ -217,13 +217,14 @@ pub proof fn cycle_passes_through(graph: Supersedence, added: [Record]) {
 pub proof fn same_records_agree(first: [Record], second: [Record]) {
   require are_among(first, second), are_among(second, first)
 
-  // Each list has the other's paths and walks.
   claim every a: Size, b: Size { supersedes(first, a, b) == supersedes(second, a, b) } by {
+    // Each list has the other's paths.
     superseding_leads_on(first, second, a, a, b)
     superseding_leads_on(second, first, a, a, b)
   }
 
   claim every a: Size, b: Size { are_connected(first, a, b) == are_connected(second, a, b) } by {
+    // Each has the other's walks too.
     if are_connected(first, a, b) { chain_is_shared(first, second, a, a, b) }
     if are_connected(second, a, b) { chain_is_shared(second, first, a, a, b) }
   }

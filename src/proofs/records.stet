@@ -11,6 +11,8 @@ proof fn path_is_ordinary_or_leads_to_trial(state: Catalog, newer: Size, older: 
   }
 
   supersedence.superseding_leads_on(ordinary, state.all_records(), newer, newer, older)
+
+  // The path's first record that isn't ordinary is the trial's.
   supersedence.new_path_has_new_record(ordinary, state.all_records(), newer, older)
 }
 
@@ -93,12 +95,6 @@ proof fn renumbered_stay_acyclic(
   }
 
   claim supersedence.is_acyclic(records)
-
-  prove every record in before.all_records() {
-    supersedence.supersedes(before.all_records(), record.newer, record.older)
-  } by {
-    supersedence.record_supersedes(before.all_records(), record)
-  }
 
   prove every id: Size { not supersedence.supersedes(records, id, id) } by {
     supersedence.superseding_is_implied(

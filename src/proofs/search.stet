@@ -117,18 +117,6 @@ proof fn superseded_has_record(records: [Record], counts: [Bool], older: Int) {
       and ((record.newer < counts.size and counts[record.newer])
         or is_superseded(records, counts, record.newer))
   }
-
-  prove every top in 0..counts.size {
-    every steps: Steps {
-      every record in records {
-        if has_path(records, top, record.newer, steps.count - 1) {
-          supersedes(records, top, record.newer)
-        }
-      }
-    }
-  } by {
-    path_supersedes(records, top, record.newer, Steps { count: steps.count - 1 })
-  }
 }
 
 pub proof fn last_replacer_supersedes(records: [Record], older: Int) {

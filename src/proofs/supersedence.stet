@@ -61,13 +61,3 @@ proof fn superseding_runs_forward(records: [Record], newer: Int, older: Int) {
     path_runs_forward(records, newer, older, steps.count)
   }
 }
-
-pub proof fn superseding_is_in_range(graph: Supersedence, newer: Int, older: Int) {
-  claim if supersedes(graph.records, newer, older) {
-    0 <= newer < graph.chain_of.size and 0 <= older < graph.chain_of.size
-  }
-
-  if supersedes(graph.records, newer, older) {
-    superseding_runs_forward(graph.records, newer, older)
-  }
-}
